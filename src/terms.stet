@@ -1,0 +1,41 @@
+// The contract's terms: how much change a traveler has to put up with, and what canceling costs.
+// No term bears on access needs.
+import json { Json }
+import ./money { Amount, Percent, share }
+
+pub type Minutes = Int where it >= 0
+pub type Days = Int where it >= 0
+
+pub type Kind = travel | stay | transfer | excursion
+
+pub data LateFee { within_days: Days, percent: Percent }
+
+pub data Terms {
+  // Losing, moving, shifting or downgrading a service of these kinds is significant.
+  main_services: List<Kind>,
+  max_shift_minutes: Minutes,
+  max_downgrade_percent: Percent,
+  max_price_increase_percent: Percent,
+  cancellation_fee_percent: Percent,  // This applies until one of the late fees does.
+  late_cancellation_fees: List<LateFee> = [],
+}
+
+pub Terms is Json
+
+// Returns the most that all of a booking's increases may come to without a right to cancel.
+pub fn Terms.increase_limit(self, original_price: Amount) -> Amount {
+  // Rounding the limit to a cent never changes which side of it a total is on.
+  claim every total: Amount {
+    (total > result)
+      == (total.units * 10_000 > original_price.units * @max_price_increase_percent.units)
+  }
+
+  share(original_price, @max_price_increase_percent)
+}
+
+// The narrowest band that covers the day applies, and of two that are as narrow, the cheaper.
+// `days_left` is negative after departure.
+pub fn Terms.fee_percent(self, days_left: Int) -> Percent {
+  bands = @late_cancellation_fees.filter(band => days_left <= band.within_days)
+  bands.min_by(band => (band.within_days, band.percent))?.percent else @cancellation_fee_percent
+}
