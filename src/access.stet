@@ -3,10 +3,11 @@ import json { Json }
 
 pub type Name = Text where not it.is_blank(), "can't be blank"
 
+pub type Figure = Decimal(2)
+
 // A size, a weight or a slope. Its unit is part of its feature's name, as in door_width_mm, so a
 // figure in another unit is unknown and can't be mistaken for this one.
-type Hundredths = Decimal(2)
-pub type Measure = Hundredths where it >= 0
+pub type Measure = Figure where it >= 0
 
 pub type Requirement = at_least(Measure) | at_most(Measure) | provided
 

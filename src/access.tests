@@ -1,6 +1,4 @@
-fn need(feature: Name, must_be: Requirement) -> Need {
-  Need { traveler: "Maya", feature, must_be, confirmed_in: "letter of 4 January" }
-}
+import ./samples { need }
 
 fn survey(text: Str) -> Survey { json.decode_strict<Survey>(text) }
 
