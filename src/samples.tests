@@ -1,7 +1,9 @@
 // Values that the tests of several modules start from.
 import time
-import ./access { Name, Need, Requirement }
-import ./booking { Booking, Dependency, Period, Service, Timing }
+import ./access { Name, Need, Requirement, Measure, Survey }
+import ./booking { Booking, Dependency, Period, Places, Service, Timing }
+import ./changes { Alteration, Change, Substitute }
+import ./money { Amount }
 import ./terms { LateFee, Minutes, Terms }
 
 pub fn usual_terms() -> Terms {
@@ -85,4 +87,13 @@ pub fn usual_booking() -> Booking {
       },
     ],
   }
+}
+
+pub fn change(service: Name, take what: Alteration, notified: Str = "2027-03-01") -> Change {
+  Change { service, notified: date(notified), what }
+}
+
+pub fn room(door_width: Measure?, worth: Amount = 1100, hotel: Name = "Hotel Mar") -> Alteration {
+  survey = Survey { measurements: Map.of_pairs([("door_width_mm", door_width)]) }
+  :substitution(Substitute { worth, places: [hotel], survey })
 }

@@ -6,7 +6,13 @@ import ./money { Amount, Percent, share }
 pub type Minutes = Int where it >= 0
 pub type Days = Int where it >= 0
 
-pub type Kind = travel | stay | transfer | excursion
+// A shorter stay is worth less, but a shorter flight isn't.
+pub table Kind | is_sold_by_time: Bool {
+  travel       | false
+  stay         | true
+  transfer     | false
+  excursion    | true
+}
 
 pub data LateFee { within_days: Days, percent: Percent }
 

@@ -1,0 +1,66 @@
+// A service as it stands after its supplier's changes.
+import ./booking { Period, Service, Slot }
+import ./changes { Change, Substitute, find_last_word, is_last_word }
+import ./money { Amount }
+
+pub type Supply = as_booked | substituted(Substitute) | withdrawn
+
+pub data Arrangement { booked: Service, supply: Supply, period: Period, increase: Amount }
+
+fn supply_of(service: Service, changes: [Change]) -> Supply {
+  claim every at in 0..changes.size {
+    if changes[at].service == service.id and is_last_word(changes, at) {
+      match changes[at].what {
+        :substitution(substitute) => identical(result, :substituted(substitute))
+        :withdrawal => result is :withdrawn
+        :new_times(_) | :price_increase(_) => true
+      }
+    }
+  }
+
+  at = find_last_word(changes, service.id, :supply) else return :as_booked
+  if changes[at].what is :substitution(substitute) { :substituted(substitute) } else { :withdrawn }
+}
+
+fn period_of(service: Service, changes: [Change]) -> Period {
+  at = find_last_word(changes, service.id, :times) else return service.period
+  :new_times(period) = changes[at].what else panic("only new times are about times")
+  period
+}
+
+pub fn Arrangement.new(booked: Service, changes: [Change]) -> Arrangement {
+  Arrangement {
+    booked,
+    supply: supply_of(booked, changes),
+    period: period_of(booked, changes),
+    increase: changes.sum(change => if change.service == booked.id {
+      change.increase()
+    } else {
+      0
+    }),
+  }
+}
+
+pub fn Arrangement.slot(self) -> Slot {
+  places = if @supply is :substituted(substitute) { substitute.places } else { @booked.places }
+  Slot { places, period: @period }
+}
+
+// Returns what the service is now worth to a traveler who can use it. A better or longer one is
+// worth no more than was agreed, since the traveler didn't ask for it.
+pub fn Arrangement.value(self) -> Amount {
+  claim result <= @booked.price
+  claim if @supply is :substituted(substitute) { result <= substitute.worth }
+  claim if @supply is :as_booked and @period == @booked.period { result == @booked.price }
+
+  worth: Amount = match @supply {
+    :as_booked => @booked.price
+    :substituted(substitute) => min(substitute.worth, @booked.price)
+    :withdrawn => 0
+  }
+
+  length = @period.length()
+  booked_length = @booked.period.length()
+  if not @booked.kind.is_sold_by_time or length >= booked_length { return worth }
+  worth.mul_div(length.micros(), booked_length.micros(), :down) else never
+}

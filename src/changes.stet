@@ -1,0 +1,71 @@
+// What the suppliers have changed, and which of their notices still stand.
+import json { Json }
+import time
+import ./access { Name, Survey }
+import ./booking { Period, Places }
+import ./money { Amount }
+
+// A substitute inherits nothing that was known about the service that it replaces.
+pub data Substitute { worth: Amount, places: Places, survey: Survey = Survey {} }
+
+pub type Alteration =
+  | substitution(Substitute)
+  | withdrawal
+  | new_times(Period)
+  | price_increase(Amount)
+
+pub data Change { service: Name, notified: time.Date, what: Alteration }
+
+pub Change is Json
+
+pub type Topic = supply | times | price
+
+pub fn Change.topic(self) -> Topic {
+  match @what {
+    :substitution(_) | :withdrawal => :supply
+    :new_times(_) => :times
+    :price_increase(_) => :price
+  }
+}
+
+pub fn Change.is_about(self, service: Str, topic: Topic) -> Bool {
+  @service == service and @topic() == topic
+}
+
+pub fn Change.increase(self) -> Amount {
+  if @what is :price_increase(amount) { amount } else { 0 }
+}
+
+// No notice on the same subject has a later date, or the same date and a later place in the list.
+pub spec fn is_last_word(changes: [Change], at: Int) -> Bool {
+  require 0 <= at < changes.size
+
+  every other in 0..changes.size {
+    if changes[other].is_about(changes[at].service, changes[at].topic()) {
+      (changes[other].notified.day_number(), other) <= (changes[at].notified.day_number(), at)
+    }
+  }
+}
+
+// Returns the position of the latest notice about a service's supply or its times.
+pub fn find_last_word(changes: [Change], service: Str, topic: Topic) -> Size? {
+  claim (result is none) == not changes.any(change => change.is_about(service, topic))
+  claim if result is some(at) {
+    at < changes.size and changes[at].is_about(service, topic) and is_last_word(changes, at)
+  }
+
+  var latest: Size? = none
+  for at, change in changes {
+    if not change.is_about(service, topic) { continue }
+    if latest is some(best) and changes[best].notified.day_number() > change.notified.day_number() {
+      continue
+    }
+
+    latest = at
+  }
+
+  latest
+}
+
+// A later increase adds to the earlier ones, and never replaces them.
+pub fn total_increase(changes: [Change]) -> Amount { changes.sum(change => change.increase()) }
