@@ -3,6 +3,7 @@ import time
 import ./access { Name, Need, Requirement, Measure, Survey }
 import ./booking { Booking, Dependency, Period, Places, Service, Timing }
 import ./changes { Alteration, Change, Substitute }
+import ./dossier { Dossier }
 import ./money { Amount }
 import ./terms { LateFee, Minutes, Terms }
 
@@ -96,4 +97,14 @@ pub fn change(service: Name, take what: Alteration, notified: Str = "2027-03-01"
 pub fn room(door_width: Measure?, worth: Amount = 1100, hotel: Name = "Hotel Mar") -> Alteration {
   survey = Survey { measurements: Map.of_pairs([("door_width_mm", door_width)]) }
   :substitution(Substitute { worth, places: [hotel], survey })
+}
+
+// It's assessed 42 days before departure, when the fee is 50%.
+pub fn dossier_with(changes: [Change]) -> Dossier {
+  Dossier {
+    assessed_on: date("2027-05-01"),
+    booking: usual_booking(),
+    terms: usual_terms(),
+    changes,
+  }
 }

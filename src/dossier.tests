@@ -1,0 +1,34 @@
+import ./booking { Dependency }
+import ./samples { change, dossier_with, link }
+
+fn check_with_dinner_needing(take dependency: Dependency) {
+  var dossier = dossier_with([])
+  dossier.booking.services[4].depends_on.push(dependency)
+  dossier.check()
+}
+
+test "a change has to be to a booked service, and already notified" {
+  dossier_with([change("boat", :withdrawal, "2027-05-01")]).check()
+  expect dossier_with([change("boat", :withdrawal, "2027-05-02")]).check() fails :notified_later(1)
+  expect dossier_with([change("boat", :withdrawal), change("Hotel", :withdrawal)])
+    .check() fails :unknown_service(2, "Hotel")
+}
+
+test "ids can't be repeated" {
+  var dossier = dossier_with([])
+  dossier.booking.services[4].id = "flight"
+  expect dossier.check() fails :repeated_id("flight")
+}
+
+test "a dependency has to name another service, and work as booked" {
+  expect check_with_dinner_needing(link("taxi", :after)) fails :unknown_dependency("dinner", "taxi")
+  expect check_with_dinner_needing(link("dinner", :any_time)) fails :depends_on_itself("dinner")
+  expect check_with_dinner_needing(link("boat", :before)) fails :never_connected("dinner", "boat")
+  expect check_with_dinner_needing(link("hotel", :during)) fails :never_connected("dinner", "hotel")
+}
+
+test "money is refused only when its total can't be held" {
+  dossier_with([change("boat", :price_increase(92_233_720_368_545_758.07))]).check()
+  expect dossier_with([change("boat", :price_increase(92_233_720_368_545_758.08))])
+    .check() fails :too_much_money
+}
