@@ -1,0 +1,85 @@
+// Follows the loss of some services to all that depend on them. A service is known here by its
+// position in the booking.
+import ./booking { Service }
+
+pub fn relies_on(service: Service, other: Service) -> Bool {
+  service.depends_on.any(dependency => dependency.service == other.id)
+}
+
+// Lists, for each service, those that depend on it directly.
+pub fn list_dependents(services: [Service]) -> List<List<Size>> {
+  claim result.size == services.size
+  claim every other in 0..services.size {
+    every at in result[other] {
+      at < services.size and relies_on(services[at], services[other])
+    }
+  }
+
+  claim every other in 0..services.size {
+    every at in 0..services.size {
+      if relies_on(services[at], services[other]) { result[other].has(at) }
+    }
+  }
+
+  services.map(other => {
+    var dependents = List<Size>()
+    for at, service in services {
+      if relies_on(service, other) { dependents.push(at) }
+    }
+
+    dependents
+  })
+}
+
+spec fn has_spread(dependents: [List<Size>], is_lost: [Bool], at: Int) -> Bool {
+  require 0 <= at < dependents.size
+
+  every next in dependents[at] { next < is_lost.size and is_lost[next] }
+}
+
+// Returns whether each service is lost, given those that fail by themselves. Services may depend
+// on each other in a circle.
+pub fn follow(dependents: [List<Size>], has_failed: [Bool]) -> List<Bool> {
+  require has_failed.size == dependents.size
+
+  claim result.size == has_failed.size
+  claim every at in 0..result.size {
+    if has_failed[at] { result[at] }
+  }
+
+  claim every at in 0..result.size {
+    if result[at] { has_spread(dependents, result, at) }
+  }
+
+  var is_lost = copy has_failed, pending = List<Size>()
+  for at, failed in has_failed {
+    invariant every done in 0..at {
+      if has_failed[done] { pending.has(done) }
+    }
+
+    if failed { pending.push(at) }
+  }
+
+  while pending.pop() is some(at) {
+    invariant every lost in 0..is_lost.size {
+      if is_lost[lost] { pending.has(lost) or has_spread(dependents, is_lost, lost) }
+    }
+
+    for done, next in dependents[at] {
+      invariant every lost in 0..is_lost.size {
+        if is_lost[lost] and lost != at {
+          pending.has(lost) or has_spread(dependents, is_lost, lost)
+        }
+      }
+
+      invariant every seen in dependents[at][..done] { seen < is_lost.size and is_lost[seen] }
+
+      if not is_lost[next] {
+        is_lost[next] = true
+        pending.push(next)
+      }
+    }
+  }
+
+  is_lost
+}
