@@ -46,6 +46,10 @@ pub fn Arrangement.slot(self) -> Slot {
   Slot { places, period: @period }
 }
 
+pub fn Arrangement.is_unsuitable(self) -> Bool {
+  @supply is :substituted(substitute) and not substitute.survey.suits(@booked.needs)
+}
+
 // Returns what the service is now worth to a traveler who can use it. A better or longer one is
 // worth no more than was agreed, since the traveler didn't ask for it.
 pub fn Arrangement.value(self) -> Amount {

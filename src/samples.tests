@@ -108,3 +108,8 @@ pub fn dossier_with(changes: [Change]) -> Dossier {
     changes,
   }
 }
+
+pub fn van(is_step_free: Bool?, to: Name = "Hotel Mar") -> Alteration {
+  survey = Survey { facilities: Map.of_pairs([("step_free", is_step_free)]) }
+  :substitution(Substitute { worth: 100, places: ["Faro", to], survey })
+}
