@@ -28,6 +28,8 @@ pub data Terms {
 
 pub Terms is Json
 
+pub fn Terms.is_main(self, kind: Kind) -> Bool { @main_services.has(kind) }
+
 // Returns the most that all of a booking's increases may come to without a right to cancel.
 pub fn Terms.increase_limit(self, original_price: Amount) -> Amount {
   // Rounding the limit to a cent never changes which side of it a total is on.
