@@ -1,0 +1,78 @@
+// What the traveler may choose, and the money that each choice moves.
+import ./access { Name }
+import ./money { Amount, Percent, excess, share }
+import ./outcome { Outcome }
+
+pub data Settlement { cost: Amount, refund: Amount, still_to_pay: Amount }
+
+// Going ahead with the changes. Services that can't be used are left out, and aren't paid for.
+pub data Travel {
+  without: List<Name>,
+  price_reduction: Amount,
+  price_increase: Amount,
+  settlement: Settlement,
+}
+
+// The settlement's cost is the fee.
+pub data Cancellation { is_free: Bool, fee_percent: Percent, settlement: Settlement }
+
+// There's no way to travel if every service is lost.
+pub data Options { travel: Travel?, cancel: Cancellation }
+
+// The settlement leaves the traveler having paid its cost, and money only moves one way.
+pub spec fn adds_up(settlement: Settlement, paid: Amount) -> Bool {
+  paid - settlement.refund + settlement.still_to_pay == settlement.cost
+    and (settlement.refund == 0 or settlement.still_to_pay == 0)
+}
+
+fn settle(cost: Amount, paid: Amount) -> Settlement {
+  Settlement { cost, refund: excess(paid, cost), still_to_pay: excess(cost, paid) }
+}
+
+// `fee_percent` is none if the traveler has the right to cancel without a fee.
+pub fn Options.new(
+  outcomes: [Outcome],
+  original_price: Amount,
+  paid: Amount,
+  fee_percent: Percent?,
+) -> Options {
+  require outcomes.sum(outcome => outcome.price_reduction) <= original_price
+
+  claim result.cancel.is_free == (fee_percent is none)
+  claim if result.cancel.is_free {
+    result.cancel.settlement == Settlement { cost: 0, refund: paid, still_to_pay: 0 }
+  }
+
+  claim adds_up(result.cancel.settlement, paid)
+  claim (result.travel is not none) == outcomes.any(outcome => outcome.status is :usable)
+  claim if result.travel is some(travel) {
+    adds_up(travel.settlement, paid)
+      and travel.price_reduction == outcomes.sum(outcome => outcome.price_reduction)
+      and travel.price_increase == outcomes.sum(outcome => outcome.price_increase)
+      and travel.settlement.cost == original_price - travel.price_reduction + travel.price_increase
+  }
+
+  // Nobody has to travel because it's cheaper than staying at home.
+  claim if result.travel is some(travel) { result.cancel.settlement.cost <= travel.settlement.cost }
+
+  price_reduction: Amount = outcomes.sum(outcome => outcome.price_reduction)
+  price_increase: Amount = outcomes.sum(outcome => outcome.price_increase)
+  reduced_price: Amount = original_price - price_reduction
+  travel = Travel {
+    without: outcomes.filter(outcome => outcome.status is not :usable).map(lost => lost.service),
+    price_reduction,
+    price_increase,
+    settlement: settle(reduced_price + price_increase, paid),
+  }
+
+  // No fee is due on what's no longer supplied, or on increases that the traveler never accepted.
+  percent: Percent = fee_percent else 0
+  cancel = Cancellation {
+    is_free: fee_percent is none,
+    fee_percent: percent,
+    settlement: settle(share(reduced_price, percent), paid),
+  }
+
+  can_travel = outcomes.any(outcome => outcome.status is :usable)
+  Options { travel: if can_travel { travel } else { none }, cancel }
+}
