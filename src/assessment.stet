@@ -1,0 +1,121 @@
+// The library's entry point: `assess` takes a dossier, and says what the traveler is owed.
+import json { Json }
+import time
+import ./changes { total_increase }
+import ./dossier { Dossier }
+import ./holiday { Holiday, is_taken_away }
+import ./knock_on { relies_on }
+import ./money { Amount }
+import ./options { Options, adds_up }
+import ./outcome { Outcome }
+
+// Every increase that was notified counts here, even one on a service that was lost since.
+pub data Increases { total: Amount, limit: Amount, is_over_limit: Bool }
+
+pub data Assessment {
+  original_price: Amount,
+  services: List<Outcome>,  // In the booking's order.
+  increases: Increases,
+  options: Options,
+}
+
+pub Assessment is Json
+
+spec fn is_lost(assessment: Assessment, at: Int) -> Bool {
+  0 <= at < assessment.services.size and assessment.services[at].status is not :usable
+}
+
+// Fails with a `dossier.Mistake` if the dossier can't be judged.
+pub fn assess(dossier: Dossier) -> Assessment {
+  spec services = dossier.booking.services
+
+  // A service is lost if it's withdrawn, or its substitute isn't known to meet every need.
+  claim if succeeds {
+    every at in 0..services.size {
+      if is_taken_away(services[at], dossier.changes) { is_lost(result, at) }
+    }
+  }
+
+  // So is everything that depends on a lost service.
+  claim if succeeds {
+    every other in 0..services.size {
+      every at in 0..services.size {
+        if relies_on(services[at], services[other]) and is_lost(result, other) {
+          is_lost(result, at)
+        }
+      }
+    }
+  }
+
+  // Losing a service with a confirmed need allows free cancellation, whatever the terms say.
+  claim if succeeds {
+    every at in 0..services.size {
+      if is_lost(result, at) and services[at].needs.size > 0 { result.options.cancel.is_free }
+    }
+  }
+
+  // So do increases that together pass the contract's share of the original price.
+  claim if succeeds {
+    if dossier.changes.sum(change => change.increase()).units * 10_000
+        > services.sum(service => service.price).units
+          * dossier.terms.max_price_increase_percent.units {
+      result.options.cancel.is_free
+    }
+  }
+
+  // A free cancellation returns everything.
+  claim if succeeds and result.options.cancel.is_free {
+    result.options.cancel.settlement.refund == dossier.booking.paid
+      and result.options.cancel.settlement.still_to_pay == 0
+  }
+
+  // A lost service isn't paid for.
+  claim if succeeds {
+    every at in 0..services.size {
+      if is_lost(result, at) {
+        result.services[at].price_reduction == services[at].price
+          and result.services[at].price_increase == 0
+      }
+    }
+  }
+
+  // The money adds up, and canceling never costs more than traveling.
+  claim if succeeds {
+    adds_up(result.options.cancel.settlement, dossier.booking.paid)
+  }
+
+  claim if succeeds and result.options.travel is some(travel) {
+    adds_up(travel.settlement, dossier.booking.paid)
+      and result.options.cancel.settlement.cost <= travel.settlement.cost
+      and travel.settlement.cost
+        == services.sum(service => service.price)
+          - result.services.sum(outcome => outcome.price_reduction)
+          + result.services.sum(outcome => outcome.price_increase)
+  }
+
+  dossier.check()
+
+  booking = dossier.booking
+  terms = dossier.terms
+  current = Holiday(booking.services, dossier.changes)
+  outcomes = List.filled_by(
+    booking.services.size,
+    at => Outcome(current.arrangements[at], current.statuses[at], terms),
+  )
+
+  original_price = booking.original_price()
+  total = total_increase(dossier.changes)
+  limit = terms.increase_limit(original_price)
+  increases = Increases { total, limit, is_over_limit: total > limit }
+
+  is_free = increases.is_over_limit or outcomes.any(outcome => not outcome.grounds.is_empty())
+  days_left = time.days_between(dossier.assessed_on, booking.departure)
+  fee_percent = if is_free { none } else { some(terms.fee_percent(days_left)) }
+
+  Assessment {
+    original_price,
+    options: Options(outcomes, original_price, booking.paid, fee_percent),
+    services: outcomes,
+    increases,
+  }
+}
