@@ -8,12 +8,14 @@ import ./knock_on { relies_on }
 import ./money { Amount }
 import ./options { Options, adds_up }
 import ./outcome { Outcome }
+import ./ruling { Ruling }
 
 // Every increase that was notified counts here, even one on a service that was lost since.
 pub data Increases { total: Amount, limit: Amount, is_over_limit: Bool }
 
 pub data Assessment {
   original_price: Amount,
+  changes: List<Ruling>,    // In the dossier's order.
   services: List<Outcome>,  // In the booking's order.
   increases: Increases,
   options: Options,
@@ -108,12 +110,16 @@ pub fn assess(dossier: Dossier) -> Assessment {
   limit = terms.increase_limit(original_price)
   increases = Increases { total, limit, is_over_limit: total > limit }
 
+  rulings =
+    List.filled_by(dossier.changes.size, at => Ruling(dossier.changes, at, current, terms, limit))
+
   is_free = increases.is_over_limit or outcomes.any(outcome => not outcome.grounds.is_empty())
   days_left = time.days_between(dossier.assessed_on, booking.departure)
   fee_percent = if is_free { none } else { some(terms.fee_percent(days_left)) }
 
   Assessment {
     original_price,
+    changes: rulings,
     options: Options(outcomes, original_price, booking.paid, fee_percent),
     services: outcomes,
     increases,
