@@ -3,6 +3,7 @@ import server/scenarios { CommandResult, run_command }
 import ./assessment { Assessment }
 
 const example_bytes: [u8] = embed "../examples/algarve.json"
+const example_report: [u8] = embed "../examples/algarve.txt"
 
 fn example() -> Text { example_bytes.utf8() else panic("the example is UTF-8") }
 
@@ -16,12 +17,18 @@ fn refusal(exit_code: u8, message: Str) -> CommandResult {
 
 test "the example is assessed from a file or from standard input" with scenarios {
   with_tool(() => {
-    printed = run_command(each("trip.json", "-", ""), input: example())
+    printed = run_command(each("--json trip.json", "--json -", "--json"), input: example())
     assessment = json.decode_strict<Assessment>(printed.stdout)
     expect printed.exit_code == 0
     expect assessment.changes.map(ruling => ruling.severity) == [:minor, :minor, :access_lost]
     expect assessment.options.travel?.settlement.cost == 1895
     expect assessment.options.cancel.settlement.refund == 1500
+  })
+}
+
+test "the example's report" with scenarios {
+  with_tool(() => {
+    expect run_command("trip.json").stdout.bytes == example_report
   })
 }
 
@@ -44,5 +51,5 @@ test "a damaged dossier is answered or refused, and never causes a panic" (
   var input = copy example_bytes
   at = Int(position) % input.size
   if new_byte is some(byte) { input[at] = byte } else { input.truncate(at) }
-  _ = answer(input) catch _ { return }
+  _ = answer(input, as_json: false) catch _ { return }
 }

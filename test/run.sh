@@ -5,6 +5,9 @@ set -eu
 examples=$(dirname "$0")/../examples
 
 "$PROGRAM" "$examples/algarve.json" > out
+diff "$examples/algarve.txt" out
+
+"$PROGRAM" --json < "$examples/algarve.json" > out
 grep -q '"is_free": true' out
 
 code=0

@@ -1,0 +1,152 @@
+// Writes an assessment for a person to read.
+import printf
+import ./access { Measure, Need }
+import ./assessment { Assessment, Increases }
+import ./changes { Change }
+import ./dossier { Dossier }
+import ./holiday { Status }
+import ./money { Amount }
+import ./options { Cancellation, Settlement, Travel }
+import ./outcome { Ground, Outcome }
+import ./ruling { NeedCheck, Ruling, Severity }
+
+table severity_text(severity: Severity) -> Str {
+  :superseded  => "superseded"
+  :minor       => "minor"
+  :significant => "significant"
+  :access_lost => "a confirmed access need is lost"
+}
+
+table ground_text(ground: Ground) -> Str {
+  :access_need_lost  => "a confirmed access need is lost"
+  :main_service_lost => "a main service is lost"
+  :moved             => "a main service is in another place"
+  :downgraded        => "a main service is downgraded by more than the contract allows"
+  :shifted           => "a main service's times move by more than the contract allows"
+}
+
+fn money_text(amount: Amount) -> Text { amount.text().with_commas() }
+
+fn measure_text(measure: Measure) -> Text { measure.text().without_trailing_zeros() }
+
+fn need_text(need: Need) -> Text {
+  requirement = match need.must_be {
+    :at_least(low) => " of at least {measure_text(low)}"
+    :at_most(high) => " of at most {measure_text(high)}"
+    :provided => ""
+  }
+
+  "{need.traveler} needs {need.feature}{requirement} ({need.confirmed_in})"
+}
+
+fn check_text(checked: NeedCheck) -> Text {
+  verdict = match checked.fit {
+    :met => "met"
+    :not_met => "not met"
+    :unknown => "unknown, so not suitable"
+  }
+
+  measured = checked.measured.map(found => ", at {measure_text(found)}") else ""
+  "{need_text(checked.need)}: {verdict}{measured}"
+}
+
+fn change_lines(number: Int, change: Change, ruled: Ruling) -> List<Text> {
+  what = match change.what {
+    :substitution(_) => "substituted"
+    :withdrawal => "withdrawn"
+    :new_times(_) => "new times"
+    :price_increase(amount) => "price up {money_text(amount)}"
+  }
+
+  var lines: List<Text> = [
+    "  {number}. {change.notified} {change.service}, {what}: {severity_text(ruled.severity)}",
+  ]
+  for checked in ruled.need_checks { lines.push("     {check_text(checked)}") }
+  if not ruled.loses.is_empty() { lines.push("     Loses: {ruled.loses.join(", ")}") }
+  lines
+}
+
+fn status_text(status: Status) -> Text {
+  match status {
+    :usable => "usable"
+    :withdrawn => "withdrawn"
+    :unsuitable => "the substitute isn't known to be suitable"
+    :disconnected(other) => "no longer connects with {other}"
+    :cut_off(other) => "lost along with {other}"
+  }
+}
+
+fn service_lines(service: Outcome) -> List<Text> {
+  var line = "  {service.service}: {status_text(service.status)}"
+  if service.price_reduction > 0 { line += ", {money_text(service.price_reduction)} off" }
+  if service.price_increase > 0 { line += ", {money_text(service.price_increase)} more" }
+  [line] + service.lost_needs.map(need => "     Lost: {need_text(need)}")
+}
+
+fn increases_text(increases: Increases) -> Text {
+  side = if increases.is_over_limit { "over" } else { "within" }
+  "Price increases total {money_text(increases.total)}, {side} the limit of {money_text(increases.limit)}."
+}
+
+fn balance_text(settlement: Settlement) -> Text {
+  if settlement.refund > 0 { return "Refund: {money_text(settlement.refund)}." }
+  "Still to pay: {money_text(settlement.still_to_pay)}."
+}
+
+fn travel_lines(travel: Travel) -> List<Text> {
+  without = if travel.without.is_empty() { "" } else { " without: {travel.without.join(", ")}" }
+  [
+    "  Travel{without}",
+    "     Price reduction: {money_text(travel.price_reduction)}. "
+      + "Increases: {money_text(travel.price_increase)}. "
+      + "New price: {money_text(travel.settlement.cost)}.",
+    "     {balance_text(travel.settlement)}",
+  ]
+}
+
+fn cancel_lines(cancel: Cancellation, assessed: Assessment) -> List<Text> {
+  percent = cancel.fee_percent.text().without_trailing_zeros()
+  var lines: List<Text> = [
+    if cancel.is_free {
+      "  Cancel without a fee"
+    } else {
+      "  Cancel for a fee of {money_text(cancel.settlement.cost)} ({percent}%)"
+    },
+  ]
+
+  for service in assessed.services {
+    for ground in service.grounds {
+      lines.push("     Because {ground_text(ground)}: {service.service}")
+    }
+  }
+
+  if assessed.increases.is_over_limit {
+    lines.push("     Because the increases are over the limit")
+  }
+
+  lines + ["     {balance_text(cancel.settlement)}"]
+}
+
+// `assessed` has to be the assessment of `entered`.
+pub fn describe(entered: Dossier, assessed: Assessment) -> Text {
+  require assessed.changes.size == entered.changes.size
+
+  booking = entered.booking
+  var lines: List<Text> = [
+    "Booking {booking.reference}, departing {booking.departure}, assessed on {entered.assessed_on}",
+    "Original price: {money_text(assessed.original_price)}. Paid: {money_text(booking.paid)}. "
+      + "Amounts are in {booking.currency}.",
+    "",
+    if entered.changes.is_empty() { "No changes" } else { "Changes" },
+  ]
+  for at, change in entered.changes { lines += change_lines(at + 1, change, assessed.changes[at]) }
+
+  lines += ["", "Services"]
+  lines += assessed.services.flat_map(service_lines)
+  lines += ["", increases_text(assessed.increases), "", "Options"]
+  if assessed.options.travel is some(travel) { lines += travel_lines(travel) }
+  lines += cancel_lines(assessed.options.cancel, assessed)
+
+  // A name with a line break in it mustn't be able to pass for a line of the report.
+  lines.map(line => printf.replace_control_chars(line) + "\n").join("")
+}
