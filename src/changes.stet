@@ -21,6 +21,9 @@ pub Change is Json
 pub type Topic = supply | times | price
 
 pub fn Change.topic(self) -> Topic {
+  // Only another substitute or a withdrawal can replace a notice about what's supplied.
+  claim (result == :supply) == (@what is :substitution(_) | :withdrawal)
+
   match @what {
     :substitution(_) | :withdrawal => :supply
     :new_times(_) => :times
@@ -33,6 +36,8 @@ pub fn Change.is_about(self, service: Str, topic: Topic) -> Bool {
 }
 
 pub fn Change.increase(self) -> Amount {
+  claim @what == :price_increase(result) or (result == 0 and @what is not :price_increase(_))
+
   if @what is :price_increase(amount) { amount } else { 0 }
 }
 
@@ -41,7 +46,8 @@ pub spec fn is_last_word(changes: [Change], at: Int) -> Bool {
   require 0 <= at < changes.size
 
   every other in 0..changes.size {
-    if changes[other].is_about(changes[at].service, changes[at].topic()) {
+    if changes[other].service == changes[at].service
+        and changes[other].topic() == changes[at].topic() {
       (changes[other].notified.day_number(), other) <= (changes[at].notified.day_number(), at)
     }
   }

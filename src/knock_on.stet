@@ -3,6 +3,8 @@
 import ./booking { Service }
 
 pub fn relies_on(service: Service, other: Service) -> Bool {
+  claim result == service.depends_on.map(dependency => dependency.service).has(other.id)
+
   service.depends_on.any(dependency => dependency.service == other.id)
 }
 
@@ -61,6 +63,7 @@ pub fn follow(dependents: [List<Size>], has_failed: [Bool]) -> List<Bool> {
   }
 
   while pending.pop() is some(at) {
+    // Each loss has been passed on, or is waiting to be. So when none are waiting, all have been.
     invariant every lost in 0..is_lost.size {
       if is_lost[lost] { pending.has(lost) or has_spread(dependents, is_lost, lost) }
     }
