@@ -71,14 +71,14 @@ fn losses(current: Holiday, changed_at: Size, topic: Topic) -> List<read Arrange
   changed = arrangements[changed_at]
   id = changed.booked.id
 
-  var has_failed = List.filled(arrangements.size, false)
-  has_failed[changed_at] = (topic == :supply
-      and (changed.supply is :withdrawn or changed.is_unsuitable()))
-    or changed.booked.depends_on.any(dependency => {
-      other = arrangements[position_of(dependency.service, arrangements)]
-      is_to_blame(id, topic, dependency, changed, other)
-    })
+  is_taken_away = topic == :supply and (changed.supply is :withdrawn or changed.is_unsuitable())
+  is_disconnected = changed.booked.depends_on.any(dependency => {
+    other = arrangements[position_of(dependency.service, arrangements)]
+    is_to_blame(id, topic, dependency, changed, other)
+  })
 
+  var has_failed = List.filled(arrangements.size, false)
+  has_failed[changed_at] = is_taken_away or is_disconnected
   for at in current.dependents[changed_at] {
     has_failed[at] = arrangements[at].booked.depends_on.any(
       dependency => dependency.service == id
