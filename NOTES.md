@@ -23,3 +23,31 @@ SPEC.md is a brief, so these were decided here. The owner may want another answe
 5. I never pay for a service that I can't use, nor extra for a substitute that I didn't ask for.
 6. The money adds up: what I've paid, less my refund, plus what's left to pay, is what my option
    costs. Canceling never costs more than traveling.
+
+## Other rules
+- Of a service's substitutions and withdrawals, the one with the latest date stands, and so do its
+  latest new times. On one date, the one that's listed later stands. Increases all add up.
+- A substitute keeps the service's current times, and inherits no measurements. Enter a room that
+  has itself been altered as a substitution.
+- New times don't bring back a withdrawn service, and are shown as superseded.
+- A shift is the larger move of the start or the end from the booked times, earlier or later.
+- A service has moved if a place that was booked isn't among its substitute's places.
+- Ids, places and features are compared exactly as they're spelled. A misspelling in a substitute
+  reads as another place, or an unknown measurement.
+- Exactly reaching a limit in the terms gives no right to cancel. Passing it does.
+- Reductions neither offset increases nor lower their limit. An increase on a lost service counts
+  toward the limit, though it isn't charged.
+- A better substitute or a longer stay costs nothing more.
+- A shortened stay or excursion is reduced in proportion to the time lost. A journey isn't, and a
+  late arrival doesn't shorten a stay unless the stay is given new times.
+- The fee is a share of the original price less the reductions, without the increases. If it's more
+  than was paid, the rest is owed.
+- The narrowest late fee that covers the day applies, and of two that are as narrow, the cheaper.
+- Fractions of a cent are rounded in the traveler's favor.
+- Traveling isn't offered if every service is lost.
+- If both ends of a broken connection have changed, both changes are blamed, unless one is harmless
+  alone and the other isn't.
+- Services may depend on each other in a circle.
+- A dossier is refused if it repeats an id, names a service that isn't booked, has a service that
+  depends on itself or a connection that didn't work as booked, has a change that's dated after the
+  assessment, or has prices and increases that add up to more than 92,233,720,368,547,758.07.
