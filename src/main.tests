@@ -4,6 +4,7 @@ import ./assessment { Assessment }
 
 const example_bytes: [u8] = embed "../examples/algarve.json"
 const example_report: [u8] = embed "../examples/algarve.txt"
+const example_assessment: [u8] = embed "../examples/algarve.assessment.json"
 
 fn example() -> Text { example_bytes.utf8() else panic("the example is UTF-8") }
 
@@ -30,6 +31,18 @@ test "the example's report" with scenarios {
   with_tool(() => {
     expect run_command("trip.json").stdout.bytes == example_report
   })
+}
+
+// Reading the JSON back, as the first test does, wouldn't notice a field or a case being renamed.
+test "the example's JSON" with scenarios {
+  with_tool(() => {
+    expect run_command("--json trip.json").stdout.bytes == example_assessment
+  })
+}
+
+test "a measurement or an increase is refused if it would have to be rounded" {
+  (exact, finer) = each((`mm": 900`, `mm": 849.999`), (`increase": 45`, `increase": 45.004`))
+  expect answer(example().replace(exact, finer), as_json: false) fails json.Error { .. }
 }
 
 test "a dossier that can't be judged is refused, with the reason" with scenarios {

@@ -1,5 +1,6 @@
 import ./assessment { assess }
-import ./samples { change, dossier_with, room }
+import ./changes { Substitute }
+import ./samples { change, dossier_with, hours, room, van }
 
 fn lines_for(entered: Dossier) -> List<Text> {
   describe(entered, assess(entered)).lines().map(line => Text(line.trim()))
@@ -16,6 +17,91 @@ test "an unknown measurement is named, with all that it loses" {
       "Because a confirmed access need is lost: hotel",
     )
   )
+}
+
+test "a door is only said to meet a need if it's wide enough" {
+  (width, verdict) = each(
+    (Measure(780), "not met, at 780"),
+    (Measure(849.99), "not met, at 849.99"),
+    (Measure(850), "met, at 850"),
+  )
+  expect lines_for(dossier_with([change("hotel", room(width))]))
+    .has("Maya needs door_width_mm of at least 850 (letter of 4 January): {verdict}")
+}
+
+test "a facility is only said to be met if it's known to be provided" {
+  (is_step_free, verdict) =
+    each((some(true), "met"), (some(false), "not met"), (none, "unknown, so not suitable"))
+  expect lines_for(dossier_with([change("transfer", van(is_step_free))]))
+    .has("Maya needs step_free (letter of 4 January): {verdict}")
+}
+
+test "significant changes are reported with each of their grounds" {
+  entered = dossier_with([
+    change("flight", :withdrawal, "2027-02-01"),
+    change("flight", :substitution(Substitute { worth: 450, places: ["Luton", "Faro"] })),
+    change("flight", :new_times(hours(-8, -5))),
+    change("boat", :withdrawal),
+    change("hotel", :price_increase(1200)),
+  ])
+  expect describe(entered, assess(entered)) == """
+    Booking AH-1, departing 2027-06-12, assessed on 2027-05-01
+    Original price: 2,000.00. Paid: 1,500.00. Amounts are in GBP.
+
+    Changes
+      1. 2027-02-01 flight, withdrawn: superseded
+      2. 2027-03-01 flight, substituted: significant
+      3. 2027-03-01 flight, new times: significant
+      4. 2027-03-01 boat, withdrawn: minor
+         Loses: boat, dinner
+      5. 2027-03-01 hotel, price up 1,200.00: significant
+
+    Services
+      flight: usable, 150.00 off
+      transfer: usable
+      hotel: usable, 1,200.00 more
+      boat: withdrawn, 150.00 off
+      dinner: lost along with boat, 50.00 off
+
+    Price increases total 1,200.00, over the limit of 160.00.
+
+    Options
+      Travel without: boat, dinner
+         Price reduction: 350.00. Increases: 1,200.00. New price: 2,850.00.
+         Still to pay: 1,350.00.
+      Cancel without a fee
+         Because a main service is in another place: flight
+         Because a main service is downgraded by more than the contract allows: flight
+         Because a main service's times move by more than the contract allows: flight
+         Because the increases are over the limit
+         Refund: 1,500.00.
+
+    """
+}
+
+test "when every service is lost, the only option is to cancel" {
+  lines = lines_for(dossier_with([change("flight", :withdrawal), change("hotel", :withdrawal)]))
+  expect lines.last_items(7) == [
+    "Options",
+    "Cancel without a fee",
+    "Because a main service is lost: flight",
+    "Because a confirmed access need is lost: transfer",
+    "Because a confirmed access need is lost: hotel",
+    "Because a main service is lost: hotel",
+    "Refund: 1,500.00.",
+  ]
+}
+
+test "a refund or a balance of one cent is shown, for traveling and for a fee" {
+  var entered = dossier_with([])
+  entered.booking.paid = 2000.01
+  lines = lines_for(entered)
+  expect lines[3] == "No changes"
+  expect lines.last_items(5).first_items(3)
+    == ["Travel", "Price reduction: 0.00. Increases: 0.00. New price: 2,000.00.", "Refund: 0.01."]
+
+  entered.booking.paid = 999.99
+  expect lines_for(entered).last() == "Still to pay: 0.01."
 }
 
 test "a fee is shown with its rate and its refund" {
