@@ -1,13 +1,40 @@
 // A service as it stands after its supplier's changes.
 import ./booking { Period, Service, Slot }
-import ./changes { Change, Substitute, find_last_word, is_last_word }
+import ./changes { Change, Substitute, find_last_word, is_last_word, last_word }
 import ./money { Amount }
 
 pub type Supply = as_booked | substituted(Substitute) | withdrawn
 
 pub data Arrangement { booked: Service, supply: Supply, period: Period, increase: Amount }
 
+pub spec fn supply_now(service: Service, changes: [Change]) -> Supply {
+  match last_word(changes, service.id, :supply) {
+    some(:substitution(substitute)) => :substituted(substitute)
+    some(:withdrawal) => :withdrawn
+    else => :as_booked
+  }
+}
+
+pub spec fn period_now(service: Service, changes: [Change]) -> Period {
+  latest = last_word(changes, service.id, :times)
+  if latest is some(:new_times(period)) { period } else { service.period }
+}
+
+// The service's own increases, added together, in cents.
+pub spec fn increase_on(service: Service, changes: [Change]) -> Int {
+  changes.sum(change => if change.service == service.id { change.increase().units } else { 0 })
+}
+
+// The arrangement is this service, as these changes leave it.
+pub spec fn is_current(arrangement: Arrangement, service: Service, changes: [Change]) -> Bool {
+  identical(arrangement.booked, service)
+    and identical(arrangement.supply, supply_now(service, changes))
+    and arrangement.period == period_now(service, changes)
+    and arrangement.increase.units == increase_on(service, changes)
+}
+
 fn supply_of(service: Service, changes: [Change]) -> Supply {
+  claim identical(result, supply_now(service, changes))
   claim every at in 0..changes.size {
     if changes[at].service == service.id and is_last_word(changes, at) {
       match changes[at].what {
@@ -23,12 +50,16 @@ fn supply_of(service: Service, changes: [Change]) -> Supply {
 }
 
 fn period_of(service: Service, changes: [Change]) -> Period {
+  claim result == period_now(service, changes)
+
   at = find_last_word(changes, service.id, :times) else return service.period
   :new_times(period) = changes[at].what else panic("only new times are about times")
   period
 }
 
 pub fn Arrangement.new(booked: Service, changes: [Change]) -> Arrangement {
+  claim is_current(result, booked, changes)
+
   Arrangement {
     booked,
     supply: supply_of(booked, changes),

@@ -44,3 +44,12 @@ test "a shorter stay loses value in proportion, but a shorter flight doesn't" {
   expect arranged("hotel", [change("hotel", :new_times(hours(0, 200)))]).value() == 1100
   expect arranged("flight", [change("flight", :new_times(hours(8, 9)))]).value() == 600
 }
+
+test "of a service's new times, the latest stand, and another service's don't count" {
+  changes = [
+    change("boat", :new_times(hours(60, 66)), "2027-01-01"),
+    change("boat", :new_times(hours(59, 65)), "2026-12-31"),
+    change("dinner", :new_times(hours(70, 72)), "2027-02-01"),
+  ]
+  expect arranged("boat", changes).period == hours(60, 66)
+}

@@ -23,6 +23,7 @@ pub type Topic = supply | times | price
 pub fn Change.topic(self) -> Topic {
   // Only another substitute or a withdrawal can replace a notice about what's supplied.
   claim (result == :supply) == (@what is :substitution(_) | :withdrawal)
+  claim (result == :times) == (@what is :new_times(_))
 
   match @what {
     :substitution(_) | :withdrawal => :supply
@@ -53,11 +54,26 @@ pub spec fn is_last_word(changes: [Change], at: Int) -> Bool {
   }
 }
 
+// What the latest notice about a service's supply or its times says, if there's been one.
+pub spec fn last_word(changes: [Change], service: Str, topic: Topic) -> Alteration? {
+  at = try range_list(0, changes.size).first_where(
+    each => changes[each].service == service
+      and changes[each].topic() == topic
+      and is_last_word(changes, each)
+  )
+  changes[at].what
+}
+
 // Returns the position of the latest notice about a service's supply or its times.
 pub fn find_last_word(changes: [Change], service: Str, topic: Topic) -> Size? {
   claim (result is none) == not changes.any(change => change.is_about(service, topic))
   claim if result is some(at) {
     at < changes.size and changes[at].is_about(service, topic) and is_last_word(changes, at)
+  }
+
+  claim match result {
+    some(at) => identical(last_word(changes, service, topic), some(changes[at].what))
+    none => last_word(changes, service, topic) is none
   }
 
   var latest: Size? = none
@@ -70,6 +86,7 @@ pub fn find_last_word(changes: [Change], service: Str, topic: Topic) -> Size? {
     latest = at
   }
 
+  prove if latest is some(at) { range_list(0, changes.size)[at] == at }
   latest
 }
 

@@ -1,6 +1,6 @@
 // The whole holiday as it now stands, and which of its services the travelers can still use.
 import ./access { Name, is_known_to_meet }
-import ./arrangement { Arrangement }
+import ./arrangement { Arrangement, is_current }
 import ./booking { Dependency, Service }
 import ./changes { Change, is_last_word }
 import ./knock_on { follow, list_dependents, relies_on }
@@ -73,6 +73,7 @@ fn lost_dependency(service: Service, arrangements: [Arrangement], is_lost: [Bool
 pub fn Holiday.new(services: [Service], changes: [Change]) -> Holiday {
   claim result.arrangements.size == services.size and result.statuses.size == services.size
   claim every at in 0..services.size { identical(result.arrangements[at].booked, services[at]) }
+  claim every at in 0..services.size { is_current(result.arrangements[at], services[at], changes) }
   claim every at in 0..services.size {
     if is_taken_away(services[at], changes) { result.statuses[at] is not :usable }
   }
