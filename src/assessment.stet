@@ -1,13 +1,15 @@
 // The library's entry point: `assess` takes a dossier, and says what the traveler is owed.
 import json { Json }
 import time
+import ./arrangement { period_now, supply_now }
+import ./booking { Service }
 import ./changes { total_increase }
 import ./dossier { Dossier }
 import ./holiday { Holiday, is_taken_away }
 import ./knock_on { relies_on }
 import ./money { Amount }
 import ./options { Options, adds_up }
-import ./outcome { Outcome }
+import ./outcome { Ground, Outcome, loss_gives, supply_gives, times_give }
 import ./ruling { Ruling }
 
 // Every increase that was notified counts here, even one on a service that was lost since.
@@ -25,6 +27,14 @@ pub Assessment is Json
 
 spec fn is_lost(assessment: Assessment, at: Int) -> Bool {
   0 <= at < assessment.services.size and assessment.services[at].status is not :usable
+}
+
+// The service, as the standing notices leave it, gives this ground for canceling without a fee.
+spec fn gives(ground: Ground, service: Service, is_usable: Bool, dossier: Dossier) -> Bool {
+  if not is_usable { return loss_gives(ground, service, dossier.terms) }
+
+  supply_gives(ground, service, supply_now(service, dossier.changes), dossier.terms)
+    or times_give(ground, service, period_now(service, dossier.changes), dossier.terms)
 }
 
 // Fails with a `dossier.Mistake` if the dossier can't be judged.
@@ -63,6 +73,29 @@ pub fn assess(dossier: Dossier) -> Assessment {
           * dossier.terms.max_price_increase_percent.units {
       result.options.cancel.is_free
     }
+  }
+
+  // A service's grounds for canceling are all that it gives, and no others.
+  claim if succeeds {
+    result.services.size == services.size and every at in 0..services.size {
+      every ground: Ground {
+        result.services[at].grounds.has(ground)
+          == gives(ground, services[at], not is_lost(result, at), dossier)
+      }
+    }
+  }
+
+  // Canceling is free if there's a ground or the increases pass the limit, and never otherwise.
+  claim if succeeds {
+    result.increases.is_over_limit
+      == (dossier.changes.sum(change => change.increase()).units * 10_000
+        > services.sum(service => service.price).units
+          * dossier.terms.max_price_increase_percent.units)
+  }
+
+  claim if succeeds {
+    result.options.cancel.is_free
+      == (result.increases.is_over_limit or result.services.any(each => each.grounds.size > 0))
   }
 
   // A free cancellation returns everything.

@@ -1,6 +1,7 @@
 // What the changes come to for one service: the needs lost, the rights gained and the money.
 import ./access { Name, Need }
-import ./arrangement { Arrangement }
+import ./arrangement { Arrangement, Supply }
+import ./booking { Period, Service }
 import ./holiday { Status }
 import ./money { Amount, excess, share }
 import ./terms { Terms }
@@ -17,8 +18,42 @@ pub data Outcome {
   price_increase: Amount,  // As far as it's charged.
 }
 
+pub spec fn loss_gives(ground: Ground, booked: Service, terms: Terms) -> Bool {
+  match ground {
+    :access_need_lost => booked.needs.size > 0
+    :main_service_lost => terms.main_services.has(booked.kind)
+    :moved | :downgraded | :shifted => false
+  }
+}
+
+// A main service's substitute leaves out a booked place, or falls short of the price by more than
+// the terms' share of it. Nothing is rounded here.
+pub spec fn supply_gives(ground: Ground, booked: Service, supply: Supply, terms: Terms) -> Bool {
+  terms.main_services.has(booked.kind) and supply is :substituted(substitute) and match ground {
+    :moved => not every place in booked.places { substitute.places.has(place) }
+    :downgraded => (booked.price.units - substitute.worth.units) * 10_000
+      > booked.price.units * terms.max_downgrade_percent.units
+    :access_need_lost | :main_service_lost | :shifted => false
+  }
+}
+
+spec fn is_within(minutes: Int, moment: Moment, booked: Moment) -> Bool {
+  -minutes * 60_000_000 <= moment.micros() - booked.micros() <= minutes * 60_000_000
+}
+
+// A main service starts or ends farther from its booked time than the terms allow.
+pub spec fn times_give(ground: Ground, booked: Service, period: Period, terms: Terms) -> Bool {
+  is_near = is_within(terms.max_shift_minutes, period.starts, booked.period.starts)
+    and is_within(terms.max_shift_minutes, period.ends, booked.period.ends)
+  ground is :shifted and terms.main_services.has(booked.kind) and not is_near
+}
+
 // Returns the grounds that losing this service would give.
 pub fn grounds_if_lost(arrangement: Arrangement, terms: Terms) -> List<Ground> {
+  claim every ground: Ground {
+    result.has(ground) == loss_gives(ground, arrangement.booked, terms)
+  }
+
   var grounds = List<Ground>()
   if not arrangement.booked.needs.is_empty() { grounds.push(:access_need_lost) }
   if terms.is_main(arrangement.booked.kind) { grounds.push(:main_service_lost) }
@@ -27,6 +62,10 @@ pub fn grounds_if_lost(arrangement: Arrangement, terms: Terms) -> List<Ground> {
 
 // Returns the grounds that a substitute gives, even if it suits.
 pub fn substitute_grounds(arrangement: Arrangement, terms: Terms) -> List<Ground> {
+  claim every ground: Ground {
+    result.has(ground) == supply_gives(ground, arrangement.booked, arrangement.supply, terms)
+  }
+
   booked = arrangement.booked
   :substituted(substitute) = arrangement.supply else return []
   if not terms.is_main(booked.kind) { return [] }
@@ -42,6 +81,10 @@ pub fn substitute_grounds(arrangement: Arrangement, terms: Terms) -> List<Ground
 
 // Returns the grounds that new times give, even if every connection still works.
 pub fn timing_grounds(arrangement: Arrangement, terms: Terms) -> List<Ground> {
+  claim every ground: Ground {
+    result.has(ground) == times_give(ground, arrangement.booked, arrangement.period, terms)
+  }
+
   shift = arrangement.period.shift_from(arrangement.booked.period)
   is_too_far = shift > 1m * terms.max_shift_minutes
   if is_too_far and terms.is_main(arrangement.booked.kind) { [:shifted] } else { [] }
@@ -65,6 +108,16 @@ pub fn Outcome.new(arrangement: Arrangement, status: Status, terms: Terms) -> Ou
 
   claim result.grounds.has(:access_need_lost)
     == (status is not :usable and arrangement.booked.needs.size > 0)
+
+  claim every ground: Ground {
+    result.grounds.has(ground)
+      == if status is :usable {
+        supply_gives(ground, arrangement.booked, arrangement.supply, terms)
+          or times_give(ground, arrangement.booked, arrangement.period, terms)
+      } else {
+        loss_gives(ground, arrangement.booked, terms)
+      }
+  }
 
   booked = arrangement.booked
   if status is :usable {

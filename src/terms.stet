@@ -28,7 +28,11 @@ pub data Terms {
 
 pub Terms is Json
 
-pub fn Terms.is_main(self, kind: Kind) -> Bool { @main_services.has(kind) }
+pub fn Terms.is_main(self, kind: Kind) -> Bool {
+  claim result == any listed in @main_services { listed == kind }
+
+  @main_services.has(kind)
+}
 
 // Returns the most that all of a booking's increases may come to without a right to cancel.
 pub fn Terms.increase_limit(self, original_price: Amount) -> Amount {
