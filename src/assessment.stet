@@ -4,7 +4,7 @@ import time
 import ./arrangement { period_now, supply_now }
 import ./booking { Service }
 import ./changes { total_increase }
-import ./dossier { Dossier }
+import ./dossier { Dossier, has_no_mistake }
 import ./holiday { Holiday, is_taken_away }
 import ./knock_on { relies_on }
 import ./money { Amount }
@@ -40,6 +40,9 @@ spec fn gives(ground: Ground, service: Service, is_usable: Bool, dossier: Dossie
 // Fails with a `dossier.Mistake` if the dossier can't be judged.
 pub fn assess(dossier: Dossier) -> Assessment {
   spec services = dossier.booking.services
+
+  // A dossier is only refused for a mistake in it, and is never judged despite one.
+  claim succeeds == has_no_mistake(dossier)
 
   // A service is lost if it's withdrawn, or its substitute isn't known to meet every need.
   claim if succeeds {

@@ -53,7 +53,37 @@ pub fn Period.shift_from(self, booked: Period) -> Duration {
 
 pub fn Service.slot(self) -> Slot { Slot { places: @places, period: @period } }
 
+spec fn leaves_gap(minutes: Int, earlier: Moment, later: Moment) -> Bool {
+  earlier.micros() + minutes * 60_000_000 <= later.micros()
+}
+
+pub spec fn meets_in_time(dependency: Dependency, own: Period, other: Period) -> Bool {
+  gap = dependency.gap_minutes
+  match dependency.timing {
+    :after => leaves_gap(gap, other.ends, own.starts)
+    :before => leaves_gap(gap, own.ends, other.starts)
+    :during => leaves_gap(gap, other.starts, own.starts) and leaves_gap(gap, own.ends, other.ends)
+    :any_time => true
+  }
+}
+
+pub spec fn meets_in_place(dependency: Dependency, own: [Name], other: [Name]) -> Bool {
+  not dependency.same_place or any place in own { other.has(place) }
+}
+
+pub spec fn has_unique_ids(services: [Service]) -> Bool {
+  every at in 0..services.size {
+    every earlier in 0..at { services[earlier].id != services[at].id }
+  }
+}
+
+pub spec fn is_booked(id: Str, services: [Service]) -> Bool {
+  any service in services { service.id == id }
+}
+
 pub fn Dependency.is_on_time(self, own: Period, other: Period) -> Bool {
+  claim result == meets_in_time(self, own, other)
+
   gap = 1m * @gap_minutes
   match @timing {
     :after => own.starts - other.ends >= gap
@@ -64,6 +94,8 @@ pub fn Dependency.is_on_time(self, own: Period, other: Period) -> Bool {
 }
 
 pub fn Dependency.is_in_place(self, own: [Name], other: [Name]) -> Bool {
+  claim result == meets_in_place(self, own, other)
+
   not @same_place or own.any(place => other.has(place))
 }
 

@@ -1,7 +1,7 @@
 // All that a holiday specialist enters, and the mistakes in it that would give a wrong answer.
 import json { Json }
 import time
-import ./booking { Booking, Service }
+import ./booking { Booking, Service, has_unique_ids, is_booked, meets_in_place, meets_in_time }
 import ./changes { Change }
 import ./money { Money }
 import ./terms { Terms }
@@ -40,8 +40,35 @@ pub Mistake is Shown {
   }
 }
 
+// Each of the service's dependencies is on another booked service, and worked as it was booked.
+pub spec fn was_connected(service: Service, services: [Service]) -> Bool {
+  every dependency in service.depends_on {
+    dependency.service != service.id and any other in services {
+      other.id == dependency.service
+        and meets_in_time(dependency, service.period, other.period)
+        and meets_in_place(dependency, service.places, other.places)
+    }
+  }
+}
+
+spec fn can_be_added_up(dossier: Dossier) -> Bool {
+  prices = dossier.booking.services.sum(service => service.price.units)
+  prices + dossier.changes.sum(change => change.increase().units) <= Int.max_value()
+}
+
+pub spec fn has_no_mistake(dossier: Dossier) -> Bool {
+  services = dossier.booking.services
+  has_unique_ids(services)
+    and services.all(service => was_connected(service, services))
+    and dossier.changes.all(change => is_booked(change.service, services))
+    and dossier.changes.all(change => change.notified <= dossier.assessed_on)
+    and can_be_added_up(dossier)
+}
+
 // A connection that never worked would be blamed on a supplier.
 fn check_dependencies(booking: Booking, service: Service) {
+  claim if has_unique_ids(booking.services) { succeeds == was_connected(service, booking.services) }
+
   for dependency in service.depends_on {
     if dependency.service == service.id { fail Mistake.depends_on_itself(service.id) }
     other = booking.service(dependency.service)
@@ -54,18 +81,30 @@ fn check_dependencies(booking: Booking, service: Service) {
 
 // Every total in an assessment is at most this one, so none of them can overflow.
 fn Dossier.check_total(self) {
+  claim succeeds == can_be_added_up(self)
+
   amounts =
     @booking.services.map(service => service.price) + @changes.map(change => change.increase())
   var total: Money = 0
-  for amount in amounts {
+  prove amounts.sum(amount => amount.units)
+    == @booking.services.sum(service => service.price.units)
+      + @changes.sum(change => change.increase().units)
+  for at, amount in amounts {
+    invariant total.units == amounts[..at].sum(each => each.units)
+
     total = total.checked_add(amount) else fail Mistake.too_much_money
   }
 }
 
 // Fails with the first mistake.
 pub fn Dossier.check(self) {
+  claim succeeds == has_no_mistake(self)
+
   var ids = Set<Text>()
-  for service in @booking.services {
+  for at, service in @booking.services {
+    invariant every id: Text { ids.has(id) == is_booked(id, @booking.services[..at]) }
+    invariant has_unique_ids(@booking.services[..at])
+
     if ids.has(service.id) { fail Mistake.repeated_id(service.id) }
     ids.add(service.id)
   }
