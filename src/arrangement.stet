@@ -1,5 +1,5 @@
 // A service as it stands after its supplier's changes.
-import ./booking { Period, Service, Slot }
+import ./booking { Period, Places, Service, Slot }
 import ./changes { Change, Substitute, find_last_word, is_last_word, last_word }
 import ./money { Amount }
 
@@ -13,6 +13,11 @@ pub spec fn supply_now(service: Service, changes: [Change]) -> Supply {
     some(:withdrawal) => :withdrawn
     else => :as_booked
   }
+}
+
+pub spec fn places_now(service: Service, changes: [Change]) -> Places {
+  supply = supply_now(service, changes)
+  if supply is :substituted(substitute) { substitute.places } else { service.places }
 }
 
 pub spec fn period_now(service: Service, changes: [Change]) -> Period {

@@ -5,7 +5,7 @@ import ./arrangement { period_now, supply_now }
 import ./booking { Service }
 import ./changes { total_increase }
 import ./dossier { Dossier, has_no_mistake }
-import ./holiday { Holiday, is_taken_away }
+import ./holiday { Holiday, has_true_reason, is_taken_away, is_undisturbed, misses }
 import ./knock_on { relies_on }
 import ./money { Amount }
 import ./options { Options, adds_up }
@@ -51,6 +51,15 @@ pub fn assess(dossier: Dossier) -> Assessment {
     }
   }
 
+  // So is one that misses a connection.
+  claim if succeeds {
+    every other in 0..services.size {
+      every at in 0..services.size {
+        if misses(services[at], services[other], dossier.changes) { is_lost(result, at) }
+      }
+    }
+  }
+
   // So is everything that depends on a lost service.
   claim if succeeds {
     every other in 0..services.size {
@@ -59,6 +68,25 @@ pub fn assess(dossier: Dossier) -> Assessment {
           is_lost(result, at)
         }
       }
+    }
+  }
+
+  // Nothing else is lost.
+  claim if succeeds {
+    every group: List<Bool> {
+      if is_undisturbed(group, services, dossier.changes) {
+        every at in 0..services.size {
+          if group[at] { not is_lost(result, at) }
+        }
+      }
+    }
+  }
+
+  // Each outcome names its own service, and gives a true reason if it's lost.
+  claim if succeeds {
+    result.services.size == services.size and every at in 0..services.size {
+      result.services[at].service == services[at].id
+        and has_true_reason(result.services.map(each => each.status), at, services, dossier.changes)
     }
   }
 

@@ -89,9 +89,7 @@ fn Dossier.check_total(self) {
   prove amounts.sum(amount => amount.units)
     == @booking.services.sum(service => service.price.units)
       + @changes.sum(change => change.increase().units)
-  for at, amount in amounts {
-    invariant total.units == amounts[..at].sum(each => each.units)
-
+  for amount in amounts {
     total = total.checked_add(amount) else fail Mistake.too_much_money
   }
 }

@@ -1,9 +1,9 @@
 // The whole holiday as it now stands, and which of its services the travelers can still use.
 import ./access { Name, is_known_to_meet }
-import ./arrangement { Arrangement, is_current }
-import ./booking { Dependency, Service }
+import ./arrangement { Arrangement, is_current, period_now, places_now, supply_now }
+import ./booking { Dependency, Service, has_unique_ids, meets_in_place, meets_in_time }
 import ./changes { Change, is_last_word }
-import ./knock_on { follow, list_dependents, relies_on }
+import ./knock_on { follow, is_out_of_reach, list_dependents, relies_on }
 
 pub type Status =
   | usable
@@ -37,7 +37,58 @@ pub spec fn is_taken_away(service: Service, changes: [Change]) -> Bool {
   }
 }
 
+// The service depends on `other`, and their times or places no longer meet.
+pub spec fn misses(service: Service, other: Service, changes: [Change]) -> Bool {
+  any dependency in service.depends_on {
+    dependency.service == other.id
+      and not (meets_in_time(dependency, period_now(service, changes), period_now(other, changes))
+        and meets_in_place(dependency, places_now(service, changes), places_now(other, changes)))
+  }
+}
+
+// No member of the group is taken away, misses a connection, or depends on a service outside it.
+// Speaking of a group covers services that depend on each other in a circle.
+pub spec fn is_undisturbed(group: [Bool], services: [Service], changes: [Change]) -> Bool {
+  group.size == services.size and every at in 0..services.size {
+    if group[at] {
+      not is_taken_away(services[at], changes) and every other in 0..services.size {
+        if relies_on(services[at], services[other]) {
+          group[other] and not misses(services[at], services[other], changes)
+        }
+      }
+    }
+  }
+}
+
+// The reason that's given for losing the service at `at` is true.
+pub spec fn has_true_reason(
+  statuses: [Status],
+  at: Int,
+  services: [Service],
+  changes: [Change],
+) -> Bool {
+  require 0 <= at < services.size and statuses.size == services.size
+
+  service = services[at]
+  match statuses[at] {
+    :usable => true
+    :withdrawn => supply_now(service, changes) is :withdrawn
+    :unsuitable =>
+      supply_now(service, changes) is :substituted(_) and is_taken_away(service, changes)
+    :disconnected(id) => any other in services {
+      other.id == id and misses(service, other, changes)
+    }
+    :cut_off(id) => any other in 0..services.size {
+      services[other].id == id
+        and relies_on(service, services[other])
+        and statuses[other] is not :usable
+    }
+  }
+}
+
 pub fn position_of(id: Str, arrangements: [Arrangement]) -> Size {
+  claim result < arrangements.size and arrangements[result].booked.id == id
+
   arrangements.find_where(arrangement => arrangement.booked.id == id)
     else panic("a checked dossier names only booked services")
 }
@@ -49,8 +100,29 @@ pub fn is_broken(dependency: Dependency, own: Arrangement, other: Arrangement) -
     and not dependency.connects(own.slot(), other.slot())
 }
 
+// One of `own`'s connections with `other` is broken.
+spec fn has_parted(own: Arrangement, other: Arrangement) -> Bool {
+  any dependency in own.booked.depends_on {
+    dependency.service == other.booked.id and is_broken(dependency, own, other)
+  }
+}
+
 // Returns a service's status, supposing that nothing that it depends on is lost.
 fn own_status(own: Arrangement, arrangements: [Arrangement]) -> Status {
+  claim match result {
+    :usable => own.supply is not :withdrawn and not own.is_unsuitable()
+    :withdrawn => own.supply is :withdrawn
+    :unsuitable => own.is_unsuitable()
+    :disconnected(id) => any other in arrangements {
+      other.booked.id == id and has_parted(own, other)
+    }
+    :cut_off(_) => false
+  }
+
+  claim if result is :usable and has_unique_ids(arrangements.map(each => each.booked)) {
+    every other in arrangements { not has_parted(own, other) }
+  }
+
   if own.supply is :withdrawn { return :withdrawn }
   if own.is_unsuitable() { return :unsuitable }
 
@@ -63,6 +135,13 @@ fn own_status(own: Arrangement, arrangements: [Arrangement]) -> Status {
 }
 
 fn lost_dependency(service: Service, arrangements: [Arrangement], is_lost: [Bool]) -> Name {
+  claim any other in 0..arrangements.size {
+    arrangements[other].booked.id == result
+      and relies_on(service, arrangements[other].booked)
+      and other < is_lost.size
+      and is_lost[other]
+  }
+
   dependency = service.depends_on.first_where(
     each => is_lost[position_of(each.service, arrangements)]
   ) else panic("a loss only spreads along a dependency")
@@ -71,6 +150,8 @@ fn lost_dependency(service: Service, arrangements: [Arrangement], is_lost: [Bool
 
 // The services and changes have to be those of a checked dossier.
 pub fn Holiday.new(services: [Service], changes: [Change]) -> Holiday {
+  proved require has_unique_ids(services)
+
   claim result.arrangements.size == services.size and result.statuses.size == services.size
   claim every at in 0..services.size { identical(result.arrangements[at].booked, services[at]) }
   claim every at in 0..services.size { is_current(result.arrangements[at], services[at], changes) }
@@ -86,9 +167,49 @@ pub fn Holiday.new(services: [Service], changes: [Change]) -> Holiday {
     }
   }
 
+  claim every other in 0..services.size {
+    every at in 0..services.size {
+      if misses(services[at], services[other], changes) { result.statuses[at] is not :usable }
+    }
+  }
+
+  claim every group: List<Bool> {
+    if is_undisturbed(group, services, changes) {
+      every at in 0..services.size {
+        if group[at] { result.statuses[at] is :usable }
+      }
+    }
+  }
+
+  claim every at in 0..services.size { has_true_reason(result.statuses, at, services, changes) }
+
   arrangements = services.map(service => Arrangement(service, changes))
   dependents = list_dependents(services)
   own_statuses = arrangements.map(own => own_status(own, arrangements))
+
+  // What's found in the arrangements is what the claims say in terms of the notices.
+  prove has_unique_ids(arrangements.map(each => each.booked))
+  prove every at in 0..services.size {
+    is_taken_away(services[at], changes)
+      == (arrangements[at].supply is :withdrawn or arrangements[at].is_unsuitable())
+  }
+
+  prove every at in 0..services.size {
+    every other in 0..services.size {
+      has_parted(arrangements[at], arrangements[other])
+        == (misses(services[at], services[other], changes)
+          and arrangements[at].supply is not :withdrawn
+          and arrangements[other].supply is not :withdrawn)
+    }
+  }
+
+  prove every at in 0..services.size {
+    if own_statuses[at] is not :usable {
+      is_taken_away(services[at], changes)
+        or any other in 0..services.size { misses(services[at], services[other], changes) }
+    }
+  }
+
   is_lost = follow(dependents, own_statuses.map(status => status is not :usable))
   statuses = List.filled_by(services.size, at => {
     if is_lost[at] and own_statuses[at] is :usable {

@@ -39,6 +39,21 @@ spec fn has_spread(dependents: [List<Size>], is_lost: [Bool], at: Int) -> Bool {
   every next in dependents[at] { next < is_lost.size and is_lost[next] }
 }
 
+// No member of the group fails by itself, or depends on a service outside it.
+pub spec fn is_out_of_reach(group: [Bool], dependents: [List<Size>], has_failed: [Bool]) -> Bool {
+  group.size == dependents.size and group.size == has_failed.size and every at in 0..group.size {
+    if group[at] {
+      not has_failed[at]
+    } else {
+      every next in dependents[at] { next < group.size and not group[next] }
+    }
+  }
+}
+
+spec fn has_none_of(group: [Bool], is_lost: [Bool]) -> Bool {
+  group.size == is_lost.size and every at in 0..group.size { not (group[at] and is_lost[at]) }
+}
+
 // Returns whether each service is lost, given those that fail by themselves. Services may depend
 // on each other in a circle.
 pub fn follow(dependents: [List<Size>], has_failed: [Bool]) -> List<Bool> {
@@ -51,6 +66,10 @@ pub fn follow(dependents: [List<Size>], has_failed: [Bool]) -> List<Bool> {
 
   claim every at in 0..result.size {
     if result[at] { has_spread(dependents, result, at) }
+  }
+
+  claim every group: List<Bool> {
+    if is_out_of_reach(group, dependents, has_failed) { has_none_of(group, result) }
   }
 
   var is_lost = copy has_failed, pending = List<Size>()
@@ -67,6 +86,8 @@ pub fn follow(dependents: [List<Size>], has_failed: [Bool]) -> List<Bool> {
     invariant every lost in 0..is_lost.size {
       if is_lost[lost] { pending.has(lost) or has_spread(dependents, is_lost, lost) }
     }
+
+    invariant every waiting in pending { waiting < is_lost.size and is_lost[waiting] }
 
     for done, next in dependents[at] {
       invariant every lost in 0..is_lost.size {

@@ -100,7 +100,7 @@ fn lost_needs(lost: Arrangement) -> List<Need> {
 }
 
 pub fn Outcome.new(arrangement: Arrangement, status: Status, terms: Terms) -> Outcome {
-  claim result.status == status
+  claim result.service == arrangement.booked.id and result.status == status
   claim result.price_reduction <= arrangement.booked.price
   claim if status is not :usable {
     result.price_reduction == arrangement.booked.price and result.price_increase == 0
