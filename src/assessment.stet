@@ -10,7 +10,7 @@ import ./knock_on { relies_on }
 import ./money { Amount }
 import ./options { Options, adds_up }
 import ./outcome { Ground, Outcome, loss_gives, supply_gives, times_give }
-import ./ruling { Ruling }
+import ./ruling { Ruling, overlooks_nothing }
 
 // Every increase that was notified counts here, even one on a service that was lost since.
 pub data Increases { total: Amount, limit: Amount, is_over_limit: Bool }
@@ -127,6 +127,17 @@ pub fn assess(dossier: Dossier) -> Assessment {
   claim if succeeds {
     result.options.cancel.is_free
       == (result.increases.is_over_limit or result.services.any(each => each.grounds.size > 0))
+  }
+
+  // A substitute that's unknown for a need, or fails one, is never passed by its ruling.
+  claim if succeeds {
+    result.changes.size == dossier.changes.size and every at, change in dossier.changes {
+      result.changes[at].service == change.service and every service in services {
+        if service.id == change.service {
+          overlooks_nothing(result.changes[at], dossier.changes, at, service, dossier.terms)
+        }
+      }
+    }
   }
 
   // A free cancellation returns everything.

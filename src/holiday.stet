@@ -107,6 +107,25 @@ spec fn has_parted(own: Arrangement, other: Arrangement) -> Bool {
   }
 }
 
+// The lists line up, and whatever is taken away, disconnected or cut off is marked as lost.
+pub spec fn Holiday.is_settled(self) -> Bool {
+  size = @arrangements.size
+  @dependents.size == size
+    and @statuses.size == size
+    and has_unique_ids(@arrangements.map(each => each.booked))
+    and every at, own in @arrangements {
+      (@statuses[at] is not :usable
+          or (own.supply is not :withdrawn
+            and not own.is_unsuitable()
+            and every other in @arrangements { not has_parted(own, other) }))
+        and every next in @dependents[at] {
+          next < size
+            and next != at
+            and (@statuses[at] is :usable or @statuses[next] is not :usable)
+        }
+    }
+}
+
 // Returns a service's status, supposing that nothing that it depends on is lost.
 fn own_status(own: Arrangement, arrangements: [Arrangement]) -> Status {
   claim match result {
@@ -151,7 +170,9 @@ fn lost_dependency(service: Service, arrangements: [Arrangement], is_lost: [Bool
 // The services and changes have to be those of a checked dossier.
 pub fn Holiday.new(services: [Service], changes: [Change]) -> Holiday {
   proved require has_unique_ids(services)
+  proved require every service in services { not relies_on(service, service) }
 
+  claim result.is_settled()
   claim result.arrangements.size == services.size and result.statuses.size == services.size
   claim every at in 0..services.size { identical(result.arrangements[at].booked, services[at]) }
   claim every at in 0..services.size { is_current(result.arrangements[at], services[at], changes) }

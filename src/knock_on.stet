@@ -74,10 +74,6 @@ pub fn follow(dependents: [List<Size>], has_failed: [Bool]) -> List<Bool> {
 
   var is_lost = copy has_failed, pending = List<Size>()
   for at, failed in has_failed {
-    invariant every done in 0..at {
-      if has_failed[done] { pending.has(done) }
-    }
-
     if failed { pending.push(at) }
   }
 

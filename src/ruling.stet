@@ -1,12 +1,14 @@
 // Classifies each change by all that it leads to, and not only by what it does to its own service.
-import ./access { Fit, Measure, Name, Need }
-import ./arrangement { Arrangement }
-import ./booking { Dependency, Slot }
-import ./changes { Change, Topic, find_last_word }
-import ./holiday { Holiday, is_broken, position_of }
+import ./access { Fit, Measure, Name, Need, Survey, is_known, is_known_to_meet }
+import ./arrangement { Arrangement, is_current, period_now, supply_now }
+import ./booking { Dependency, Service, Slot, has_unique_ids }
+import ./changes { Change, Topic, find_last_word, is_last_word }
+import ./holiday { Holiday, is_broken, position_of, takes_away }
 import ./knock_on { follow }
 import ./money { Amount }
-import ./outcome { Ground, grounds_if_lost, substitute_grounds, timing_grounds }
+import ./outcome {
+  Ground, grounds_if_lost, substitute_grounds, supply_gives, times_give, timing_grounds,
+}
 import ./terms { Terms }
 
 // The last two allow cancellation without a fee.
@@ -21,7 +23,78 @@ pub data Ruling {
   loses: List<Name> = [],             // The services that can't be used because of this change.
 }
 
+// There's a check for each need, in order, and it says just what the survey shows.
+spec fn reports_on(checks: [NeedCheck], needs: [Need], survey: Survey) -> Bool {
+  checks.size == needs.size and every at, need in needs {
+    checks[at].need == need
+      and (checks[at].fit is :met) == is_known_to_meet(need, survey)
+      and (checks[at].fit is :unknown) == not is_known(need, survey)
+      and match checks[at].measured {
+        some(found) => survey.measurements.get(need.feature) == some(some(found))
+        none => need.must_be is :provided or not is_known(need, survey)
+      }
+  }
+}
+
+// A later notice has replaced this one, or it gives new times to a service that's withdrawn.
+spec fn is_superseded(changes: [Change], at: Int, service: Service) -> Bool {
+  require 0 <= at < changes.size
+
+  match changes[at].what {
+    :substitution(_) | :withdrawal => not is_last_word(changes, at)
+    :new_times(_) => not is_last_word(changes, at) or supply_now(service, changes) is :withdrawn
+    :price_increase(_) => false
+  }
+}
+
+// The change gives a ground for canceling through its own service, whatever else it leads to.
+spec fn is_serious(change: Change, service: Service, terms: Terms) -> Bool {
+  match change.what {
+    :substitution(substitute) => supply_gives(:moved, service, :substituted(substitute), terms)
+      or supply_gives(:downgraded, service, :substituted(substitute), terms)
+    :new_times(period) => times_give(:shifted, service, period, terms)
+    :withdrawal => terms.main_services.has(service.kind)
+    :price_increase(_) => false
+  }
+}
+
+// The ruling on the change at `at` passes over nothing that it does to its own service.
+pub spec fn overlooks_nothing(
+  ruling: Ruling,
+  changes: [Change],
+  at: Int,
+  service: Service,
+  terms: Terms,
+) -> Bool {
+  require 0 <= at < changes.size
+
+  change = changes[at]
+  if is_superseded(changes, at, service) {
+    return ruling.severity is :superseded
+      and ruling.need_checks.size == 0
+      and ruling.loses.size == 0
+  }
+
+  has_checks = match change.what {
+    :substitution(substitute) => reports_on(ruling.need_checks, service.needs, substitute.survey)
+    else => ruling.need_checks.size == 0
+  }
+
+  has_checks
+    and ruling.severity is not :superseded
+    and (not takes_away(change, service) or ruling.loses.has(service.id))
+    and (not takes_away(change, service)
+      or service.needs.size == 0
+      or ruling.severity is :access_lost)
+    and (not is_serious(change, service, terms) or ruling.severity is not :minor)
+}
+
 fn need_checks(changed: Arrangement) -> List<NeedCheck> {
+  claim match changed.supply {
+    :substituted(substitute) => reports_on(result, changed.booked.needs, substitute.survey)
+    :as_booked | :withdrawn => result.size == 0
+  }
+
   :substituted(substitute) = changed.supply else return []
   changed.booked.needs.map(need => NeedCheck {
     need,
@@ -67,6 +140,14 @@ fn is_to_blame(
 
 // Returns the services that are lost through the standing change to the service at `changed_at`.
 fn losses(current: Holiday, changed_at: Size, topic: Topic) -> List<read Arrangement> {
+  spec own = current.arrangements[changed_at]
+
+  proved require current.is_settled()
+  proved require changed_at < current.arrangements.size
+  claim if topic == :supply and (own.supply is :withdrawn or own.is_unsuitable()) {
+    any each in result { identical(each, own) }
+  }
+
   arrangements = current.arrangements
   changed = arrangements[changed_at]
   id = changed.booked.id
@@ -80,6 +161,8 @@ fn losses(current: Holiday, changed_at: Size, topic: Topic) -> List<read Arrange
   var has_failed = List.filled(arrangements.size, false)
   has_failed[changed_at] = is_taken_away or is_disconnected
   for at in current.dependents[changed_at] {
+    invariant if is_taken_away { has_failed[changed_at] }
+
     has_failed[at] = arrangements[at].booked.depends_on.any(
       dependency => dependency.service == id
         and is_to_blame(id, topic, dependency, arrangements[at], changed)
@@ -88,6 +171,10 @@ fn losses(current: Holiday, changed_at: Size, topic: Topic) -> List<read Arrange
 
   var lost = List<read Arrangement>()
   for at, is_lost in follow(current.dependents, has_failed) {
+    invariant if changed_at < at and is_taken_away {
+      any each in lost { identical(each, own) }
+    }
+
     if is_lost { lost.push(arrangements[at]) }
   }
 
@@ -120,6 +207,16 @@ pub fn Ruling.new(
   terms: Terms,
   increase_limit: Amount,
 ) -> Ruling {
+  proved require current.is_settled()
+  proved require every each in current.arrangements { is_current(each, each.booked, changes) }
+
+  claim result.service == changes[at].service
+  claim every each in current.arrangements {
+    if each.booked.id == changes[at].service {
+      overlooks_nothing(result, changes, at, each.booked, terms)
+    }
+  }
+
   service = changes[at].service
   topic = changes[at].topic()
   if topic == :price { return rule_on_increase(changes, at, increase_limit) }
