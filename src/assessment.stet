@@ -10,7 +10,7 @@ import ./knock_on { relies_on }
 import ./money { Amount }
 import ./options { Options, adds_up }
 import ./outcome { Ground, Outcome, loss_gives, supply_gives, times_give }
-import ./ruling { Ruling, overlooks_nothing }
+import ./ruling { Ruling, class_of, overlooks_nothing, running_total }
 
 // Every increase that was notified counts here, even one on a service that was lost since.
 pub data Increases { total: Amount, limit: Amount, is_over_limit: Bool }
@@ -140,6 +140,39 @@ pub fn assess(dossier: Dossier) -> Assessment {
     }
   }
 
+  // A change is only said to lose services that are lost.
+  claim if succeeds {
+    every ruling in result.changes {
+      every id in ruling.loses {
+        any at in 0..services.size { services[at].id == id and is_lost(result, at) }
+      }
+    }
+  }
+
+  // Its class follows from those, from what it does to its own service, or from the running total.
+  claim if succeeds {
+    result.changes.size == dossier.changes.size and every at, ruling in result.changes {
+      if dossier.changes[at].what is :price_increase(_) {
+        ruling.severity
+          == if running_total(dossier.changes, at) > result.increases.limit.units {
+            :significant
+          } else {
+            :minor
+          }
+      } else {
+        ruling.severity is :superseded
+          or ruling.severity == class_of(dossier.changes[at], ruling.loses, services, dossier.terms)
+      }
+    }
+  }
+
+  // Nobody is told that a change lets them cancel, and then charged a fee.
+  claim if succeeds {
+    every ruling in result.changes {
+      if ruling.severity is :significant | :access_lost { result.options.cancel.is_free }
+    }
+  }
+
   // A free cancellation returns everything.
   claim if succeeds and result.options.cancel.is_free {
     result.options.cancel.settlement.refund == dossier.booking.paid
@@ -175,6 +208,7 @@ pub fn assess(dossier: Dossier) -> Assessment {
   booking = dossier.booking
   terms = dossier.terms
   current = Holiday(booking.services, dossier.changes)
+  prove identical(current.arrangements.map(each => each.booked), services)
   outcomes = List.filled_by(
     booking.services.size,
     at => Outcome(current.arrangements[at], current.statuses[at], terms),

@@ -1,13 +1,13 @@
 // Classifies each change by all that it leads to, and not only by what it does to its own service.
 import ./access { Fit, Measure, Name, Need, Survey, is_known, is_known_to_meet }
-import ./arrangement { Arrangement, is_current, period_now, supply_now }
-import ./booking { Dependency, Service, Slot, has_unique_ids }
+import ./arrangement { Arrangement, is_current, supply_now }
+import ./booking { Dependency, Service, Slot }
 import ./changes { Change, Topic, find_last_word, is_last_word }
 import ./holiday { Holiday, is_broken, position_of, takes_away }
-import ./knock_on { follow }
+import ./knock_on { follow, is_out_of_reach }
 import ./money { Amount }
 import ./outcome {
-  Ground, grounds_if_lost, substitute_grounds, supply_gives, times_give, timing_grounds,
+  Ground, grounds_if_lost, loss_gives, substitute_grounds, supply_gives, times_give, timing_grounds,
 }
 import ./terms { Terms }
 
@@ -89,6 +89,27 @@ pub spec fn overlooks_nothing(
     and (not is_serious(change, service, terms) or ruling.severity is not :minor)
 }
 
+// The class of a standing notice about supply or times, given the services that it's said to lose.
+pub spec fn class_of(change: Change, loses: [Name], services: [Service], terms: Terms) -> Severity {
+  if services.any(each => loses.has(each.id) and each.needs.size > 0) { return :access_lost }
+
+  is_significant = services.any(each => loses.has(each.id) and terms.main_services.has(each.kind))
+    or services.any(each => each.id == change.service and is_serious(change, each, terms))
+  if is_significant { :significant } else { :minor }
+}
+
+// The increase at `at` and all that were notified before it, in cents.
+pub spec fn running_total(changes: [Change], at: Int) -> Int {
+  require 0 <= at < changes.size
+
+  range_list(0, changes.size)
+    .sum(other => if (changes[other].notified, other) <= (changes[at].notified, at) {
+      changes[other].increase().units
+    } else {
+      0
+    })
+}
+
 fn need_checks(changed: Arrangement) -> List<NeedCheck> {
   claim match changed.supply {
     :substituted(substitute) => reports_on(result, changed.booked.needs, substitute.survey)
@@ -148,6 +169,12 @@ fn losses(current: Holiday, changed_at: Size, topic: Topic) -> List<read Arrange
     any each in result { identical(each, own) }
   }
 
+  claim every each in result {
+    any at in 0..current.arrangements.size {
+      identical(each, current.arrangements[at]) and current.statuses[at] is not :usable
+    }
+  }
+
   arrangements = current.arrangements
   changed = arrangements[changed_at]
   id = changed.booked.id
@@ -169,6 +196,9 @@ fn losses(current: Holiday, changed_at: Size, topic: Topic) -> List<read Arrange
     )
   }
 
+  // Nothing that's usable has failed, so the loss can't reach any of it.
+  spec usable = current.statuses.map(status => status is :usable)
+  prove is_out_of_reach(usable, current.dependents, has_failed)
   var lost = List<read Arrangement>()
   for at, is_lost in follow(current.dependents, has_failed) {
     invariant if changed_at < at and is_taken_away {
@@ -188,6 +218,13 @@ fn severity_of(grounds: [Ground]) -> Severity {
 
 // An increase is significant if it and those that were notified before it are over the limit.
 fn rule_on_increase(changes: [Change], at: Size, limit: Amount) -> Ruling {
+  claim result.service == changes[at].service
+    and result.loses.size == 0
+    and result.need_checks.size == 0
+  claim result.severity
+    == if running_total(changes, at) > limit.units { :significant } else { :minor }
+  claim if result.severity is :significant { changes.sum(change => change.increase()) > limit }
+
   var so_far: Amount = 0
   for other, change in changes {
     if (change.notified, other) <= (changes[at].notified, at) { so_far += change.increase() }
@@ -217,6 +254,22 @@ pub fn Ruling.new(
     }
   }
 
+  claim every id in result.loses {
+    any lost in 0..current.arrangements.size {
+      current.arrangements[lost].booked.id == id and current.statuses[lost] is not :usable
+    }
+  }
+
+  claim if changes[at].what is :price_increase(_) {
+    result.loses.size == 0
+      and result.severity
+        == if running_total(changes, at) > increase_limit.units { :significant } else { :minor }
+  } else {
+    result.severity is :superseded
+      or result.severity
+        == class_of(changes[at], result.loses, current.arrangements.map(each => each.booked), terms)
+  }
+
   service = changes[at].service
   topic = changes[at].topic()
   if topic == :price { return rule_on_increase(changes, at, increase_limit) }
@@ -235,10 +288,32 @@ pub fn Ruling.new(
     timing_grounds(changed, terms)
   }
 
+  lost_grounds = lost.flat_map(each => grounds_if_lost(each, terms))
+  loses = lost.map(each => each.booked.id)
+
+  // The grounds that were gathered here are just those that `class_of` looks for.
+  spec services = current.arrangements.map(each => each.booked)
+  prove every ground: Ground {
+    lost_grounds.has(ground) == lost.any(each => loss_gives(ground, each.booked, terms))
+  }
+
+  prove every each in lost {
+    loses.has(each.booked.id) and any booked in services { identical(booked, each.booked) }
+  }
+
+  prove lost_grounds.has(:access_need_lost)
+    == services.any(each => loses.has(each.id) and each.needs.size > 0)
+  prove (lost_grounds.size > 0)
+    == (lost_grounds.has(:access_need_lost) or lost_grounds.has(:main_service_lost))
+  prove not own_grounds.has(:access_need_lost)
+  prove if own_grounds.size > 0 {
+    own_grounds.has(own_grounds[0]) and is_serious(changes[at], changed.booked, terms)
+  }
+
   Ruling {
     service,
-    severity: severity_of(own_grounds + lost.flat_map(each => grounds_if_lost(each, terms))),
+    severity: severity_of(own_grounds + lost_grounds),
     need_checks: if topic == :supply { need_checks(changed) } else { [] },
-    loses: lost.map(each => each.booked.id),
+    loses,
   }
 }
