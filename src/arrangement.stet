@@ -30,6 +30,20 @@ pub spec fn increase_on(service: Service, changes: [Change]) -> Int {
   changes.sum(change => if change.service == service.id { change.increase().units } else { 0 })
 }
 
+// What the service is worth to a traveler who can use it, in cents, rounded down.
+pub spec fn cents_worth(booked: Service, supply: Supply, period: Period) -> Int {
+  cents = match supply {
+    :as_booked => booked.price.units
+    :substituted(substitute) => min(substitute.worth.units, booked.price.units)
+    :withdrawn => 0
+  }
+
+  length = period.ends.micros() - period.starts.micros()
+  booked_length = booked.period.ends.micros() - booked.period.starts.micros()
+  is_cut_short = booked.kind is :stay | :excursion and length < booked_length
+  if is_cut_short { cents * length / booked_length } else { cents }
+}
+
 // The arrangement is this service, as these changes leave it.
 pub spec fn is_current(arrangement: Arrangement, service: Service, changes: [Change]) -> Bool {
   identical(arrangement.booked, service)
@@ -89,6 +103,7 @@ pub fn Arrangement.is_unsuitable(self) -> Bool {
 // Returns what the service is now worth to a traveler who can use it. A better or longer one is
 // worth no more than was agreed, since the traveler didn't ask for it.
 pub fn Arrangement.value(self) -> Amount {
+  claim result.units == cents_worth(@booked, @supply, @period)
   claim result <= @booked.price
   claim if @supply is :substituted(substitute) { result <= substitute.worth }
   claim if @supply is :as_booked and @period == @booked.period { result == @booked.price }

@@ -1,7 +1,7 @@
 // The library's entry point: `assess` takes a dossier, and says what the traveler is owed.
 import json { Json }
 import time
-import ./arrangement { period_now, supply_now }
+import ./arrangement { cents_worth, increase_on, period_now, supply_now }
 import ./booking { Service }
 import ./changes { total_increase }
 import ./dossier { Dossier, has_no_mistake }
@@ -11,6 +11,7 @@ import ./money { Amount }
 import ./options { Options, adds_up }
 import ./outcome { Ground, Outcome, loss_gives, supply_gives, times_give }
 import ./ruling { Ruling, class_of, overlooks_nothing, running_total }
+import ./terms { is_fee_for }
 
 // Every increase that was notified counts here, even one on a service that was lost since.
 pub data Increases { total: Amount, limit: Amount, is_over_limit: Bool }
@@ -187,6 +188,64 @@ pub fn assess(dossier: Dossier) -> Assessment {
           and result.services[at].price_increase == 0
       }
     }
+  }
+
+  // A usable one costs what it's now worth, and its own increases.
+  claim if succeeds {
+    result.services.size == services.size and every at, service in services {
+      if not is_lost(result, at) {
+        (service.price - result.services[at].price_reduction).units == cents_worth(
+          service,
+          supply_now(service, dossier.changes),
+          period_now(service, dossier.changes),
+        ) and result.services[at].price_increase.units == increase_on(service, dossier.changes)
+      }
+    }
+  }
+
+  // Traveling is offered if anything can be used, and leaves out just what can't.
+  claim if succeeds {
+    (result.options.travel is not none) == result.services.any(each => each.status is :usable)
+  }
+
+  claim if succeeds and result.options.travel is some(travel) {
+    every at, service in services { travel.without.has(service.id) == is_lost(result, at) }
+  }
+
+  // Nobody pays for what they can't use, or more for a service than its price and its increases.
+  claim if succeeds and result.options.travel is some(travel) {
+    travel.settlement.cost.units <= services.sum(service => if travel.without.has(service.id) {
+      0
+    } else {
+      service.price.units + increase_on(service, dossier.changes)
+    })
+  }
+
+  // Any fee is at the contract's rate for the day, on the price less the reductions.
+  claim if succeeds and not result.options.cancel.is_free {
+    is_fee_for(
+      result.options.cancel.fee_percent,
+      dossier.booking.departure.day_number() - dossier.assessed_on.day_number(),
+      dossier.terms,
+    )
+      and result.options.cancel.settlement.cost.units
+        == (
+          services.sum(service => service.price)
+            - result.services.sum(outcome => outcome.price_reduction)
+        ).units * result.options.cancel.fee_percent.units / 10_000
+  }
+
+  // The totals that are shown are those that were used.
+  claim if succeeds {
+    result.original_price == services.sum(service => service.price)
+      and result.increases.total == dossier.changes.sum(change => change.increase())
+      and result.increases.limit.units
+        == result.original_price.units * dossier.terms.max_price_increase_percent.units / 10_000
+  }
+
+  claim if succeeds and result.options.travel is some(travel) {
+    travel.price_reduction == result.services.sum(outcome => outcome.price_reduction)
+      and travel.price_increase == result.services.sum(outcome => outcome.price_increase)
   }
 
   // The money adds up, and canceling never costs more than traveling.

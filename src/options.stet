@@ -43,6 +43,11 @@ pub fn Options.new(
     result.cancel.settlement == Settlement { cost: 0, refund: paid, still_to_pay: 0 }
   }
 
+  claim result.cancel.fee_percent == (fee_percent else 0)
+  claim result.cancel.settlement.cost.units
+    == (original_price - outcomes.sum(outcome => outcome.price_reduction)).units
+      * result.cancel.fee_percent.units / 10_000
+
   claim adds_up(result.cancel.settlement, paid)
   claim (result.travel is not none) == outcomes.any(outcome => outcome.status is :usable)
   claim if result.travel is some(travel) {
@@ -50,6 +55,13 @@ pub fn Options.new(
       and travel.price_reduction == outcomes.sum(outcome => outcome.price_reduction)
       and travel.price_increase == outcomes.sum(outcome => outcome.price_increase)
       and travel.settlement.cost == original_price - travel.price_reduction + travel.price_increase
+  }
+
+  claim if result.travel is some(travel) {
+    every id: Name {
+      travel.without.has(id)
+        == outcomes.any(outcome => outcome.service == id and outcome.status is not :usable)
+    }
   }
 
   // Nobody has to travel because it's cheaper than staying at home.

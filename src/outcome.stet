@@ -1,6 +1,6 @@
 // What the changes come to for one service: the needs lost, the rights gained and the money.
-import ./access { Name, Need }
-import ./arrangement { Arrangement, Supply }
+import ./access { Name, Need, is_known_to_meet }
+import ./arrangement { Arrangement, Supply, cents_worth }
 import ./booking { Period, Service }
 import ./holiday { Status }
 import ./money { Amount, excess, share }
@@ -104,6 +104,12 @@ pub fn Outcome.new(arrangement: Arrangement, status: Status, terms: Terms) -> Ou
   claim result.price_reduction <= arrangement.booked.price
   claim if status is not :usable {
     result.price_reduction == arrangement.booked.price and result.price_increase == 0
+  }
+
+  claim if status is :usable {
+    (arrangement.booked.price - result.price_reduction).units
+        == cents_worth(arrangement.booked, arrangement.supply, arrangement.period)
+      and result.price_increase == arrangement.increase
   }
 
   claim result.grounds.has(:access_need_lost)

@@ -45,9 +45,28 @@ pub fn Terms.increase_limit(self, original_price: Amount) -> Amount {
   share(original_price, @max_price_increase_percent)
 }
 
+// The percentage is that of a band that covers the day and that no other such band beats, or the
+// standing fee if none covers it.
+pub spec fn is_fee_for(percent: Percent, days_left: Int, terms: Terms) -> Bool {
+  bands = terms.late_cancellation_fees
+  if bands.all(band => band.within_days < days_left) {
+    return percent == terms.cancellation_fee_percent
+  }
+
+  any band in bands {
+    band.percent == percent and days_left <= band.within_days and every other in bands {
+      other.within_days < days_left
+        or other.within_days > band.within_days
+        or (other.within_days == band.within_days and other.percent >= percent)
+    }
+  }
+}
+
 // The narrowest band that covers the day applies, and of two that are as narrow, the cheaper.
 // `days_left` is negative after departure.
 pub fn Terms.fee_percent(self, days_left: Int) -> Percent {
+  claim is_fee_for(result, days_left, self)
+
   bands = @late_cancellation_fees.filter(band => days_left <= band.within_days)
   bands.min_by(band => (band.within_days, band.percent))?.percent else @cancellation_fee_percent
 }
