@@ -1,6 +1,7 @@
 // The library's entry point: `assess` takes a dossier, and says what the traveler is owed.
 import json { Json }
 import time
+import ./access { Need }
 import ./arrangement { cents_worth, increase_on, period_now, supply_now }
 import ./booking { Service }
 import ./changes { total_increase }
@@ -9,7 +10,7 @@ import ./holiday { Holiday, has_true_reason, is_taken_away, is_undisturbed, miss
 import ./knock_on { relies_on }
 import ./money { Amount }
 import ./options { Options, adds_up }
-import ./outcome { Ground, Outcome, loss_gives, supply_gives, times_give }
+import ./outcome { Ground, Outcome, is_lost_with, loss_gives, supply_gives, times_give }
 import ./ruling { Ruling, class_of, overlooks_nothing, running_total }
 import ./terms { is_fee_for }
 
@@ -88,6 +89,17 @@ pub fn assess(dossier: Dossier) -> Assessment {
     result.services.size == services.size and every at in 0..services.size {
       result.services[at].service == services[at].id
         and has_true_reason(result.services.map(each => each.status), at, services, dossier.changes)
+    }
+  }
+
+  // It names the needs that are lost, and no others.
+  claim if succeeds {
+    result.services.size == services.size and every at, service in services {
+      every need: Need {
+        result.services[at].lost_needs.has(need)
+          == (is_lost(result, at)
+            and is_lost_with(need, service, supply_now(service, dossier.changes)))
+      }
     }
   }
 

@@ -48,6 +48,16 @@ pub spec fn times_give(ground: Ground, booked: Service, period: Period, terms: T
   ground is :shifted and terms.main_services.has(booked.kind) and not is_near
 }
 
+// Of a lost service, a substitute that doesn't suit loses just the needs that it isn't known to
+// meet. Any other loss takes them all.
+pub spec fn is_lost_with(need: Need, booked: Service, supply: Supply) -> Bool {
+  booked.needs.has(need) and match supply {
+    :substituted(substitute) => not is_known_to_meet(need, substitute.survey)
+      or every each in booked.needs { is_known_to_meet(each, substitute.survey) }
+    :as_booked | :withdrawn => true
+  }
+}
+
 // Returns the grounds that losing this service would give.
 pub fn grounds_if_lost(arrangement: Arrangement, terms: Terms) -> List<Ground> {
   claim every ground: Ground {
@@ -110,6 +120,11 @@ pub fn Outcome.new(arrangement: Arrangement, status: Status, terms: Terms) -> Ou
     (arrangement.booked.price - result.price_reduction).units
         == cents_worth(arrangement.booked, arrangement.supply, arrangement.period)
       and result.price_increase == arrangement.increase
+  }
+
+  claim every need: Need {
+    result.lost_needs.has(need)
+      == (status is not :usable and is_lost_with(need, arrangement.booked, arrangement.supply))
   }
 
   claim result.grounds.has(:access_need_lost)
