@@ -1,6 +1,6 @@
 // A service as it stands after its supplier's changes.
-import ./booking { Period, Places, Service, Slot }
-import ./changes { Change, Substitute, find_last_word, is_last_word, last_word }
+import ./booking { Period, Places, Service, Slot, has_unique_ids, is_booked }
+import ./changes { Change, Substitute, find_last_word, increases_fit, is_last_word, last_word }
 import ./money { Amount }
 
 pub type Supply = as_booked | substituted(Substitute) | withdrawn
@@ -28,6 +28,23 @@ pub spec fn period_now(service: Service, changes: [Change]) -> Period {
 // The service's own increases, added together, in cents.
 pub spec fn increase_on(service: Service, changes: [Change]) -> Int {
   changes.sum(change => if change.service == service.id { change.increase().units } else { 0 })
+}
+
+// No increase belongs to two services.
+pub proof fn increases_count_once(services: [Service], changes: [Change]) {
+  require has_unique_ids(services)
+
+  claim services.sum(service => increase_on(service, changes))
+    == changes.sum(change => if is_booked(change.service, services) {
+      change.increase().units
+    } else {
+      0
+    })
+
+  if services.last() is some(last) {
+    rest = services[..services.size - 1]
+    increases_count_once(rest, changes)
+  }
 }
 
 // What the service is worth to a traveler who can use it, in cents, rounded down.
@@ -77,7 +94,14 @@ fn period_of(service: Service, changes: [Change]) -> Period {
 }
 
 pub fn Arrangement.new(booked: Service, changes: [Change]) -> Arrangement {
+  proved require increases_fit(changes)
+
+  claim never panics
   claim is_current(result, booked, changes)
+
+  prove every n in 0..=changes.size {
+    increase_on(booked, changes[..n]) <= changes[..n].sum(change => change.increase().units)
+  }
 
   Arrangement {
     booked,

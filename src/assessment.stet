@@ -2,7 +2,7 @@
 import json { Json }
 import time
 import ./access { Need }
-import ./arrangement { cents_worth, increase_on, period_now, supply_now }
+import ./arrangement { cents_worth, increase_on, increases_count_once, period_now, supply_now }
 import ./booking { Service }
 import ./changes { total_increase }
 import ./dossier { Dossier, has_no_mistake }
@@ -42,6 +42,10 @@ spec fn gives(ground: Ground, service: Service, is_usable: Bool, dossier: Dossie
 // Fails with a `dossier.Mistake` if the dossier can't be judged.
 pub fn assess(dossier: Dossier) -> Assessment {
   spec services = dossier.booking.services
+
+  // Every dossier gets an answer or a refusal.
+  claim never panics
+  claim terminates
 
   // A dossier is only refused for a mistake in it, and is never judged despite one.
   claim succeeds == has_no_mistake(dossier)
@@ -233,6 +237,11 @@ pub fn assess(dossier: Dossier) -> Assessment {
     })
   }
 
+  // No increase is charged twice.
+  claim if succeeds and result.options.travel is some(travel) {
+    travel.price_increase <= result.increases.total
+  }
+
   // Any fee is at the contract's rate for the day, on the price less the reductions.
   claim if succeeds and not result.options.cancel.is_free {
     is_fee_for(
@@ -284,6 +293,18 @@ pub fn assess(dossier: Dossier) -> Assessment {
     booking.services.size,
     at => Outcome(current.arrangements[at], current.statuses[at], terms),
   )
+
+  // The options' totals are at most the dossier's, which were checked, so they can't overflow.
+  proof increases_count_once(services, dossier.changes)
+  prove every at in 0..services.size {
+    outcomes[at].price_reduction <= services[at].price
+      and outcomes[at].price_increase.units <= increase_on(services[at], dossier.changes)
+  }
+
+  prove outcomes.sum(each => each.price_reduction) <= services.sum(each => each.price)
+  prove outcomes.sum(each => each.price_increase.units)
+    <= services.sum(each => increase_on(each, dossier.changes))
+  prove outcomes.sum(each => each.price_increase) <= dossier.changes.sum(each => each.increase())
 
   original_price = booking.original_price()
   total = total_increase(dossier.changes)

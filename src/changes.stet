@@ -90,5 +90,10 @@ pub fn find_last_word(changes: [Change], service: Str, topic: Topic) -> Size? {
   latest
 }
 
+// The increases can be added up without overflow, as those of a checked dossier can.
+pub spec fn increases_fit(changes: [Change]) -> Bool {
+  changes.sum(change => change.increase().units) <= Int.max_value()
+}
+
 // A later increase adds to the earlier ones, and never replaces them.
 pub fn total_increase(changes: [Change]) -> Amount { changes.sum(change => change.increase()) }

@@ -1,8 +1,8 @@
 // The whole holiday as it now stands, and which of its services the travelers can still use.
 import ./access { Name, is_known_to_meet }
 import ./arrangement { Arrangement, is_current, period_now, places_now, supply_now }
-import ./booking { Dependency, Service, has_unique_ids, meets_in_place, meets_in_time }
-import ./changes { Change, is_last_word }
+import ./booking { Dependency, Service, has_unique_ids, is_booked, meets_in_place, meets_in_time }
+import ./changes { Change, increases_fit, is_last_word }
 import ./knock_on { follow, is_out_of_reach, list_dependents, relies_on }
 
 pub type Status =
@@ -87,6 +87,9 @@ pub spec fn has_true_reason(
 }
 
 pub fn position_of(id: Str, arrangements: [Arrangement]) -> Size {
+  proved require any each in arrangements { each.booked.id == id }
+
+  claim never panics
   claim result < arrangements.size and arrangements[result].booked.id == id
 
   arrangements.find_where(arrangement => arrangement.booked.id == id)
@@ -112,6 +115,7 @@ pub spec fn Holiday.is_settled(self) -> Bool {
   size = @arrangements.size
   @dependents.size == size
     and @statuses.size == size
+    and @arrangements.all(own => is_linked(own.booked, @arrangements))
     and has_unique_ids(@arrangements.map(each => each.booked))
     and every at, own in @arrangements {
       (@statuses[at] is not :usable
@@ -126,8 +130,18 @@ pub spec fn Holiday.is_settled(self) -> Bool {
     }
 }
 
+// All that the service depends on is among the arrangements.
+pub spec fn is_linked(service: Service, arrangements: [Arrangement]) -> Bool {
+  every dependency in service.depends_on {
+    any other in arrangements { other.booked.id == dependency.service }
+  }
+}
+
 // Returns a service's status, supposing that nothing that it depends on is lost.
 fn own_status(own: Arrangement, arrangements: [Arrangement]) -> Status {
+  proved require is_linked(own.booked, arrangements)
+
+  claim never panics
   claim match result {
     :usable => own.supply is not :withdrawn and not own.is_unsuitable()
     :withdrawn => own.supply is :withdrawn
@@ -154,6 +168,13 @@ fn own_status(own: Arrangement, arrangements: [Arrangement]) -> Status {
 }
 
 fn lost_dependency(service: Service, arrangements: [Arrangement], is_lost: [Bool]) -> Name {
+  proved require is_linked(service, arrangements) and is_lost.size == arrangements.size
+  proved require has_unique_ids(arrangements.map(each => each.booked))
+  proved require any other in 0..arrangements.size {
+    is_lost[other] and relies_on(service, arrangements[other].booked)
+  }
+
+  claim never panics
   claim any other in 0..arrangements.size {
     arrangements[other].booked.id == result
       and relies_on(service, arrangements[other].booked)
@@ -167,11 +188,43 @@ fn lost_dependency(service: Service, arrangements: [Arrangement], is_lost: [Bool
   dependency.service
 }
 
+fn arrange(services: [Service], changes: [Change]) -> List<Arrangement> {
+  proved require increases_fit(changes)
+
+  claim never panics
+  claim result.size == services.size
+  claim every at in 0..services.size { is_current(result[at], services[at], changes) }
+  claim identical(result.map(each => each.booked), services)
+
+  // What can be seen in the arrangements is what the rules say in terms of the notices.
+  claim every at in 0..services.size {
+    is_taken_away(services[at], changes)
+      == (result[at].supply is :withdrawn or result[at].is_unsuitable())
+  }
+
+  claim every at in 0..services.size {
+    every other in 0..services.size {
+      has_parted(result[at], result[other])
+        == (misses(services[at], services[other], changes)
+          and result[at].supply is not :withdrawn
+          and result[other].supply is not :withdrawn)
+    }
+  }
+
+  services.map(service => Arrangement(service, changes))
+}
+
 // The services and changes have to be those of a checked dossier.
 pub fn Holiday.new(services: [Service], changes: [Change]) -> Holiday {
   proved require has_unique_ids(services)
   proved require every service in services { not relies_on(service, service) }
+  proved require every service in services {
+    every dependency in service.depends_on { is_booked(dependency.service, services) }
+  }
 
+  proved require increases_fit(changes)
+
+  claim never panics
   claim result.is_settled()
   claim result.arrangements.size == services.size and result.statuses.size == services.size
   claim every at in 0..services.size { identical(result.arrangements[at].booked, services[at]) }
@@ -204,26 +257,9 @@ pub fn Holiday.new(services: [Service], changes: [Change]) -> Holiday {
 
   claim every at in 0..services.size { has_true_reason(result.statuses, at, services, changes) }
 
-  arrangements = services.map(service => Arrangement(service, changes))
+  arrangements = arrange(services, changes)
   dependents = list_dependents(services)
   own_statuses = arrangements.map(own => own_status(own, arrangements))
-
-  // What's found in the arrangements is what the claims say in terms of the notices.
-  prove has_unique_ids(arrangements.map(each => each.booked))
-  prove every at in 0..services.size {
-    is_taken_away(services[at], changes)
-      == (arrangements[at].supply is :withdrawn or arrangements[at].is_unsuitable())
-  }
-
-  prove every at in 0..services.size {
-    every other in 0..services.size {
-      has_parted(arrangements[at], arrangements[other])
-        == (misses(services[at], services[other], changes)
-          and arrangements[at].supply is not :withdrawn
-          and arrangements[other].supply is not :withdrawn)
-    }
-  }
-
   prove every at in 0..services.size {
     if own_statuses[at] is not :usable {
       is_taken_away(services[at], changes)

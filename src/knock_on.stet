@@ -50,6 +50,17 @@ pub spec fn is_out_of_reach(group: [Bool], dependents: [List<Size>], has_failed:
   }
 }
 
+// Each lost service has failed by itself, or depends on one that's lost.
+spec fn all_have_causes(is_lost: [Bool], dependents: [List<Size>], has_failed: [Bool]) -> Bool {
+  is_lost.size == dependents.size
+    and is_lost.size == has_failed.size
+    and every at in 0..is_lost.size {
+      if is_lost[at] and not has_failed[at] {
+        any other in 0..is_lost.size { is_lost[other] and dependents[other].has(at) }
+      }
+    }
+}
+
 spec fn has_none_of(group: [Bool], is_lost: [Bool]) -> Bool {
   group.size == is_lost.size and every at in 0..group.size { not (group[at] and is_lost[at]) }
 }
@@ -58,7 +69,12 @@ spec fn has_none_of(group: [Bool], is_lost: [Bool]) -> Bool {
 // on each other in a circle.
 pub fn follow(dependents: [List<Size>], has_failed: [Bool]) -> List<Bool> {
   require has_failed.size == dependents.size
+  proved require every list in dependents {
+    every next in list { next < dependents.size }
+  }
 
+  claim never panics
+  claim terminates
   claim result.size == has_failed.size
   claim every at in 0..result.size {
     if has_failed[at] { result[at] }
@@ -68,9 +84,12 @@ pub fn follow(dependents: [List<Size>], has_failed: [Bool]) -> List<Bool> {
     if result[at] { has_spread(dependents, result, at) }
   }
 
+  // Nothing is lost without cause. The first claim also rules out a circle that loses itself.
   claim every group: List<Bool> {
     if is_out_of_reach(group, dependents, has_failed) { has_none_of(group, result) }
   }
+
+  claim all_have_causes(result, dependents, has_failed)
 
   var is_lost = copy has_failed, pending = List<Size>()
   for at, failed in has_failed {
@@ -78,14 +97,21 @@ pub fn follow(dependents: [List<Size>], has_failed: [Bool]) -> List<Bool> {
   }
 
   while pending.pop() is some(at) {
+    decreases pending.size + is_lost.count(each => not each)
+
     // Each loss has been passed on, or is waiting to be. So when none are waiting, all have been.
     invariant every lost in 0..is_lost.size {
       if is_lost[lost] { pending.has(lost) or has_spread(dependents, is_lost, lost) }
     }
 
     invariant every waiting in pending { waiting < is_lost.size and is_lost[waiting] }
+    invariant all_have_causes(is_lost, dependents, has_failed)
 
+    spec left = pending.size + is_lost.count(each => not each)
     for done, next in dependents[at] {
+      invariant pending.size + is_lost.count(each => not each) == left
+      invariant is_lost[at]
+      invariant all_have_causes(is_lost, dependents, has_failed)
       invariant every lost in 0..is_lost.size {
         if is_lost[lost] and lost != at {
           pending.has(lost) or has_spread(dependents, is_lost, lost)
@@ -95,6 +121,7 @@ pub fn follow(dependents: [List<Size>], has_failed: [Bool]) -> List<Bool> {
       invariant every seen in dependents[at][..done] { seen < is_lost.size and is_lost[seen] }
 
       if not is_lost[next] {
+        prove dependents[at].has(next)
         is_lost[next] = true
         pending.push(next)
       }

@@ -2,7 +2,7 @@
 import ./access { Fit, Measure, Name, Need, Survey, is_known, is_known_to_meet }
 import ./arrangement { Arrangement, is_current, supply_now }
 import ./booking { Dependency, Service, Slot }
-import ./changes { Change, Topic, find_last_word, is_last_word }
+import ./changes { Change, Topic, find_last_word, increases_fit, is_last_word }
 import ./holiday { Holiday, is_broken, position_of, takes_away }
 import ./knock_on { follow, is_out_of_reach }
 import ./money { Amount }
@@ -165,6 +165,8 @@ fn losses(current: Holiday, changed_at: Size, topic: Topic) -> List<read Arrange
 
   proved require current.is_settled()
   proved require changed_at < current.arrangements.size
+
+  claim never panics
   claim if topic == :supply and (own.supply is :withdrawn or own.is_unsuitable()) {
     any each in result { identical(each, own) }
   }
@@ -218,6 +220,10 @@ fn severity_of(grounds: [Ground]) -> Severity {
 
 // An increase is significant if it and those that were notified before it are over the limit.
 fn rule_on_increase(changes: [Change], at: Size, limit: Amount) -> Ruling {
+  proved require at < changes.size
+  proved require increases_fit(changes)
+
+  claim never panics
   claim result.service == changes[at].service
     and result.loses.size == 0
     and result.need_checks.size == 0
@@ -227,6 +233,8 @@ fn rule_on_increase(changes: [Change], at: Size, limit: Amount) -> Ruling {
 
   var so_far: Amount = 0
   for other, change in changes {
+    invariant so_far.units <= changes[..other].sum(each => each.increase().units)
+
     if (change.notified, other) <= (changes[at].notified, at) { so_far += change.increase() }
   }
 
@@ -246,7 +254,11 @@ pub fn Ruling.new(
 ) -> Ruling {
   proved require current.is_settled()
   proved require every each in current.arrangements { is_current(each, each.booked, changes) }
+  proved require at < changes.size
+    and any each in current.arrangements { each.booked.id == changes[at].service }
+  proved require increases_fit(changes)
 
+  claim never panics
   claim result.service == changes[at].service
   claim every each in current.arrangements {
     if each.booked.id == changes[at].service {
