@@ -1,177 +1,299 @@
 // Compares `assess` with a plain model, on holidays of four services. The model works in whole
-// hours and cents, and calls none of the library's rules.
-import ./access { Survey }
+// minutes and cents, and calls none of the library's rules. Its ranges are small, so that limits
+// are often met exactly.
+import ./access { Figure, Fit, Name, Need, Survey }
 import ./assessment { assess }
-import ./booking { Booking, Dependency, Service }
+import ./booking { Booking, Dependency, Period, Places, Service, Timing }
 import ./changes { Alteration, Change, Substitute }
 import ./dossier { Dossier }
-import ./money { Money }
-import ./samples { change, date, hours, need, usual_terms }
-import ./terms { Kind }
+import ./money { Hundredths, Money }
+import ./samples { change, date, need }
+import ./terms { Kind, LateFee, Terms }
 
 type Id = Int where 0 <= it <= 3
 type Cents = Int where 0 <= it <= 1000
-type Width = Int where 84 <= it <= 86
-type Shift = Int where -14 <= it <= 14
-type Length = Int where 1 <= it <= 6
-type Gap = Int where 0 <= it <= 6
+type Rate = Int where 0 <= it <= 10_000  // In hundredths of a percent.
+type Minute = Int where 0 <= it <= 20
+type Shift = Int where -4 <= it <= 4
+type Slack = Int where 0 <= it <= 3
 type Day = Int where 1 <= it <= 3
-type DaysLeft = Int where -2 <= it <= 80
+type DaysLeft = Int where -2 <= it <= 6
+type BandDays = Int where 0 <= it <= 5
+type Millimeters = Int where 84 <= it <= 86
+type Towns = u8 where 1 <= it <= 7  // A bit for each of three towns.
 
-// Service n is booked in one town, for four hours from hour 10 × n. A need is for a width of 85.
-data Part { kind: Kind, cents: Cents, has_need: Bool }
-data Link { from: Id, to: Id, gap: Gap?, same_place: Bool }
+// A door has to be at least 85, a step at most 85, and a hoist provided.
+type Feature = door | step | hoist
+
+data Part {
+  kind: Kind,
+  cents: Cents,
+  start: Minute,
+  extra: Minute,
+  towns: Towns,
+  needs: Set<Feature>,
+}
+
+// A link is made to work as booked, with `slack` minutes to spare. With none, any time will do.
+data Link { from: Id, to: Id, slack: Slack?, same_place: Bool }
+
+data Contract {
+  main: List<Kind>,
+  shift: Slack,
+  downgrade: Rate,
+  increase: Rate,
+  fee: Rate,
+  bands: List<(BandDays, Rate)>,
+}
+
+data Swap { worth: Cents, towns: Towns?, door: Millimeters?, step: Millimeters?, hoist: Bool? }
 data Notice { to: Id, day: Day, says: Says }
 
-type Says =
-  | swap(width: Width?, worth: Cents, is_elsewhere: Bool)
-  | drop
-  | move(shift: Shift, length: Length)
-  | rise(u8)
+type Says = swap(Swap) | drop | move(start: Shift, end: Shift) | rise(u8)
 
 data World {
   parts: [Part; 4],
   links: List<Link>,
+  contract: Contract,
   notices: List<Notice>,
   paid: Cents,
   days_left: DaysLeft,
 }
 
-fn service_of(world: World, id: Int) -> Service {
-  part = world.parts[id]
+data State { start: Int, end: Int, towns: Towns, swap: Swap? = none, is_dropped: Bool = false }
+
+fn Part.state(self) -> State {
+  State { start: @start, end: @start + 1 + @extra, towns: @towns }
+}
+
+fn State.after(self, says: Says, part: Part) -> State {
+  match says {
+    :swap(swap) => State { ..self, swap, towns: swap.towns else part.towns, is_dropped: false }
+    :drop => State { ..self, swap: none, towns: part.towns, is_dropped: true }
+    :move(by, end_by) => {
+      start = part.start + by
+      State { ..self, start, end: max(part.state().end + end_by, start + 1) }
+    }
+    :rise(_) => self
+  }
+}
+
+// Returns the minutes that there are to spare, which are negative if the timing doesn't work.
+fn spare(timing: Timing, own: State, other: State) -> Int {
+  match timing {
+    :after => own.start - other.end
+    :before => other.start - own.end
+    :during => min(own.start - other.start, other.end - own.end)
+    :any_time => Int.max_value()
+  }
+}
+
+data Tie { from: Id, to: Id, timing: Timing, gap: Size, same_place: Bool }
+
+fn World.ties(self) -> List<Tie> {
+  @links.filter(link => link.from != link.to).map(link => {
+    own = @parts[link.from].state()
+    other = @parts[link.to].state()
+    timing = Timing.all.first_where(each => spare(each, own, other) >= 0) else panic("any time")
+    is_timed = link.slack is not none and timing is not :any_time
+    Tie {
+      from: link.from,
+      to: link.to,
+      timing: if is_timed { timing } else { :any_time },
+      gap: if is_timed { max(spare(timing, own, other) - (link.slack else 0), 0) } else { 0 },
+      same_place: link.same_place and (own.towns & other.towns) != 0,
+    }
+  })
+}
+
+fn minutes(state: State) -> Period {
+  noon = date("2027-06-12").start_of_day() + 12h
+  Period { starts: noon + 1m * state.start, ends: noon + 1m * state.end }
+}
+
+fn places(towns: Towns) -> Places {
+  bits: List<u8> = [1, 2, 4]
+  bits.filter(bit => (towns & bit) != 0).map(bit => Name("town {bit}"))
+}
+
+fn need_of(feature: Feature) -> Need {
+  need(feature.name, match feature {
+    :door => :at_least(85)
+    :step => :at_most(85)
+    :hoist => :provided
+  })
+}
+
+fn World.service(self, id: Id) -> Service {
+  part = @parts[id]
   Service {
     id: "{id}",
     kind: part.kind,
     price: Money.units(part.cents),
-    places: ["here"],
-    period: hours(10 * id, 10 * id + 4),
-    needs: if part.has_need { [need("width", :at_least(85))] } else { [] },
-    depends_on: world.links
-      .filter(link => link.from == id and link.to != id)
-      .map(link => Dependency {
-        service: "{link.to}",
-        timing: if link.gap is none { :any_time } else if link.to < id { :after } else { :before },
-        gap_minutes: 60 * (link.gap else 0),
-        same_place: link.same_place,
-      }),
+    places: places(part.towns),
+    period: minutes(part.state()),
+    needs: part.needs.keys().map(need_of),
+    depends_on: @ties().filter(tie => tie.from == id).map(tie => Dependency {
+      service: "{tie.to}",
+      timing: tie.timing,
+      gap_minutes: tie.gap,
+      same_place: tie.same_place,
+    }),
   }
 }
 
-fn change_of(notice: Notice) -> Change {
+fn World.change(self, notice: Notice) -> Change {
+  part = @parts[notice.to]
+  state = part.state().after(notice.says, part)
   what: Alteration = match notice.says {
-    :swap(width, worth, is_elsewhere) => {
+    :swap(swap) => {
+      // An unknown door is left out, and the other unknowns are entered as null.
       var survey = Survey {}
-      if width is some(known) { survey.measurements["width"] = some(access.Figure(known)) }
-      place = if is_elsewhere { "there" } else { "here" }
-      :substitution(Substitute { worth: Money.units(worth), places: [place], survey })
+      if swap.door is some(width) { survey.measurements["door"] = some(Figure(width)) }
+      survey.measurements["step"] = swap.step.map(height => access.Measure(Figure(height)))
+      survey.facilities["hoist"] = swap.hoist
+      :substitution(Substitute {
+        worth: Money.units(swap.worth),
+        places: places(state.towns),
+        survey,
+      })
     }
     :drop => :withdrawal
-    :move(shift, length) =>
-      :new_times(hours(10 * notice.to + shift, 10 * notice.to + shift + length))
+    :move(_, _) => :new_times(minutes(state))
     :rise(cents) => :price_increase(Money.units(cents))
   }
 
   change("{notice.to}", what, "2027-01-0{notice.day}")
 }
 
-fn dossier_of(world: World) -> Dossier {
+fn World.dossier(self) -> Dossier {
   departure = date("2027-06-12")
   Dossier {
-    assessed_on: departure.plus_days(-world.days_left) else panic("it's in the same year"),
+    assessed_on: departure.plus_days(-@days_left) else panic("it's in the same year"),
     booking: Booking {
       reference: "model",
       currency: "GBP",
       departure,
-      paid: Money.units(world.paid),
-      services: List.filled_by(4, id => service_of(world, id)),
+      paid: Money.units(@paid),
+      services: List.filled_by(4, id => @service(id)),
     },
-    terms: usual_terms(),
-    changes: world.notices.map(change_of),
+    terms: Terms {
+      main_services: @contract.main,
+      max_shift_minutes: @contract.shift,
+      max_downgrade_percent: Hundredths.units(@contract.downgrade),
+      max_price_increase_percent: Hundredths.units(@contract.increase),
+      cancellation_fee_percent: Hundredths.units(@contract.fee),
+      late_cancellation_fees: @contract.bands.map(((days, rate)) => LateFee {
+        within_days: days,
+        percent: Hundredths.units(rate),
+      }),
+    },
+    changes: @notices.map(notice => @change(notice)),
   }
 }
 
-data State {
-  start: Int,
-  end: Int,
-  worth: Int,
-  is_elsewhere: Bool = false,
-  is_lost: Bool = false,
-  rise: Int = 0,
-}
-
-// Replays the notices day by day, and then spreads the losses.
-fn replay(world: World) -> List<State> {
-  var states = List.filled_by(4, id => State {
-    start: 10 * id,
-    end: 10 * id + 4,
-    worth: world.parts[id].cents,
-  })
-
-  for notice in world.notices.sorted_by(each => each.day) {
-    edit state = states[notice.to]
-    match notice.says {
-      :swap(width, worth, is_elsewhere) => {
-        state.worth = worth
-        state.is_elsewhere = is_elsewhere
-        state.is_lost = world.parts[notice.to].has_need and not (width is some(85 | 86))
-      }
-      :drop => state.is_lost = true
-      :move(shift, length) => {
-        state.start = 10 * notice.to + shift
-        state.end = state.start + length
-      }
-      :rise(cents) => state.rise += cents
-    }
-  }
-
-  for _ in 0..4 {
-    for link in world.links.filter(each => each.from != each.to) {
-      first = states[min(link.from, link.to)]
-      second = states[max(link.from, link.to)]
-      is_late = link.gap is some(gap) and first.end + gap > second.start
-      is_apart = link.same_place and first.is_elsewhere != second.is_elsewhere
-      if is_late or is_apart or states[link.to].is_lost { states[link.from].is_lost = true }
-    }
+// Replays the notices day by day.
+fn World.states(self) -> List<State> {
+  var states = @parts.map(part => part.state())
+  for notice in @notices.sorted_by(each => each.day) {
+    states[notice.to] = states[notice.to].after(notice.says, @parts[notice.to])
   }
 
   states
 }
 
+fn Swap.fit(self, feature: Feature) -> Fit {
+  is_met = match feature {
+    :door => @door.map(width => width != 84)
+    :step => @step.map(height => height != 86)
+    :hoist => @hoist
+  }
+
+  if is_met is none { :unknown } else if is_met == true { :met } else { :not_met }
+}
+
+fn State.is_gone(self, part: Part) -> Bool {
+  @is_dropped or (@swap is some(swap) and part.needs.any(each => swap.fit(each) != :met))
+}
+
+fn Tie.is_late(self, own: State, other: State) -> Bool { spare(@timing, own, other) < @gap }
+
+fn Tie.is_apart(self, own: State, other: State) -> Bool {
+  @same_place and (own.towns & other.towns) == 0
+}
+
+fn World.spread(self, edit lost: List<Bool>) {
+  ties = @ties()
+  for _ in 0..4 {
+    for tie in ties {
+      if lost[tie.to] { lost[tie.from] = true }
+    }
+  }
+}
+
+fn World.lost(self) -> List<Bool> {
+  states = @states()
+  var lost = List.filled_by(4, id => states[id].is_gone(@parts[id]))
+  for tie in @ties() {
+    (own, other) = (states[tie.from], states[tie.to])
+    if tie.is_late(own, other) or tie.is_apart(own, other) { lost[tie.from] = true }
+  }
+
+  @spread(edit lost)
+  lost
+}
+
+// Says whether a main service has moved, been downgraded or shifted by too much.
+fn Contract.is_breached(self, part: Part, state: State) -> Bool {
+  booked = part.state()
+  worth = state.swap?.worth else part.cents
+  @main.has(part.kind)
+    and ((state.towns & booked.towns) != booked.towns
+      or 10_000 * worth < (10_000 - @downgrade) * part.cents
+      or (state.start - booked.start).abs() > @shift
+      or (state.end - booked.end).abs() > @shift)
+}
+
+fn Notice.rise(self) -> Int {
+  if @says is :rise(cents) { cents } else { 0 }
+}
+
+fn World.is_over_limit(self, rises: Int) -> Bool {
+  10_000 * rises > @contract.increase * @parts.sum(part => part.cents)
+}
+
 data Answer { lost: List<Bool>, is_free: Bool, travel_cost: Int?, fee: Int }
 
-fn model(world: World) -> Answer {
-  states = replay(world)
-  var is_free = 100 * states.sum(state => state.rise) > 8 * world.parts.sum(part => part.cents)
-  var kept = 0, charged = 0
-  for id, state in states {
-    part = world.parts[id]
-    is_main = part.kind is :travel | :stay
-    if state.is_lost {
-      if is_main or part.has_need { is_free = true }
+fn World.answer(self) -> Answer {
+  lost = @lost()
+  var is_free = @is_over_limit(@notices.sum(notice => notice.rise())), kept = 0, charged = 0
+  for id, state in @states() {
+    part = @parts[id]
+    if lost[id] {
+      if @contract.main.has(part.kind) or not part.needs.is_empty() { is_free = true }
       continue
     }
 
-    is_shifted = (state.start - 10 * id).abs() > 12 or (state.end - 10 * id - 4).abs() > 12
-    is_downgraded = 100 * state.worth < 80 * part.cents
-    if is_main and (is_shifted or is_downgraded or state.is_elsewhere) { is_free = true }
+    if @contract.is_breached(part, state) { is_free = true }
 
-    quarters = if part.kind is :stay | :excursion { min(state.end - state.start, 4) } else { 4 }
-    kept += min(state.worth, part.cents) * quarters / 4
-    charged += state.rise
+    whole = part.extra + 1
+    left = if part.kind is :stay | :excursion { min(state.end - state.start, whole) } else { whole }
+    kept += min(state.swap?.worth else part.cents, part.cents) * left / whole
+    charged += @notices.filter(notice => notice.to == id).sum(notice => notice.rise())
   }
 
-  percent = if world.days_left > 70 { 10 } else if world.days_left > 14 { 50 } else { 100 }
+  rate = @contract.bands.sorted().first_where(band => @days_left <= band.0)?.1 else @contract.fee
   Answer {
-    lost: states.map(state => state.is_lost),
+    lost,
     is_free,
-    travel_cost: if states.all(state => state.is_lost) { none } else { kept + charged },
-    fee: if is_free { 0 } else { kept * percent / 100 },
+    travel_cost: if lost.has(false) { kept + charged } else { none },
+    fee: if is_free { 0 } else { kept * rate / 10_000 },
   }
 }
 
 test "an assessment agrees with the model" (world: World) {
-  assessment = assess(dossier_of(world))
-  expect model(world) == Answer {
+  assessment = assess(world.dossier())
+  expect world.answer() == Answer {
     lost: assessment.services.map(outcome => outcome.status is not :usable),
     is_free: assessment.options.cancel.is_free,
     travel_cost: assessment.options.travel.map(travel => travel.settlement.cost.units),
@@ -180,7 +302,7 @@ test "an assessment agrees with the model" (world: World) {
 }
 
 test "every loss and every free cancellation is traced to a change" (world: World) {
-  assessment = assess(dossier_of(world))
+  assessment = assess(world.dossier())
   rulings = assessment.changes
   expect assessment.options.cancel.is_free
     == rulings.any(ruling => ruling.severity is :significant | :access_lost)
