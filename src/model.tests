@@ -7,6 +7,7 @@ import ./booking { Booking, Dependency, Period, Places, Service, Timing }
 import ./changes { Alteration, Change, Substitute }
 import ./dossier { Dossier }
 import ./money { Hundredths, Money }
+import ./ruling { Severity }
 import ./samples { change, date, need }
 import ./terms { Kind, LateFee, Terms }
 
@@ -311,5 +312,90 @@ test "every loss and every free cancellation is traced to a change" (world: Worl
   for outcome in assessment.services {
     expect (outcome.status is not :usable)
       == rulings.any(ruling => ruling.loses.has(outcome.service))
+  }
+}
+
+fn Notice.is_retiming(self) -> Bool { @says is :move(_, _) }
+
+// Returns the position of the notice that stands about a service's times, or else its supply.
+fn World.standing(self, id: Id, is_retiming: Bool) -> Int? {
+  var found: Int? = none
+  for day in 1..=3 {
+    for at, notice in @notices {
+      if notice.says is :rise(_) or notice.is_retiming() != is_retiming { continue }
+      if notice.to == id and notice.day == day { found = at }
+    }
+  }
+
+  found
+}
+
+// Says whether the tie would break if these were the only notices.
+fn World.breaks(self, tie: Tie, take notices: List<Notice>) -> Bool {
+  states = World { ..self, notices }.states()
+  (own, other) = (states[tie.from], states[tie.to])
+  tie.is_late(own, other) or tie.is_apart(own, other)
+}
+
+// The notice has to be one that stands.
+fn World.is_blamed(self, notice: Notice, tie: Tie) -> Bool {
+  states = @states()
+  if notice.to != tie.from and notice.to != tie.to { return false }
+  if states[tie.from].is_dropped or states[tie.to].is_dropped { return false }
+
+  far_end = if notice.to == tie.from { tie.to } else { tie.from }
+  at = @standing(far_end, notice.is_retiming()) else return @breaks(tie, [notice])
+  is_excused = not @breaks(tie, [notice]) and @breaks(tie, [@notices[at]])
+  @breaks(tie, [notice, @notices[at]]) and not is_excused
+}
+
+data Verdict { severity: Severity, loses: List<Name> = [], fits: List<Fit> = [] }
+
+fn World.verdict(self, at: Int) -> Verdict {
+  notice = @notices[at]
+  if notice.says is :rise(_) {
+    earlier = @notices.filter(each => each.day < notice.day)
+      + @notices[..at + 1].filter(each => each.day == notice.day)
+    is_over = @is_over_limit(earlier.sum(each => each.rise()))
+    return Verdict { severity: if is_over { :significant } else { :minor } }
+  }
+
+  is_moot = notice.is_retiming() and @states()[notice.to].is_dropped
+  if is_moot or @standing(notice.to, notice.is_retiming()) != at {
+    return Verdict { severity: :superseded }
+  }
+
+  part = @parts[notice.to]
+  alone = part.state().after(notice.says, part)
+  var lost = List.filled(4, false)
+  lost[notice.to] = alone.is_gone(part)
+  for tie in @ties() {
+    if @is_blamed(notice, tie) { lost[tie.from] = true }
+  }
+
+  @spread(edit lost)
+  ids = List.filled_by(4, id => id).filter(id => lost[id])
+  is_significant =
+    @contract.is_breached(part, alone) or ids.any(id => @contract.main.has(@parts[id].kind))
+  Verdict {
+    severity: if ids.any(id => not @parts[id].needs.is_empty()) {
+      :access_lost
+    } else if is_significant {
+      :significant
+    } else {
+      :minor
+    },
+    loses: ids.map(id => Name("{id}")),
+    fits: if alone.swap is some(swap) { part.needs.keys().map(each => swap.fit(each)) } else { [] },
+  }
+}
+
+test "each change is classed, and blamed for losses, as in the model" (world: World) {
+  for at, ruling in assess(world.dossier()).changes {
+    expect world.verdict(at) == Verdict {
+      severity: ruling.severity,
+      loses: ruling.loses,
+      fits: ruling.need_checks.map(checked => checked.fit),
+    }
   }
 }
