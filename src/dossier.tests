@@ -32,3 +32,13 @@ test "money is refused only when its total can't be held" {
   expect dossier_with([change("boat", :price_increase(92_233_720_368_545_758.08))])
     .check() fails :too_much_money
 }
+
+fn message(mistake: Mistake) -> Text { mistake.text() }
+
+test message {
+  :unknown_dependency("boat", "taxi") => "'boat' depends on 'taxi', which isn't booked"
+  :depends_on_itself("boat")          => "'boat' depends on itself"
+  :never_connected("boat", "hotel")   => "as booked, the times or places of 'boat' don't connect with 'hotel'"
+  :unknown_service(2, "taxi")         => "change 2 is to 'taxi', which isn't booked"
+  :notified_later(2)                  => "change 2 was notified after the day of the assessment"
+}

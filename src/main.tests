@@ -57,6 +57,36 @@ test "a dossier that can't be judged is refused, with the reason" with scenarios
   })
 }
 
+test "a field that's missing or impossible is refused by name, and never given a default" {
+  (right, wrong, field) = each(
+    (`, "same_place": true`, "", "same_place"),
+    (`"worth": 1100, `, "", "worth"),
+    (`["Gatwick", "Faro"]`, `[]`, "places"),
+    (`12T11:00`, `12T08:00`, "period"),
+    (`"percent": 100`, `"percent": 100.01`, "percent"),
+    (`"gap_minutes": 90`, `"gap_minutes": -1`, "gap_minutes"),
+    (`"price_increase": 45`, `"price_increase": -45`, "price_increase"),
+  )
+  printed = answer(example().replace(right, wrong), as_json: false) catch json.Error(e) {
+    expect "{e}".contains(field)
+    return
+  }
+
+  panic("it was answered: {printed}")
+}
+
+test "a dependency with no gap needs no time to spare" {
+  entered = json.decode_strict<Dossier>(example())
+  expect entered.booking.services[3].depends_on[0].gap_minutes == 0
+}
+
+test "a wrong option exits with 2, and prints no assessment" with scenarios {
+  with_tool(() => {
+    printed = run_command("--jsn trip.json")
+    expect printed.exit_code == 2 and printed.stdout == ""
+  })
+}
+
 test "a damaged dossier is answered or refused, and never causes a panic" (
   position: u16,
   new_byte: u8?,

@@ -1,6 +1,6 @@
 import ./assessment { assess }
 import ./changes { Substitute }
-import ./samples { change, dossier_with, hours, room, van }
+import ./samples { change, dossier_with, hours, need, room, van }
 
 fn lines_for(entered: Dossier) -> List<Text> {
   describe(entered, assess(entered)).lines().map(line => Text(line.trim()))
@@ -107,6 +107,41 @@ test "a refund or a balance of one cent is shown, for traveling and for a fee" {
 test "a fee is shown with its rate and its refund" {
   lines = lines_for(dossier_with([]))
   expect lines.last_items(2) == ["Cancel for a fee of 1,000.00 (50%)", "Refund: 500.00."]
+}
+
+test "a fee's rate is shown exactly, and a rate of 0 isn't called a right to cancel" {
+  (rate, line): (money.Percent, Str) =
+    each((12.25, "Cancel for a fee of 245.00 (12.25%)"), (0, "Cancel for a fee of 0.00 (0%)"))
+  var entered = dossier_with([])
+  entered.terms.late_cancellation_fees.clear()
+  entered.terms.cancellation_fee_percent = rate
+  expect lines_for(entered).has(line)
+}
+
+test "a service's reduction and increase are shown down to a cent, in the booking's currency" {
+  var entered = dossier_with([
+    change("hotel", room(900, worth: 1099.99)),
+    change("hotel", :price_increase(0.01)),
+  ])
+  entered.booking.currency = "EUR"
+  lines = lines_for(entered)
+  expect lines.has("hotel: usable, 0.01 off, 0.01 more")
+  expect lines.has("Original price: 2,000.00. Paid: 1,500.00. Amounts are in EUR.")
+}
+
+test "every lost need is listed, with the traveler who has it" {
+  var entered = dossier_with([change("hotel", room(780))])
+  entered.booking.services[2].needs.push(Need { ..need("hoist", :provided), traveler: "Omar" })
+  expect lines_for(entered).filter(line => line.starts_with("Lost: ")) == [
+    "Lost: Maya needs step_free (letter of 4 January)",
+    "Lost: Maya needs door_width_mm of at least 850 (letter of 4 January)",
+    "Lost: Omar needs hoist (letter of 4 January)",
+  ]
+}
+
+test "increases that just reach the limit are shown as within it" {
+  expect lines_for(dossier_with([change("flight", :price_increase(160))]))
+    .has("Price increases total 160.00, within the limit of 160.00.")
 }
 
 test "increases over the limit are given as the reason" {
