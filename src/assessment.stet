@@ -77,7 +77,11 @@ pub fn assess(dossier: Dossier) -> Assessment {
     }
   }
 
-  // Nothing else is lost.
+  // Nothing else is lost: what's usable is an undisturbed group, and contains every other.
+  claim if succeeds {
+    is_undisturbed(result.services.map(each => each.status is :usable), services, dossier.changes)
+  }
+
   claim if succeeds {
     every group: List<Bool> {
       if is_undisturbed(group, services, dossier.changes) {
@@ -146,7 +150,7 @@ pub fn assess(dossier: Dossier) -> Assessment {
       == (result.increases.is_over_limit or result.services.any(each => each.grounds.size > 0))
   }
 
-  // A substitute that's unknown for a need, or fails one, is never passed by its ruling.
+  // A ruling never passes a standing substitute that fails a need, or is unknown for one.
   claim if succeeds {
     result.changes.size == dossier.changes.size and every at, change in dossier.changes {
       result.changes[at].service == change.service and every service in services {
