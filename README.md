@@ -9,7 +9,7 @@ prices the traveler's options.
 
     stet build
     tmp/main examples/algarve.json           # a report, as in examples/algarve.txt
-    tmp/main --json < examples/algarve.json  # the same assessment as JSON
+    tmp/main --json < examples/algarve.json  # JSON, as in examples/algarve.assessment.json
 
 In that example, a flight is an hour late for a step-free transfer, and the report ends:
 
@@ -72,21 +72,56 @@ an `access_lost` or `significant` change, and otherwise for the contract's fee.
 
 ## What's proved, and what's tested
 
-These are proved of every assessment that `assess` returns:
+These are proved of `assess`, for every dossier, as long as memory and time don't run out. The
+claims are at the top of that function.
 
+**Refusals**
+- It always ends, without a panic. It refuses a dossier with one of the mistakes that NOTES.md
+  lists, and answers any other.
+
+**Losses**
 - A service is lost if the latest notice about its supply withdraws it, or offers a substitute that
-  fails a confirmed need or is unknown for one. So is everything that depends on a lost service.
+  fails a confirmed need or is unknown for one. So is a service that misses a connection, in time or
+  in place, and everything that depends on a lost service.
+- Nothing else is lost, and the reason that's given for a loss is true.
+- The needs that are named as lost are those that an unsuitable substitute isn't known to meet, or
+  else all of a lost service's needs.
+
+**The right to cancel**
 - Losing a service with a confirmed need allows free cancellation, whatever the terms. So do
   increases that together pass the contract's share of the original price.
+- So does a main service that's lost or moved, or shifted or downgraded by more than the terms
+  allow. Nothing else does.
 - A free cancellation refunds all that was paid, and leaves nothing to pay.
-- A lost service's whole price is taken off, and no increase on it is charged.
+
+**Each change**
+- A notice is `superseded` just when a later one replaces it, or it gives new times to a withdrawn
+  service.
+- A substitute that stands is checked against each need, and a check only says `met` if the survey
+  shows it. If one fails or is unknown, the change is `access_lost`.
+- A change is only said to lose services that are lost. Given those, its class is as in the table
+  above. After an `access_lost` or `significant` change, canceling is free.
+
+**Money**
+- A lost service's whole price is taken off, and no increase on it is charged. Any other costs its
+  own increases and what it's now worth, which is never more than its booked price.
+- Traveling is offered if any service is usable, and leaves out those that aren't.
+- A fee is at the contract's rate for the day, on the original price less the reductions.
 - Each option's refund or balance squares its cost with what was paid, and canceling never costs
   more than traveling.
 
-The rest is only tested: finding missed connections, the other grounds for canceling, that nothing
-is lost or made free without cause, the amounts of fees, charged increases and partial reductions,
-each change's class, which dossiers are refused, and the command's input and output. Losses, rights
-and costs are compared with a plain model on generated holidays.
+The proofs stop there. These are only tested:
+
+- Which change is blamed for a missed connection, and that a change's `loses` is complete. So a
+  delay that loses a step-free transfer is proved to allow free cancellation, but it's only tested
+  that the delay is the change that's called `access_lost`.
+- Which mistake a refusal names, and its words.
+- The command: reading the JSON, the report, the JSON that it prints, and its exit codes.
+
+Losses, rights, costs, classes and blame are also compared with a plain model, on generated terms
+and holidays of four services. The limits on single values, such as that a period ends after it
+starts, are checked at run time, when a dossier is read or built. Nothing can check that a dossier
+is true to the booking, so a need or a dependency that isn't entered isn't protected.
 
 Time grows with the square of a dossier's size. One with 2,000 services and 4,000 changes takes
 about a fifth of a second.
