@@ -7,9 +7,9 @@ prices the traveler's options.
 
 ## Running it
 
-    stet build
-    tmp/main examples/algarve.json           # a report, as in examples/algarve.txt
-    tmp/main --json < examples/algarve.json  # JSON, as in examples/algarve.assessment.json
+    stet build src/holiday-altered/main.stet -o tmp/holiday-altered
+    tmp/holiday-altered examples/algarve.json           # a report, as in examples/algarve.txt
+    tmp/holiday-altered --json < examples/algarve.json  # as in examples/algarve.assessment.json
 
 In that example, a flight is an hour late for a step-free transfer, and the report ends:
 
@@ -24,13 +24,13 @@ In that example, a flight is an hour late for a step-free transfer, and the repo
 The command exits with 1 for a mistake in the dossier, 2 for a wrong option or an unreadable file,
 and 3 if the output can't be written.
 
-From Stet, build or decode a `Dossier` and call `assess`, which reads no files and no clock:
+To use the library in another Stet project, run `stet add DIR travel/holiday_altered` there, with
+this folder as DIR. Then build or decode a `Dossier` and call `assess`, which reads no files and no
+clock. [holiday_altered.stet](holiday_altered.stet) lists the types.
 
 ```stet
 import json
-import /src/assessment { assess }
-import /src/dossier { Dossier }
-import /src/money { Amount }
+import travel/holiday_altered { Amount, Dossier, assess }
 
 pub fn refund_on_canceling(text: Str) -> Amount {
   assess(json.decode_strict<Dossier>(text)).options.cancel.settlement.refund
@@ -73,7 +73,7 @@ an `access_lost` or `significant` change, and otherwise for the contract's fee.
 ## What's proved, and what's tested
 
 These are proved of `assess`, for every dossier, as long as memory and time don't run out. The
-claims are at the top of that function.
+claims are at the top of that function, in [src/assessment.stet](src/assessment.stet).
 
 **Refusals**
 - It always ends, without a panic. It refuses a dossier with one of the mistakes that NOTES.md

@@ -26,7 +26,7 @@ pub type Fit = met | not_met | unknown
 pub Need is Json
 pub Survey is Json
 
-pub fn Survey.measurement(self, feature: Str) -> Measure? { try @measurements.get(feature) }
+internal fn Survey.measurement(self, feature: Str) -> Measure? { try @measurements.get(feature) }
 
 fn Survey.facility(self, feature: Str) -> Bool? { try @facilities.get(feature) }
 
@@ -48,7 +48,7 @@ pub spec fn is_known_to_meet(need: Need, survey: Survey) -> Bool {
   }
 }
 
-pub fn Survey.fit(self, need: Need) -> Fit {
+internal fn Survey.fit(self, need: Need) -> Fit {
   claim (result == :met) == is_known_to_meet(need, self)
   claim (result == :unknown) == not is_known(need, self)
 
@@ -65,7 +65,7 @@ pub fn Survey.fit(self, need: Need) -> Fit {
   }
 }
 
-pub fn Survey.suits(self, needs: [Need]) -> Bool {
+internal fn Survey.suits(self, needs: [Need]) -> Bool {
   claim result == every need in needs { is_known_to_meet(need, self) }
 
   // Nobody is sent to a substitute on a guess.

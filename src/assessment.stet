@@ -1,4 +1,4 @@
-// The library's entry point: `assess` takes a dossier, and says what the traveler is owed.
+// `assess` takes a dossier, and says what the traveler is owed.
 import json { Json }
 import time
 import ./access { Need }

@@ -44,14 +44,14 @@ pub data Booking {
 
 pub Booking is Json
 
-pub fn Period.length(self) -> Duration { @ends - @starts }
+internal fn Period.length(self) -> Duration { @ends - @starts }
 
 // Returns how far the start or the end has moved, whichever is farther, in either direction.
-pub fn Period.shift_from(self, booked: Period) -> Duration {
+internal fn Period.shift_from(self, booked: Period) -> Duration {
   max((@starts - booked.starts).abs(), (@ends - booked.ends).abs())
 }
 
-pub fn Service.slot(self) -> Slot { Slot { places: @places, period: @period } }
+internal fn Service.slot(self) -> Slot { Slot { places: @places, period: @period } }
 
 spec fn leaves_gap(minutes: Int, earlier: Moment, later: Moment) -> Bool {
   earlier.micros() + minutes * 60_000_000 <= later.micros()
@@ -81,7 +81,7 @@ pub spec fn is_booked(id: Str, services: [Service]) -> Bool {
   any service in services { service.id == id }
 }
 
-pub fn Dependency.is_on_time(self, own: Period, other: Period) -> Bool {
+internal fn Dependency.is_on_time(self, own: Period, other: Period) -> Bool {
   claim result == meets_in_time(self, own, other)
 
   gap = 1m * @gap_minutes
@@ -93,19 +93,19 @@ pub fn Dependency.is_on_time(self, own: Period, other: Period) -> Bool {
   }
 }
 
-pub fn Dependency.is_in_place(self, own: [Name], other: [Name]) -> Bool {
+internal fn Dependency.is_in_place(self, own: [Name], other: [Name]) -> Bool {
   claim result == meets_in_place(self, own, other)
 
   not @same_place or own.any(place => other.has(place))
 }
 
 // `own` is the slot of the service that has this dependency.
-pub fn Dependency.connects(self, own: Slot, other: Slot) -> Bool {
+internal fn Dependency.connects(self, own: Slot, other: Slot) -> Bool {
   @is_on_time(own.period, other.period) and @is_in_place(own.places, other.places)
 }
 
-pub fn Booking.service(self, id: Str) -> read Service? {
+internal fn Booking.service(self, id: Str) -> read Service? {
   @services.first_where(service => service.id == id)
 }
 
-pub fn Booking.original_price(self) -> Amount { @services.sum(service => service.price) }
+internal fn Booking.original_price(self) -> Amount { @services.sum(service => service.price) }

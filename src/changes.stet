@@ -20,7 +20,7 @@ pub Change is Json
 
 pub type Topic = supply | times | price
 
-pub fn Change.topic(self) -> Topic {
+internal fn Change.topic(self) -> Topic {
   // Only another substitute or a withdrawal can replace a notice about what's supplied.
   claim (result == :supply) == (@what is :substitution(_) | :withdrawal)
   claim (result == :times) == (@what is :new_times(_))
@@ -32,11 +32,11 @@ pub fn Change.topic(self) -> Topic {
   }
 }
 
-pub fn Change.is_about(self, service: Str, topic: Topic) -> Bool {
+internal fn Change.is_about(self, service: Str, topic: Topic) -> Bool {
   @service == service and @topic() == topic
 }
 
-pub fn Change.increase(self) -> Amount {
+internal fn Change.increase(self) -> Amount {
   claim @what == :price_increase(result) or (result == 0 and @what is not :price_increase(_))
 
   if @what is :price_increase(amount) { amount } else { 0 }

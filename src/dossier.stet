@@ -95,7 +95,7 @@ fn Dossier.check_total(self) {
 }
 
 // Fails with the first mistake.
-pub fn Dossier.check(self) {
+internal fn Dossier.check(self) {
   claim succeeds == has_no_mistake(self)
 
   var ids = Set<Text>()

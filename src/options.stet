@@ -30,7 +30,7 @@ fn settle(cost: Amount, paid: Amount) -> Settlement {
 }
 
 // `fee_percent` is none if the traveler has the right to cancel without a fee.
-pub fn Options.new(
+internal fn Options.new(
   outcomes: [Outcome],
   original_price: Amount,
   paid: Amount,

@@ -109,7 +109,7 @@ fn lost_needs(lost: Arrangement) -> List<Need> {
   lost.booked.needs
 }
 
-pub fn Outcome.new(arrangement: Arrangement, status: Status, terms: Terms) -> Outcome {
+internal fn Outcome.new(arrangement: Arrangement, status: Status, terms: Terms) -> Outcome {
   claim result.service == arrangement.booked.id and result.status == status
   claim result.price_reduction <= arrangement.booked.price
   claim if status is not :usable {

@@ -245,7 +245,7 @@ fn rule_on_increase(changes: [Change], at: Size, limit: Amount) -> Ruling {
 }
 
 // Rules on the change at position `at`.
-pub fn Ruling.new(
+internal fn Ruling.new(
   changes: [Change],
   at: Size,
   current: Holiday,

@@ -28,14 +28,14 @@ pub data Terms {
 
 pub Terms is Json
 
-pub fn Terms.is_main(self, kind: Kind) -> Bool {
+internal fn Terms.is_main(self, kind: Kind) -> Bool {
   claim result == any listed in @main_services { listed == kind }
 
   @main_services.has(kind)
 }
 
 // Returns the most that all of a booking's increases may come to without a right to cancel.
-pub fn Terms.increase_limit(self, original_price: Amount) -> Amount {
+internal fn Terms.increase_limit(self, original_price: Amount) -> Amount {
   // Rounding the limit to a cent never changes which side of it a total is on.
   claim every total: Amount {
     (total > result)
@@ -64,7 +64,7 @@ pub spec fn is_fee_for(percent: Percent, days_left: Int, terms: Terms) -> Bool {
 
 // The narrowest band that covers the day applies, and of two that are as narrow, the cheaper.
 // `days_left` is negative after departure.
-pub fn Terms.fee_percent(self, days_left: Int) -> Percent {
+internal fn Terms.fee_percent(self, days_left: Int) -> Percent {
   claim is_fee_for(result, days_left, self)
 
   bands = @late_cancellation_fees.filter(band => days_left <= band.within_days)

@@ -2,7 +2,10 @@
 # Tries the built program's input, output and exit codes.
 set -eu
 
-examples=$(dirname "$0")/../examples
+examples=$(cd "$(dirname "$0")/../examples" && pwd)
+work=$(mktemp -d)
+trap 'rm -rf "$work"' EXIT
+cd "$work"
 
 "$PROGRAM" "$examples/algarve.json" > out
 diff "$examples/algarve.txt" out

@@ -1,10 +1,9 @@
 // Reads a dossier in JSON, and prints its assessment.
 import cli
+import holiday_altered { Dossier, assess }
 import io
 import json
 import system
-import ./assessment { assess }
-import ./dossier { Dossier }
 import ./report { describe }
 
 // Says what travelers are owed when a booked holiday's suppliers change.

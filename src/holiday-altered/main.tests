@@ -1,10 +1,10 @@
 // These tests run the real main on a simulated machine.
+import holiday_altered { Assessment }
 import server/scenarios { CommandResult, run_command }
-import ./assessment { Assessment }
 
-const example_bytes: [u8] = embed "../examples/algarve.json"
-const example_report: [u8] = embed "../examples/algarve.txt"
-const example_assessment: [u8] = embed "../examples/algarve.assessment.json"
+const example_bytes: [u8] = embed "../../examples/algarve.json"
+const example_report: [u8] = embed "../../examples/algarve.txt"
+const example_assessment: [u8] = embed "../../examples/algarve.assessment.json"
 
 fn example() -> Text { example_bytes.utf8() else panic("the example is UTF-8") }
 

@@ -1,14 +1,9 @@
 // Writes an assessment for a person to read.
 import printf
-import ./access { Measure, Need }
-import ./assessment { Assessment, Increases }
-import ./changes { Change }
-import ./dossier { Dossier }
-import ./holiday { Status }
-import ./money { Amount }
-import ./options { Cancellation, Settlement, Travel }
-import ./outcome { Ground, Outcome }
-import ./ruling { NeedCheck, Ruling, Severity }
+import holiday_altered {
+  Amount, Assessment, Cancellation, Change, Dossier, Ground, Increases, Measure, Need, NeedCheck,
+  Outcome, Ruling, Settlement, Severity, Status, Travel,
+}
 
 table severity_text(severity: Severity) -> Str {
   :superseded  => "superseded"

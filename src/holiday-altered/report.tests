@@ -1,6 +1,5 @@
-import ./assessment { assess }
-import ./changes { Substitute }
-import ./samples { change, dossier_with, hours, need, room, van }
+import holiday_altered { Percent, Substitute, assess }
+import ../samples { change, dossier_with, hours, need, room, van }
 
 fn lines_for(entered: Dossier) -> List<Text> {
   describe(entered, assess(entered)).lines().map(line => Text(line.trim()))
@@ -110,7 +109,7 @@ test "a fee is shown with its rate and its refund" {
 }
 
 test "a fee's rate is shown exactly, and a rate of 0 isn't called a right to cancel" {
-  (rate, line): (money.Percent, Str) =
+  (rate, line): (Percent, Str) =
     each((12.25, "Cancel for a fee of 245.00 (12.25%)"), (0, "Cancel for a fee of 0.00 (0%)"))
   var entered = dossier_with([])
   entered.terms.late_cancellation_fees.clear()
