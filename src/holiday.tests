@@ -1,4 +1,4 @@
-import ./samples { change, hours, room, usual_booking, van }
+import ./samples { change, hours, link, room, usual_booking, van }
 
 // In order, these are the flight, the transfer, the hotel, the boat trip and the dinner.
 fn statuses(changes: [Change]) -> List<Status> {
@@ -36,4 +36,13 @@ test "another hotel needs another transfer, which has to be step-free too" {
 
 test "a second substitute doesn't inherit the first one's measurements" {
   expect statuses([change("hotel", room(900)), change("hotel", room(none))])[2] is :unsuitable
+}
+
+test "services that depend on each other are traced to the loss that reached them" {
+  var services = usual_booking().services
+  services[2].depends_on.push(link("transfer", :any_time))
+  if each(false, true) { services[1].depends_on.reverse() }
+
+  expect Holiday(services, [change("flight", :withdrawal)]).statuses
+    == [:withdrawn, :cut_off("flight"), :cut_off("transfer"), :cut_off("hotel"), :cut_off("boat")]
 }
