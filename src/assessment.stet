@@ -6,7 +6,7 @@ import ./arrangement { cents_worth, increase_on, increases_count_once, period_no
 import ./booking { Service }
 import ./changes { total_increase }
 import ./dossier { Dossier, has_no_mistake }
-import ./holiday { Holiday, has_true_reason, is_taken_away, is_undisturbed, misses }
+import ./holiday { Holiday, blames_itself, has_true_reason, is_taken_away, is_undisturbed, misses }
 import ./knock_on { relies_on }
 import ./money { Amount }
 import ./options { Options, adds_up }
@@ -97,6 +97,15 @@ pub fn assess(dossier: Dossier) -> Assessment {
     result.services.size == services.size and every at in 0..services.size {
       result.services[at].service == services[at].id
         and has_true_reason(result.services.map(each => each.status), at, services, dossier.changes)
+    }
+  }
+
+  // Reasons never go in a circle, so following them leads to a service that failed by itself.
+  claim if succeeds {
+    every group: List<Bool> {
+      if blames_itself(group, result.services.map(each => each.status), services) {
+        not group.has(true)
+      }
     }
   }
 

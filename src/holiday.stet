@@ -86,6 +86,18 @@ pub spec fn has_true_reason(
   }
 }
 
+// Every member of the group is said to be lost along with a member, so none of their reasons leads
+// to anything that a supplier did.
+pub spec fn blames_itself(group: [Bool], statuses: [Status], services: [Service]) -> Bool {
+  group.size == services.size and statuses.size == services.size and every at in 0..services.size {
+    if group[at] {
+      any other in 0..services.size {
+        group[other] and statuses[at] == :cut_off(services[other].id)
+      }
+    }
+  }
+}
+
 pub fn position_of(id: Str, arrangements: [Arrangement]) -> Size {
   proved require any each in arrangements { each.booked.id == id }
 
@@ -256,6 +268,9 @@ pub fn Holiday.new(services: [Service], changes: [Change]) -> Holiday {
   }
 
   claim every at in 0..services.size { has_true_reason(result.statuses, at, services, changes) }
+  claim every group: List<Bool> {
+    if blames_itself(group, result.statuses, services) { not group.has(true) }
+  }
 
   arrangements = arrange(services, changes)
   dependents = list_dependents(services)
