@@ -83,7 +83,8 @@ claims are at the top of that function, in [src/assessment.stet](src/assessment.
 - A service is lost if the latest notice about its supply withdraws it, or offers a substitute that
   fails a confirmed need or is unknown for one. So is a service that misses a connection, in time or
   in place, and everything that depends on a lost service.
-- Nothing else is lost, and the reason that's given for a loss is true.
+- Nothing else is lost, and the reason that's given for a loss is true. Following the reasons always
+  leads to a service that was withdrawn, is unsuitable or missed a connection.
 - The needs that are named as lost are those that an unsuitable substitute isn't known to meet, or
   else all of a lost service's needs.
 

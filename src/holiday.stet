@@ -10,7 +10,7 @@ pub type Status =
   | withdrawn
   | unsuitable          // Its substitute isn't known to meet every confirmed need.
   | disconnected(Name)  // It no longer meets this service, in time or in place.
-  | cut_off(Name)       // It depends on this service, which is lost.
+  | cut_off(Name)       // It depends on this service, whose loss took it too.
 
 // Each list is in the order of the booking's services.
 pub data Holiday {
@@ -179,27 +179,6 @@ fn own_status(own: Arrangement, arrangements: [Arrangement]) -> Status {
   :usable
 }
 
-fn lost_dependency(service: Service, arrangements: [Arrangement], is_lost: [Bool]) -> Name {
-  proved require is_linked(service, arrangements) and is_lost.size == arrangements.size
-  proved require has_unique_ids(arrangements.map(each => each.booked))
-  proved require any other in 0..arrangements.size {
-    is_lost[other] and relies_on(service, arrangements[other].booked)
-  }
-
-  claim never panics
-  claim any other in 0..arrangements.size {
-    arrangements[other].booked.id == result
-      and relies_on(service, arrangements[other].booked)
-      and other < is_lost.size
-      and is_lost[other]
-  }
-
-  dependency = service.depends_on.first_where(
-    each => is_lost[position_of(each.service, arrangements)]
-  ) else panic("a loss only spreads along a dependency")
-  dependency.service
-}
-
 fn arrange(services: [Service], changes: [Change]) -> List<Arrangement> {
   proved require increases_fit(changes)
 
@@ -282,10 +261,10 @@ pub fn Holiday.new(services: [Service], changes: [Change]) -> Holiday {
     }
   }
 
-  is_lost = follow(dependents, own_statuses.map(status => status is not :usable))
+  fates = follow(dependents, own_statuses.map(status => status is not :usable))
   statuses = List.filled_by(services.size, at => {
-    if is_lost[at] and own_statuses[at] is :usable {
-      Status.cut_off(lost_dependency(services[at], arrangements, is_lost))
+    if fates[at] is :lost_with(other) {
+      Status.cut_off(services[other].id)
     } else {
       own_statuses[at]
     }

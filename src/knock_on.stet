@@ -33,10 +33,13 @@ pub fn list_dependents(services: [Service]) -> List<List<Size>> {
   })
 }
 
-spec fn has_spread(dependents: [List<Size>], is_lost: [Bool], at: Int) -> Bool {
+// What becomes of a service. `lost_with` names the one that the loss reached it from.
+pub type Fate = kept | failed | lost_with(Size)
+
+spec fn has_spread(dependents: [List<Size>], fates: [Fate], at: Int) -> Bool {
   require 0 <= at < dependents.size
 
-  every next in dependents[at] { next < is_lost.size and is_lost[next] }
+  every next in dependents[at] { next < fates.size and fates[next] is not :kept }
 }
 
 // No member of the group fails by itself, or depends on a service outside it.
@@ -50,24 +53,32 @@ pub spec fn is_out_of_reach(group: [Bool], dependents: [List<Size>], has_failed:
   }
 }
 
-// Each lost service has failed by itself, or depends on one that's lost.
-spec fn all_have_causes(is_lost: [Bool], dependents: [List<Size>], has_failed: [Bool]) -> Bool {
-  is_lost.size == dependents.size
-    and is_lost.size == has_failed.size
-    and every at in 0..is_lost.size {
-      if is_lost[at] and not has_failed[at] {
-        any other in 0..is_lost.size { is_lost[other] and dependents[other].has(at) }
+// Each lost service has failed by itself, or names a lost one that it depends on.
+spec fn all_have_causes(fates: [Fate], dependents: [List<Size>], has_failed: [Bool]) -> Bool {
+  fates.size == dependents.size and fates.size == has_failed.size and every at in 0..fates.size {
+    (fates[at] is :failed) == has_failed[at]
+      and if fates[at] is :lost_with(other) {
+        other < fates.size and fates[other] is not :kept and dependents[other].has(at)
       }
-    }
+  }
 }
 
-spec fn has_none_of(group: [Bool], is_lost: [Bool]) -> Bool {
-  group.size == is_lost.size and every at in 0..group.size { not (group[at] and is_lost[at]) }
+spec fn has_none_lost(group: [Bool], fates: [Fate]) -> Bool {
+  group.size == fates.size and every at in 0..group.size { not group[at] or fates[at] is :kept }
 }
 
-// Returns whether each service is lost, given those that fail by themselves. Services may depend
-// on each other in a circle.
-pub fn follow(dependents: [List<Size>], has_failed: [Bool]) -> List<Bool> {
+// Any member of the group that's lost was lost with another member.
+spec fn names_only_members(group: [Bool], fates: [Fate]) -> Bool {
+  group.size == fates.size and every at in 0..group.size {
+    not group[at]
+      or fates[at] is :kept
+      or (fates[at] is :lost_with(other) and other < group.size and group[other])
+  }
+}
+
+// Returns each service's fate, given those that fail by themselves. Services may depend on each
+// other in a circle.
+pub fn follow(dependents: [List<Size>], has_failed: [Bool]) -> List<Fate> {
   require has_failed.size == dependents.size
   proved require every list in dependents {
     every next in list { next < dependents.size }
@@ -77,56 +88,64 @@ pub fn follow(dependents: [List<Size>], has_failed: [Bool]) -> List<Bool> {
   claim terminates
   claim result.size == has_failed.size
   claim every at in 0..result.size {
-    if has_failed[at] { result[at] }
+    if has_failed[at] { result[at] is :failed }
   }
 
   claim every at in 0..result.size {
-    if result[at] { has_spread(dependents, result, at) }
+    if result[at] is not :kept { has_spread(dependents, result, at) }
   }
 
   // Nothing is lost without cause. The first claim also rules out a circle that loses itself.
   claim every group: List<Bool> {
-    if is_out_of_reach(group, dependents, has_failed) { has_none_of(group, result) }
+    if is_out_of_reach(group, dependents, has_failed) { has_none_lost(group, result) }
   }
 
   claim all_have_causes(result, dependents, has_failed)
 
-  var is_lost = copy has_failed, pending = List<Size>()
+  // The causes that are named never go in a circle.
+  claim every group: List<Bool> {
+    if names_only_members(group, result) { has_none_lost(group, result) }
+  }
+
+  var fates = has_failed.map(failed => if failed { Fate.failed } else { Fate.kept })
+  var pending = List<Size>()
   for at, failed in has_failed {
     if failed { pending.push(at) }
   }
 
   while pending.pop() is some(at) {
-    decreases pending.size + is_lost.count(each => not each)
+    decreases pending.size + fates.count(each => each is :kept)
 
     // Each loss has been passed on, or is waiting to be. So when none are waiting, all have been.
-    invariant every lost in 0..is_lost.size {
-      if is_lost[lost] { pending.has(lost) or has_spread(dependents, is_lost, lost) }
+    invariant every lost in 0..fates.size {
+      if fates[lost] is not :kept { pending.has(lost) or has_spread(dependents, fates, lost) }
     }
 
-    invariant every waiting in pending { waiting < is_lost.size and is_lost[waiting] }
-    invariant all_have_causes(is_lost, dependents, has_failed)
+    invariant every waiting in pending { waiting < fates.size and fates[waiting] is not :kept }
+    invariant all_have_causes(fates, dependents, has_failed)
 
-    spec left = pending.size + is_lost.count(each => not each)
+    spec left = pending.size + fates.count(each => each is :kept)
     for done, next in dependents[at] {
-      invariant pending.size + is_lost.count(each => not each) == left
-      invariant is_lost[at]
-      invariant all_have_causes(is_lost, dependents, has_failed)
-      invariant every lost in 0..is_lost.size {
-        if is_lost[lost] and lost != at {
-          pending.has(lost) or has_spread(dependents, is_lost, lost)
+      invariant pending.size + fates.count(each => each is :kept) == left
+      invariant fates[at] is not :kept
+      invariant all_have_causes(fates, dependents, has_failed)
+      invariant every lost in 0..fates.size {
+        if fates[lost] is not :kept and lost != at {
+          pending.has(lost) or has_spread(dependents, fates, lost)
         }
       }
 
-      invariant every seen in dependents[at][..done] { seen < is_lost.size and is_lost[seen] }
+      invariant every seen in dependents[at][..done] {
+        seen < fates.size and fates[seen] is not :kept
+      }
 
-      if not is_lost[next] {
+      if fates[next] is :kept {
         prove dependents[at].has(next)
-        is_lost[next] = true
+        fates[next] = :lost_with(at)
         pending.push(next)
       }
     }
   }
 
-  is_lost
+  fates
 }

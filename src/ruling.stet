@@ -202,12 +202,12 @@ fn losses(current: Holiday, changed_at: Size, topic: Topic) -> List<read Arrange
   spec usable = current.statuses.map(status => status is :usable)
   prove is_out_of_reach(usable, current.dependents, has_failed)
   var lost = List<read Arrangement>()
-  for at, is_lost in follow(current.dependents, has_failed) {
+  for at, fate in follow(current.dependents, has_failed) {
     invariant if changed_at < at and is_taken_away {
       any each in lost { identical(each, own) }
     }
 
-    if is_lost { lost.push(arrangements[at]) }
+    if fate is not :kept { lost.push(arrangements[at]) }
   }
 
   lost
