@@ -140,7 +140,6 @@ pub fn follow(dependents: [List<Size>], has_failed: [Bool]) -> List<Fate> {
       }
 
       if fates[next] is :kept {
-        prove dependents[at].has(next)
         fates[next] = :lost_with(at)
         pending.push(next)
       }
