@@ -12,6 +12,23 @@ SPEC.md is a brief, so these were decided here. The owner may want another answe
    deducted for services that were already used.
 4. **Can a party split up?** Here it can't. A service that fails one traveler's need is lost for the
    whole booking, and the options are for the whole booking.
+5. **How long a wait breaks a connection?** Here none does, since a dependency only sets the least
+   time to spare. In the example, moving the step-free transfer to 13 days after the flight is
+   `minor`, and canceling costs 1,000.00. A dependency could set a longest wait too.
+6. **Does it matter at which place two services meet?** Here any place in common will do. If a boat
+   trip from the hotel now ends at another marina, the step-free van back from the old one still
+   connects, because both list the hotel. A dependency could name its meeting place.
+7. **Is an increase charged on a substitute?** Here it is, in full, whether it came before or after
+   the substitution. So a better room and then an increase of 150.00 costs 150.00 more, which
+   strains rule 5 below. A substitution could cancel its service's increases instead.
+8. **Does a late arrival reduce the stay?** Here it doesn't, unless the stay is given new times. A
+   traveler who accepts a flight three days late pays for every night, and for an excursion on a
+   missed day unless it depends on the flight. That strains rule 5 too.
+9. **Is a notice blamed for undoing a repair?** Here changes are compared with the booking. If a
+   transfer is moved to meet a late flight and then moved back, that last notice is `minor`, and the
+   flight's is `access_lost`. The options are the same either way.
+10. **Does `departure` have to agree with the services' times?** Here it isn't checked, and it alone
+    sets the fee. Entering 6 December for 12 June lowers the example's rate from 50% to 10%.
 
 ## Rules that must always hold
 1. If I lose an access need that was confirmed in writing, I can cancel without a fee, and I get
@@ -48,6 +65,7 @@ SPEC.md is a brief, so these were decided here. The owner may want another answe
 - If both ends of a broken connection have changed, both changes are blamed, unless one is harmless
   alone and the other isn't.
 - Services may depend on each other in a circle.
+- A service that depends on several lost ones is said to be lost along with just one of them.
 - A dossier is refused if it repeats an id, names a service that isn't booked, has a service that
   depends on itself or a connection that didn't work as booked, has a change that's dated after the
   assessment, or has prices and increases that add up to more than 92,233,720,368,547,758.07.

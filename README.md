@@ -104,8 +104,8 @@ claims are at the top of that function, in [src/assessment.stet](src/assessment.
   above. After an `access_lost` or `significant` change, canceling is free.
 
 **Money**
-- A lost service's whole price is taken off, and no increase on it is charged. Any other costs its
-  own increases and what it's now worth, which is never more than its booked price.
+- A lost service's whole price is taken off, and no increase on it is charged. Any other costs
+  what it's now worth, up to its booked price, plus its own increases, even on a substitute.
 - Traveling is offered if any service is usable, and leaves out those that aren't.
 - A fee is at the contract's rate for the day, on the original price less the reductions.
 - Each option's refund or balance squares its cost with what was paid, and canceling never costs
@@ -123,6 +123,9 @@ Losses, rights, costs, classes and blame are also compared with a plain model, o
 and holidays of four services. The limits on single values, such as that a period ends after it
 starts, are checked at run time, when a dossier is read or built. Nothing can check that a dossier
 is true to the booking, so a need or a dependency that isn't entered isn't protected.
+
+A connection only counts as missed if there's too little time to spare, or no place in common. A
+service can still be called usable after a wait of days, or when it meets another at the wrong end.
 
 Time grows with the square of a dossier's size. One with 2,000 services and 4,000 changes takes
 about a fifth of a second.
