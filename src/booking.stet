@@ -20,6 +20,7 @@ pub data Dependency {
   timing: Timing,
   gap_minutes: Minutes = 0,  // The least time to spare, which for `during` is at each end.
   same_place: Bool,          // Whether the two services have to have a place in common.
+  max_wait_minutes: Minutes? = none,  // The longest wait, for `after` or `before`.
 }
 
 pub data Service {
@@ -64,6 +65,15 @@ pub spec fn meets_in_time(dependency: Dependency, own: Period, other: Period) ->
     :before => leaves_gap(gap, own.ends, other.starts)
     :during => leaves_gap(gap, other.starts, own.starts) and leaves_gap(gap, own.ends, other.ends)
     :any_time => true
+  }
+}
+
+// The time from the end of the first service to the start of the second, if one follows the other.
+pub spec fn micros_waited(dependency: Dependency, own: Period, other: Period) -> Int? {
+  match dependency.timing {
+    :after => own.starts.micros() - other.ends.micros()
+    :before => other.starts.micros() - own.ends.micros()
+    :during | :any_time => none
   }
 }
 

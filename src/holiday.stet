@@ -2,6 +2,7 @@
 import ./access { Name, is_known_to_meet }
 import ./arrangement { Arrangement, is_current, period_now, places_now, supply_now }
 import ./booking { Dependency, Service, has_unique_ids, is_booked, meets_in_place, meets_in_time }
+import ./connection { waits_too_long }
 import ./changes { Change, increases_fit, is_last_word }
 import ./knock_on { follow, is_out_of_reach, list_dependents, relies_on }
 
@@ -37,11 +38,14 @@ pub spec fn is_taken_away(service: Service, changes: [Change]) -> Bool {
   }
 }
 
-// The service depends on `other`, and their times or places no longer meet.
+// The service depends on `other`, and their times or places no longer meet, or the wait is too long.
 pub spec fn misses(service: Service, other: Service, changes: [Change]) -> Bool {
+  own_period = period_now(service, changes)
+  other_period = period_now(other, changes)
   any dependency in service.depends_on {
     dependency.service == other.id
-      and not (meets_in_time(dependency, period_now(service, changes), period_now(other, changes))
+      and not (meets_in_time(dependency, own_period, other_period)
+        and not waits_too_long(dependency, service, other, own_period, other_period)
         and meets_in_place(dependency, places_now(service, changes), places_now(other, changes)))
   }
 }

@@ -1,5 +1,5 @@
 // Compares `assess` with a plain model, on holidays of four services. The model works in whole
-// minutes and cents, and calls none of the library's rules. Its ranges are small, so that limits
+// ticks and cents, and calls none of the library's rules. Its ranges are small, so that limits
 // are often met exactly.
 import ./access { Figure, Fit, Name, Need, Survey }
 import ./assessment { assess }
@@ -9,12 +9,12 @@ import ./dossier { Dossier }
 import ./money { Hundredths, Money }
 import ./ruling { Severity }
 import ./samples { change, date, need }
-import ./terms { Kind, LateFee, Terms }
+import ./terms { Kind, LateFee, Minutes, Terms }
 
 type Id = Int where 0 <= it <= 3
 type Cents = Int where 0 <= it <= 1000
 type Rate = Int where 0 <= it <= 10_000  // In hundredths of a percent.
-type Minute = Int where 0 <= it <= 20
+type Tick = Int where 0 <= it <= 20
 type Shift = Int where -4 <= it <= 4
 type Slack = Int where 0 <= it <= 3
 type Day = Int where 1 <= it <= 3
@@ -23,20 +23,21 @@ type BandDays = Int where 0 <= it <= 5
 type Millimeters = Int where 84 <= it <= 86
 type Towns = u8 where 1 <= it <= 7  // A bit for each of three towns.
 
+// How long a tick is. The longer two meet a wait of 180 minutes exactly, and just pass it.
+table Pace | minutes: Int {
+  minute   | 1
+  hour     | 60
+  long     | 181
+}
+
 // A door has to be at least 85, a step at most 85, and a hoist provided.
 type Feature = door | step | hoist
 
-data Part {
-  kind: Kind,
-  cents: Cents,
-  start: Minute,
-  extra: Minute,
-  towns: Towns,
-  needs: Set<Feature>,
-}
+data Part { kind: Kind, cents: Cents, start: Tick, extra: Tick, towns: Towns, needs: Set<Feature> }
 
-// A link is made to work as booked, with `slack` minutes to spare. With none, any time will do.
-data Link { from: Id, to: Id, slack: Slack?, same_place: Bool }
+// A link is made to work as booked, with `slack` ticks to spare. With none, any time will do. Its
+// longest wait, if it gives one, is `patience` ticks more than the booked one.
+data Link { from: Id, to: Id, slack: Slack?, patience: Slack?, same_place: Bool }
 
 data Contract {
   main: List<Kind>,
@@ -59,6 +60,7 @@ data World {
   notices: List<Notice>,
   paid: Cents,
   days_left: DaysLeft,
+  pace: Pace,
 }
 
 data State { start: Int, end: Int, towns: Towns, swap: Swap? = none, is_dropped: Bool = false }
@@ -79,7 +81,7 @@ fn State.after(self, says: Says, part: Part) -> State {
   }
 }
 
-// Returns the minutes that there are to spare, which are negative if the timing doesn't work.
+// Returns the ticks that there are to spare, which are negative if the timing doesn't work.
 fn spare(timing: Timing, own: State, other: State) -> Int {
   match timing {
     :after => own.start - other.end
@@ -89,7 +91,7 @@ fn spare(timing: Timing, own: State, other: State) -> Int {
   }
 }
 
-data Tie { from: Id, to: Id, timing: Timing, gap: Size, same_place: Bool }
+data Tie { from: Id, to: Id, timing: Timing, gap: Size, max_wait: Size?, same_place: Bool }
 
 fn World.ties(self) -> List<Tie> {
   @links.filter(link => link.from != link.to).map(link => {
@@ -102,14 +104,20 @@ fn World.ties(self) -> List<Tie> {
       to: link.to,
       timing: if is_timed { timing } else { :any_time },
       gap: if is_timed { max(spare(timing, own, other) - (link.slack else 0), 0) } else { 0 },
+      max_wait: if is_timed and timing is :after | :before and link.patience is some(more) {
+        spare(timing, own, other) + more
+      } else {
+        none
+      },
       same_place: link.same_place and (own.towns & other.towns) != 0,
     }
   })
 }
 
-fn minutes(state: State) -> Period {
+fn World.period(self, state: State) -> Period {
   noon = date("2027-06-12").start_of_day() + 12h
-  Period { starts: noon + 1m * state.start, ends: noon + 1m * state.end }
+  tick = 1m * @pace.minutes
+  Period { starts: noon + tick * state.start, ends: noon + tick * state.end }
 }
 
 fn places(towns: Towns) -> Places {
@@ -132,12 +140,13 @@ fn World.service(self, id: Id) -> Service {
     kind: part.kind,
     price: Money.units(part.cents),
     places: places(part.towns),
-    period: minutes(part.state()),
+    period: @period(part.state()),
     needs: part.needs.keys().map(need_of),
     depends_on: @ties().filter(tie => tie.from == id).map(tie => Dependency {
       service: "{tie.to}",
       timing: tie.timing,
-      gap_minutes: tie.gap,
+      gap_minutes: tie.gap * @pace.minutes,
+      max_wait_minutes: tie.max_wait.map(ticks => Minutes(ticks * @pace.minutes)),
       same_place: tie.same_place,
     }),
   }
@@ -160,7 +169,7 @@ fn World.change(self, notice: Notice) -> Change {
       })
     }
     :drop => :withdrawal
-    :move(_, _) => :new_times(minutes(state))
+    :move(_, _) => :new_times(@period(state))
     :rise(cents) => :price_increase(Money.units(cents))
   }
 
@@ -180,7 +189,7 @@ fn World.dossier(self) -> Dossier {
     },
     terms: Terms {
       main_services: @contract.main,
-      max_shift_minutes: @contract.shift,
+      max_shift_minutes: @contract.shift * @pace.minutes,
       max_downgrade_percent: Hundredths.units(@contract.downgrade),
       max_price_increase_percent: Hundredths.units(@contract.increase),
       cancellation_fee_percent: Hundredths.units(@contract.fee),
@@ -223,6 +232,22 @@ fn Tie.is_apart(self, own: State, other: State) -> Bool {
   @same_place and (own.towns & other.towns) == 0
 }
 
+fn World.is_left_waiting(self, tie: Tie, own: State, other: State) -> Bool {
+  if tie.timing is :during | :any_time { return false }
+
+  wait = spare(tie.timing, own, other)
+  if tie.max_wait is some(longest) { return wait > longest }
+
+  (from, to) = (@parts[tie.from], @parts[tie.to])
+  longer_by = wait - spare(tie.timing, from.state(), to.state())
+  from.kind is :transfer and to.kind is not :stay and longer_by * @pace.minutes > 180
+}
+
+fn World.is_broken(self, tie: Tie, states: [State]) -> Bool {
+  (own, other) = (states[tie.from], states[tie.to])
+  tie.is_late(own, other) or @is_left_waiting(tie, own, other) or tie.is_apart(own, other)
+}
+
 fn World.spread(self, edit lost: List<Bool>) {
   ties = @ties()
   for _ in 0..4 {
@@ -236,8 +261,7 @@ fn World.lost(self) -> List<Bool> {
   states = @states()
   var lost = List.filled_by(4, id => states[id].is_gone(@parts[id]))
   for tie in @ties() {
-    (own, other) = (states[tie.from], states[tie.to])
-    if tie.is_late(own, other) or tie.is_apart(own, other) { lost[tie.from] = true }
+    if @is_broken(tie, states) { lost[tie.from] = true }
   }
 
   @spread(edit lost)
@@ -292,7 +316,7 @@ fn World.answer(self) -> Answer {
   }
 }
 
-test "an assessment agrees with the model" (world: World) {
+fn expect_answer(world: World) {
   assessment = assess(world.dossier())
   expect world.answer() == Answer {
     lost: assessment.services.map(outcome => outcome.status is not :usable),
@@ -301,6 +325,8 @@ test "an assessment agrees with the model" (world: World) {
     fee: assessment.options.cancel.settlement.cost.units,
   }
 }
+
+test "an assessment agrees with the model" (world: World) { expect_answer(world) }
 
 test "every loss and every free cancellation is traced to a change" (world: World) {
   assessment = assess(world.dossier())
@@ -332,9 +358,7 @@ fn World.standing(self, id: Id, is_retiming: Bool) -> Int? {
 
 // Says whether the tie would break if these were the only notices.
 fn World.breaks(self, tie: Tie, take notices: List<Notice>) -> Bool {
-  states = World { ..self, notices }.states()
-  (own, other) = (states[tie.from], states[tie.to])
-  tie.is_late(own, other) or tie.is_apart(own, other)
+  @is_broken(tie, World { ..self, notices }.states())
 }
 
 // The notice has to be one that stands.
@@ -390,12 +414,40 @@ fn World.verdict(self, at: Int) -> Verdict {
   }
 }
 
-test "each change is classed, and blamed for losses, as in the model" (world: World) {
+fn expect_verdicts(world: World) {
   for at, ruling in assess(world.dossier()).changes {
     expect world.verdict(at) == Verdict {
       severity: ruling.severity,
       loses: ruling.loses,
       fits: ruling.need_checks.map(checked => checked.fit),
     }
+  }
+}
+
+test "each change is classed, and blamed for losses, as in the model" (world: World) {
+  expect_verdicts(world)
+}
+
+// Few worlds have new times at both ends of a connection, so this gives them to every service.
+fn World.retimed(self, shifts: [(Shift, Shift); 4]) -> World {
+  moves =
+    List.filled_by(4, id => Notice { to: id, day: 1, says: :move(shifts[id].0, shifts[id].1) })
+  World { ..self, notices: moves + @notices }
+}
+
+test "a wait is judged and blamed as in the model" (
+  drawn: World,
+  shifts: [(Shift, Shift); 4],
+  patience: Slack?,
+) {
+  var world = drawn.retimed(shifts)
+  for to in 1..=3 {
+    world.links.push(Link { from: 0, to, slack: 3, patience, same_place: false })
+  }
+
+  for kind in Kind.all {
+    world.parts[0].kind = kind
+    expect_answer(world)
+    expect_verdicts(world)
   }
 }
