@@ -12,9 +12,6 @@ SPEC.md is a brief, so these were decided here. The owner may want another answe
    deducted for services that were already used.
 4. **Can a party split up?** Here it can't. A service that fails one traveler's need is lost for the
    whole booking, and the options are for the whole booking.
-5. **How long a wait breaks a connection?** Here none does, since a dependency only sets the least
-   time to spare. In the example, moving the step-free transfer to 13 days after the flight is
-   `minor`, and canceling costs 1,000.00. A dependency could set a longest wait too.
 6. **Does it matter at which place two services meet?** Here any place in common will do. If a boat
    trip from the hotel now ends at another marina, the step-free van back from the old one still
    connects, because both list the hotel. A dependency could name its meeting place.
@@ -69,3 +66,5 @@ SPEC.md is a brief, so these were decided here. The owner may want another answe
 - A dossier is refused if it repeats an id, names a service that isn't booked, has a service that
   depends on itself or a connection that didn't work as booked, has a change that's dated after the
   assessment, or has prices and increases that add up to more than 92,233,720,368,547,758.07.
+- It's also refused if `max_wait_minutes` is on a `during` or `any_time` dependency, or is less than
+  the booked wait.

@@ -48,7 +48,7 @@ have up to two decimal places, and times have an offset from UTC. An unknown fie
 | `booking` | `reference`, `currency`, `departure`, what's been `paid`, and the `services`. The original price is the sum of theirs. |
 | A service | `id`, `kind` (`travel`, `stay`, `transfer` or `excursion`), `price`, `places`, `period`, and any `needs` and `depends_on`. |
 | A need | `traveler`, `feature`, the document that it's `confirmed_in`, and what it `must_be`: `{"at_least": 850}`, `{"at_most": 15}` or `"provided"`. Put the unit in the feature's name. |
-| A dependency | The other `service`, whether this one is `after`, `before` or `during` it or at `any_time` (`timing`), any `gap_minutes` to spare, and whether they need a place in common (`same_place`). |
+| A dependency | The other `service`, whether this one is `after`, `before` or `during` it or at `any_time` (`timing`), any `gap_minutes` to spare, any `max_wait_minutes` (for `after` or `before`), and whether they need a place in common (`same_place`). |
 | `terms` | The kinds that are `main_services`, `max_shift_minutes`, `max_downgrade_percent`, `max_price_increase_percent`, `cancellation_fee_percent` and any `late_cancellation_fees`. |
 | `changes` | Each has a `service`, the date it was `notified`, and `what` it is: `"withdrawal"`, `{"price_increase": 45}`, `{"new_times": {…}}` or `{"substitution": {…}}`. |
 | A substitution | What it's `worth`, its `places`, and a `survey` such as `{"measurements": {"door_width_mm": 900}, "facilities": {"step_free": true}}`. What's left out or `null` is unknown. |
@@ -57,6 +57,13 @@ have up to two decimal places, and times have an offset from UTC. An unknown fie
 
 A service is **lost** if it's withdrawn, its substitute isn't known to meet each of its needs, it
 no longer connects with a service that it depends on, or it depends on one that's lost.
+
+Two services **no longer connect** if:
+- There's less time to spare than `gap_minutes`.
+- The wait between them is longer than `max_wait_minutes`. If that's left out, a transfer that's
+  `after` or `before` anything but a stay may wait 180 minutes longer than as booked, and any other
+  wait has no limit.
+- They need the same place, and have none in common.
 
 | A change is | If |
 |-|-|
@@ -69,6 +76,12 @@ The traveler may **travel** without the lost services, which aren't paid for, an
 for any cheaper substitute or shortened stay or excursion. Or they may **cancel**, for free after
 an `access_lost` or `significant` change, and otherwise for the contract's fee.
 [NOTES.md](NOTES.md) has the finer rules and the open questions.
+
+## Where the rules guess
+
+- **The 180 minutes** take no account of how long this traveler can wait. Without
+  `max_wait_minutes`, an onward flight, an excursion or a transfer that depends only on a stay can
+  wait for days and still be usable.
 
 ## What's proved, and what's tested
 
@@ -124,8 +137,7 @@ and holidays of four services. The limits on single values, such as that a perio
 starts, are checked at run time, when a dossier is read or built. Nothing can check that a dossier
 is true to the booking, so a need or a dependency that isn't entered isn't protected.
 
-A connection only counts as missed if there's too little time to spare, or no place in common. A
-service can still be called usable after a wait of days, or when it meets another at the wrong end.
+A service can still be called usable when it meets another at the wrong end.
 
 Time grows with the square of a dossier's size. One with 2,000 services and 4,000 changes takes
 about a fifth of a second.

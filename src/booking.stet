@@ -18,8 +18,8 @@ pub type Timing = after | before | during | any_time
 pub data Dependency {
   service: Name,
   timing: Timing,
-  gap_minutes: Minutes = 0,  // The least time to spare, which for `during` is at each end.
-  same_place: Bool,          // Whether the two services have to have a place in common.
+  gap_minutes: Minutes = 0,           // The least time to spare, which for `during` is at each end.
+  same_place: Bool,                   // Whether the two services have to have a place in common.
   max_wait_minutes: Minutes? = none,  // The longest wait, for `after` or `before`.
 }
 
@@ -107,6 +107,14 @@ internal fn Dependency.is_in_place(self, own: [Name], other: [Name]) -> Bool {
   claim result == meets_in_place(self, own, other)
 
   not @same_place or own.any(place => other.has(place))
+}
+
+internal fn Dependency.wait(self, own: Period, other: Period) -> Duration? {
+  match @timing {
+    :after => own.starts - other.ends
+    :before => other.starts - own.ends
+    :during | :any_time => none
+  }
 }
 
 // `own` is the slot of the service that has this dependency.

@@ -1,5 +1,11 @@
 // What it takes for two services still to connect, which depends on how they were booked.
-import ./booking { Dependency, Period, Service, micros_waited }
+import ./booking { Dependency, Period, Service, Slot, meets_in_time, micros_waited }
+
+// A transfer whose dependency gives no longest wait may wait this much longer than as booked.
+const extra_transfer_wait = 180m
+
+// `own` is the service that has the dependency. Both are as they were booked.
+pub data Connection { dependency: read Dependency, own: read Service, other: read Service }
 
 // At these times, the wait is longer than the dependency allows. If that gives no limit, a transfer
 // may wait 180 minutes longer than as booked for anything but a stay.
@@ -17,4 +23,25 @@ pub spec fn waits_too_long(
     and other.kind is not :stay
     and micros_waited(dependency, own.period, other.period) is some(booked_wait)
     and wait - booked_wait > 180 * 60_000_000
+}
+
+// Returns none if there's no limit.
+fn Connection.longest_wait(self) -> Duration? {
+  if @dependency.max_wait_minutes is some(minutes) { return 1m * minutes }
+  if @own.kind is not :transfer or @other.kind is :stay { return none }
+  @dependency.wait(@own.period, @other.period).map(booked => booked + extra_transfer_wait)
+}
+
+pub fn Connection.is_on_time(self, own: Period, other: Period) -> Bool {
+  claim result
+    == (meets_in_time(@dependency, own, other)
+      and not waits_too_long(@dependency, @own, @other, own, other))
+
+  is_too_long =
+    @dependency.wait(own, other) is some(wait) and @longest_wait() is some(limit) and wait > limit
+  @dependency.is_on_time(own, other) and not is_too_long
+}
+
+pub fn Connection.holds(self, own: Slot, other: Slot) -> Bool {
+  @is_on_time(own.period, other.period) and @dependency.is_in_place(own.places, other.places)
 }

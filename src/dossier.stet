@@ -1,7 +1,9 @@
 // All that a holiday specialist enters, and the mistakes in it that would give a wrong answer.
 import json { Json }
 import time
-import ./booking { Booking, Service, has_unique_ids, is_booked, meets_in_place, meets_in_time }
+import ./booking {
+  Booking, Service, has_unique_ids, is_booked, meets_in_place, meets_in_time, micros_waited,
+}
 import ./changes { Change }
 import ./money { Money }
 import ./terms { Terms }
@@ -24,6 +26,8 @@ pub type Mistake =
   | unknown_service(change: Int, service: Text)
   | notified_later(change: Int)
   | too_much_money
+  | no_wait_to_limit(service: Text, other: Text)
+  | booked_wait_too_long(service: Text, other: Text)
 
 pub Mistake is Shown {
   fn text(self) -> Text {
@@ -36,6 +40,10 @@ pub Mistake is Shown {
       :unknown_service(change, service) => "change {change} is to '{service}', which isn't booked"
       :notified_later(change) => "change {change} was notified after the day of the assessment"
       :too_much_money => "the prices and increases are too large to add up"
+      :no_wait_to_limit(service, other) =>
+        "'{service}' isn't after or before '{other}', so it can't have max_wait_minutes"
+      :booked_wait_too_long(service, other) =>
+        "as booked, the wait between '{service}' and '{other}' is longer than max_wait_minutes"
     }
   }
 }
@@ -47,6 +55,10 @@ pub spec fn was_connected(service: Service, services: [Service]) -> Bool {
       other.id == dependency.service
         and meets_in_time(dependency, service.period, other.period)
         and meets_in_place(dependency, service.places, other.places)
+        and if dependency.max_wait_minutes is some(minutes) {
+          micros_waited(dependency, service.period, other.period) is some(wait)
+            and wait <= minutes * 60_000_000
+        }
     }
   }
 }
@@ -75,6 +87,12 @@ fn check_dependencies(booking: Booking, service: Service) {
       else fail Mistake.unknown_dependency(service.id, dependency.service)
     if not dependency.connects(service.slot(), other.slot()) {
       fail Mistake.never_connected(service.id, other.id)
+    }
+
+    if dependency.max_wait_minutes is some(minutes) {
+      wait = dependency.wait(service.period, other.period)
+        else fail Mistake.no_wait_to_limit(service.id, other.id)
+      if wait > 1m * minutes { fail Mistake.booked_wait_too_long(service.id, other.id) }
     }
   }
 }

@@ -27,6 +27,20 @@ test "a dependency has to name another service, and work as booked" {
   expect check_with_dinner_needing(link("hotel", :during)) fails :never_connected("dinner", "hotel")
 }
 
+test "a longest wait is only for one service that follows another, and has to hold as booked" {
+  check_with_dinner_needing(Dependency { ..link("boat", :after), max_wait_minutes: 60 })
+  expect check_with_dinner_needing(Dependency {
+    ..link("boat", :after),
+    max_wait_minutes: 59,
+  }) fails :booked_wait_too_long("dinner", "boat")
+
+  untimed = Dependency { ..link("hotel", each(:during, :any_time)), same_place: false }
+  expect check_with_dinner_needing(Dependency {
+    ..untimed,
+    max_wait_minutes: 9999,
+  }) fails :no_wait_to_limit("dinner", "hotel")
+}
+
 test "money is refused only when its total can't be held" {
   dossier_with([change("boat", :price_increase(92_233_720_368_545_758.07))]).check()
   expect dossier_with([change("boat", :price_increase(92_233_720_368_545_758.08))])
@@ -36,9 +50,11 @@ test "money is refused only when its total can't be held" {
 fn message(mistake: Mistake) -> Text { mistake.text() }
 
 test message {
-  :unknown_dependency("boat", "taxi") => "'boat' depends on 'taxi', which isn't booked"
-  :depends_on_itself("boat")          => "'boat' depends on itself"
-  :never_connected("boat", "hotel")   => "as booked, the times or places of 'boat' don't connect with 'hotel'"
-  :unknown_service(2, "taxi")         => "change 2 is to 'taxi', which isn't booked"
-  :notified_later(2)                  => "change 2 was notified after the day of the assessment"
+  :unknown_dependency("boat", "taxi")  => "'boat' depends on 'taxi', which isn't booked"
+  :depends_on_itself("boat")           => "'boat' depends on itself"
+  :never_connected("boat", "hotel")    => "as booked, the times or places of 'boat' don't connect with 'hotel'"
+  :unknown_service(2, "taxi")          => "change 2 is to 'taxi', which isn't booked"
+  :no_wait_to_limit("boat", "hotel")   => "'boat' isn't after or before 'hotel', so it can't have max_wait_minutes"
+  :booked_wait_too_long("van", "boat") => "as booked, the wait between 'van' and 'boat' is longer than max_wait_minutes"
+  :notified_later(2)                   => "change 2 was notified after the day of the assessment"
 }

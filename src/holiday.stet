@@ -2,7 +2,7 @@
 import ./access { Name, is_known_to_meet }
 import ./arrangement { Arrangement, is_current, period_now, places_now, supply_now }
 import ./booking { Dependency, Service, has_unique_ids, is_booked, meets_in_place, meets_in_time }
-import ./connection { waits_too_long }
+import ./connection { Connection, waits_too_long }
 import ./changes { Change, increases_fit, is_last_word }
 import ./knock_on { follow, is_out_of_reach, list_dependents, relies_on }
 
@@ -38,7 +38,8 @@ pub spec fn is_taken_away(service: Service, changes: [Change]) -> Bool {
   }
 }
 
-// The service depends on `other`, and their times or places no longer meet, or the wait is too long.
+// The service depends on `other`, and their times or places no longer meet, or the wait is too
+// long.
 pub spec fn misses(service: Service, other: Service, changes: [Change]) -> Bool {
   own_period = period_now(service, changes)
   other_period = period_now(other, changes)
@@ -114,9 +115,10 @@ pub fn position_of(id: Str, arrangements: [Arrangement]) -> Size {
 
 // A withdrawn service has no times or places, so its dependents are cut off and not disconnected.
 pub fn is_broken(dependency: Dependency, own: Arrangement, other: Arrangement) -> Bool {
+  connection = Connection { dependency, own: own.booked, other: other.booked }
   own.supply is not :withdrawn
     and other.supply is not :withdrawn
-    and not dependency.connects(own.slot(), other.slot())
+    and not connection.holds(own.slot(), other.slot())
 }
 
 // One of `own`'s connections with `other` is broken.

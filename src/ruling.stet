@@ -3,6 +3,7 @@ import ./access { Fit, Measure, Name, Need, Survey, is_known, is_known_to_meet }
 import ./arrangement { Arrangement, is_current, supply_now }
 import ./booking { Dependency, Service, Slot }
 import ./changes { Change, Topic, find_last_word, increases_fit, is_last_word }
+import ./connection { Connection }
 import ./holiday { Holiday, is_broken, position_of, takes_away }
 import ./knock_on { follow, is_out_of_reach }
 import ./money { Amount }
@@ -129,10 +130,10 @@ fn need_checks(changed: Arrangement) -> List<NeedCheck> {
 }
 
 // New times can only break a connection's timing, and a substitute only its place.
-fn holds(dependency: Dependency, topic: Topic, own: Slot, other: Slot) -> Bool {
+fn holds(connection: Connection, topic: Topic, own: Slot, other: Slot) -> Bool {
   match topic {
-    :times => dependency.is_on_time(own.period, other.period)
-    :supply => dependency.is_in_place(own.places, other.places)
+    :times => connection.is_on_time(own.period, other.period)
+    :supply => connection.dependency.is_in_place(own.places, other.places)
     :price => true
   }
 }
@@ -146,12 +147,13 @@ fn is_to_blame(
   own: Arrangement,
   other: Arrangement,
 ) -> Bool {
-  if not is_broken(dependency, own, other) or holds(dependency, topic, own.slot(), other.slot()) {
+  connection = Connection { dependency, own: own.booked, other: other.booked }
+  if not is_broken(dependency, own, other) or holds(connection, topic, own.slot(), other.slot()) {
     return false
   }
 
-  is_own_harmless = holds(dependency, topic, own.slot(), other.booked.slot())
-  is_other_harmless = holds(dependency, topic, own.booked.slot(), other.slot())
+  is_own_harmless = holds(connection, topic, own.slot(), other.booked.slot())
+  is_other_harmless = holds(connection, topic, own.booked.slot(), other.slot())
   if changed == own.booked.id {
     is_other_harmless or not is_own_harmless
   } else {

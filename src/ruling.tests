@@ -25,7 +25,11 @@ test "each kind of change is classified" {
   expect severities([change("boat", :withdrawal)]) == [:minor]
   expect severities([change("flight", :withdrawal)]) == [:access_lost]
   expect severities([change("flight", :new_times(hours(9, 12)))]) == [:minor]
-  expect severities([change("flight", :new_times(hours(-8, -5)))]) == [:significant]
+
+  earlier = change("flight", :new_times(hours(-8, -5)))
+  expect severities([earlier]) == [:access_lost]
+  expect severities([earlier, change("transfer", :new_times(hours(-3, -2)))])
+    == [:significant, :minor]
 }
 
 test "a replaced notice is superseded, and so are new times for a withdrawn service" {

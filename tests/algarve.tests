@@ -51,3 +51,30 @@ test "a transfer that waits just three hours longer still connects" {
   expect severities(later) == [:minor]
   expect later.options.cancel.settlement.cost == 1000
 }
+
+// Gives a longest wait to the dependency whose JSON has `field` in it.
+fn example_waiting(minutes: Int, field: Str = `"gap_minutes": 90`) -> Dossier {
+  text = example_bytes.replace(field, "{field}, \"max_wait_minutes\": {minutes}")
+  json.decode_strict<Dossier>(text) catch e { panic("the example can't be read: {e}") }
+}
+
+test "a dependency's own longest wait is allowed, and no more" {
+  exact = assessed([moved("flight", "12T07:30", "12T10:30")], example_waiting(150))
+  expect severities(exact) == [:minor]
+
+  over = assessed([moved("flight", "12T07:30", "12T10:29")], example_waiting(150))
+  expect severities(over) == [:access_lost] and over.changes[0].loses == ["transfer"]
+}
+
+test "a dependency's own longest wait replaces the three hours, however long it is" {
+  patient = example_waiting(each(13 * 24 * 60 + 120, Int.max_value()))
+  expect severities(assessed([moved("transfer", "25T13:00", "25T14:00")], patient)) == [:minor]
+}
+
+test "a longest wait is refused if the booked one is longer, or there's no wait" {
+  expect assessed([], example_waiting(119)) fails :booked_wait_too_long("transfer", "flight")
+  expect assessed([], example_waiting(150, `"timing": "any_time"`)) fails :no_wait_to_limit(
+    "transfer",
+    "hotel",
+  )
+}

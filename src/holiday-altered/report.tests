@@ -36,13 +36,14 @@ test "a facility is only said to be met if it's known to be provided" {
 }
 
 test "significant changes are reported with each of their grounds" {
-  entered = dossier_with([
+  var entered = dossier_with([
     change("flight", :withdrawal, "2027-02-01"),
     change("flight", :substitution(Substitute { worth: 450, places: ["Luton", "Faro"] })),
     change("flight", :new_times(hours(-8, -5))),
     change("boat", :withdrawal),
     change("hotel", :price_increase(1200)),
   ])
+  entered.booking.services[1].depends_on[0].max_wait_minutes = 24 * 60
   expect describe(entered, assess(entered)) == """
     Booking AH-1, departing 2027-06-12, assessed on 2027-05-01
     Original price: 2,000.00. Paid: 1,500.00. Amounts are in GBP.
