@@ -1,5 +1,8 @@
 // Assesses examples/algarve.json with other changes. Dates are in June 2027, and times at +01:00.
-import holiday_altered { Alteration, Assessment, Change, Dossier, Period, Severity, Status, assess }
+import holiday_altered {
+  Alteration, Assessment, Change, Dossier, Period, Places, Service, Severity, Status, Substitute,
+  Survey, Amount, Dependency, assess,
+}
 import json
 import time
 
@@ -77,4 +80,44 @@ test "a longest wait is refused if the booked one is longer, or there's no wait"
     "transfer",
     "hotel",
   )
+}
+
+// Adds a step-free van from the marina, after the boat trip.
+fn example_with_van() -> Dossier {
+  var dossier = example()
+  van = Service {
+    id: "van",
+    kind: :transfer,
+    price: 50,
+    places: ["Marina", "Hotel Mar"],
+    period: june("14T16:00", "14T17:00"),
+    needs: dossier.booking.services[1].needs,
+    depends_on: [Dependency { service: "boat", timing: :after, same_place: true }],
+  }
+
+  dossier.booking.services.push(van)
+  dossier
+}
+
+fn swapped(service: Str, worth: Amount, take places: Places, survey: Survey = Survey {}) -> Change {
+  notice(service, :substitution(Substitute { worth, places, survey }))
+}
+
+test "a van that's left at the wrong port is lost, though both still list the hotel" {
+  places: Places = each(["Hotel Mar", "Old Port"], ["Hotel Mar", "Old Port", "Hotel Mar"])
+  stranded = assessed([swapped("boat", 150, places)], example_with_van())
+  expect severities(stranded) == [:access_lost]
+  expect statuses(stranded)[4] == :disconnected("boat")
+  expect stranded.options.cancel.settlement.refund == 1500
+}
+
+test "a van that moves to the new port too still connects" {
+  step_free = Survey { facilities: Map.of_pairs([("step_free", some(true))]) }
+  changes: List<Change> = [
+    swapped("boat", 150, ["Hotel Mar", "Old Port"]),
+    swapped("van", 50, ["Old Port", "Hotel Mar"], step_free),
+  ]
+  met = assessed(changes, example_with_van())
+  expect severities(met) == [:minor, :minor]
+  expect met.options.cancel.settlement.cost == 1025
 }
