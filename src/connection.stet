@@ -1,5 +1,6 @@
 // What it takes for two services still to connect, which depends on how they were booked.
-import ./booking { Dependency, Period, Service, Slot, meets_in_time, micros_waited }
+import ./access { Name }
+import ./booking { Dependency, Period, Places, Service, Slot, meets_in_time, micros_waited }
 
 // A transfer whose dependency gives no longest wait may wait this much longer than as booked.
 const extra_transfer_wait = 180m
@@ -23,6 +24,25 @@ pub spec fn waits_too_long(
     and other.kind is not :stay
     and micros_waited(dependency, own.period, other.period) is some(booked_wait)
     and wait - booked_wait > 180 * 60_000_000
+}
+
+// The places are a set, so one that's listed twice counts once.
+fn in_common(own: [Name], other: [Name]) -> Set<Name> {
+  claim every place: Name { result.has(place) == (own.has(place) and other.has(place)) }
+
+  Set.of(own).intersection(Set.of(other))
+}
+
+// The services need the same place, and these lists have fewer in common than the booked ones.
+pub spec fn shares_too_few(
+  dependency: Dependency,
+  own: Service,
+  other: Service,
+  own_places: Places,
+  other_places: Places,
+) -> Bool {
+  dependency.same_place
+    and in_common(own_places, other_places).size < in_common(own.places, other.places).size
 }
 
 // Returns none if there's no limit.

@@ -2,7 +2,7 @@
 import ./access { Name, is_known_to_meet }
 import ./arrangement { Arrangement, is_current, period_now, places_now, supply_now }
 import ./booking { Dependency, Service, has_unique_ids, is_booked, meets_in_place, meets_in_time }
-import ./connection { Connection, waits_too_long }
+import ./connection { Connection, shares_too_few, waits_too_long }
 import ./changes { Change, increases_fit, is_last_word }
 import ./knock_on { follow, is_out_of_reach, list_dependents, relies_on }
 
@@ -43,11 +43,14 @@ pub spec fn is_taken_away(service: Service, changes: [Change]) -> Bool {
 pub spec fn misses(service: Service, other: Service, changes: [Change]) -> Bool {
   own_period = period_now(service, changes)
   other_period = period_now(other, changes)
+  own_places = places_now(service, changes)
+  other_places = places_now(other, changes)
   any dependency in service.depends_on {
     dependency.service == other.id
       and not (meets_in_time(dependency, own_period, other_period)
         and not waits_too_long(dependency, service, other, own_period, other_period)
-        and meets_in_place(dependency, places_now(service, changes), places_now(other, changes)))
+        and meets_in_place(dependency, own_places, other_places)
+        and not shares_too_few(dependency, service, other, own_places, other_places))
   }
 }
 

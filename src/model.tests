@@ -61,6 +61,7 @@ data World {
   paid: Cents,
   days_left: DaysLeft,
   pace: Pace,
+  listed_twice: Towns?,
 }
 
 data State { start: Int, end: Int, towns: Towns, swap: Swap? = none, is_dropped: Bool = false }
@@ -120,9 +121,13 @@ fn World.period(self, state: State) -> Period {
   Period { starts: noon + tick * state.start, ends: noon + tick * state.end }
 }
 
-fn places(towns: Towns) -> Places {
+fn names(towns: u8) -> List<Name> {
   bits: List<u8> = [1, 2, 4]
   bits.filter(bit => (towns & bit) != 0).map(bit => Name("town {bit}"))
+}
+
+fn World.places(self, towns: Towns) -> Places {
+  names(towns) + names(towns & (@listed_twice else 0))
 }
 
 fn need_of(feature: Feature) -> Need {
@@ -139,7 +144,7 @@ fn World.service(self, id: Id) -> Service {
     id: "{id}",
     kind: part.kind,
     price: Money.units(part.cents),
-    places: places(part.towns),
+    places: @places(part.towns),
     period: @period(part.state()),
     needs: part.needs.keys().map(need_of),
     depends_on: @ties().filter(tie => tie.from == id).map(tie => Dependency {
@@ -164,7 +169,7 @@ fn World.change(self, notice: Notice) -> Change {
       survey.facilities["hoist"] = swap.hoist
       :substitution(Substitute {
         worth: Money.units(swap.worth),
-        places: places(state.towns),
+        places: @places(state.towns),
         survey,
       })
     }
@@ -228,8 +233,9 @@ fn State.is_gone(self, part: Part) -> Bool {
 
 fn Tie.is_late(self, own: State, other: State) -> Bool { spare(@timing, own, other) < @gap }
 
-fn Tie.is_apart(self, own: State, other: State) -> Bool {
-  @same_place and (own.towns & other.towns) == 0
+fn World.is_apart(self, tie: Tie, own: State, other: State) -> Bool {
+  booked = @parts[tie.from].towns & @parts[tie.to].towns
+  tie.same_place and (own.towns & other.towns).count_ones() < booked.count_ones()
 }
 
 fn World.is_left_waiting(self, tie: Tie, own: State, other: State) -> Bool {
@@ -245,7 +251,7 @@ fn World.is_left_waiting(self, tie: Tie, own: State, other: State) -> Bool {
 
 fn World.is_broken(self, tie: Tie, states: [State]) -> Bool {
   (own, other) = (states[tie.from], states[tie.to])
-  tie.is_late(own, other) or @is_left_waiting(tie, own, other) or tie.is_apart(own, other)
+  tie.is_late(own, other) or @is_left_waiting(tie, own, other) or @is_apart(tie, own, other)
 }
 
 fn World.spread(self, edit lost: List<Bool>) {
@@ -450,4 +456,16 @@ test "a wait is judged and blamed as in the model" (
     expect_answer(world)
     expect_verdicts(world)
   }
+}
+
+test "a meeting place is judged and blamed as in the model" (drawn: World, towns: [Towns?; 4]) {
+  var world = drawn
+  for to in 0..=3 {
+    swap = Swap { worth: 1000, towns: towns[to], door: 85, step: 85, hoist: true }
+    world.notices.push(Notice { to, day: 3, says: :swap(swap) })
+    world.links.push(Link { from: 0, to, slack: none, patience: none, same_place: true })
+  }
+
+  expect_answer(world)
+  expect_verdicts(world)
 }
