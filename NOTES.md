@@ -12,9 +12,6 @@ SPEC.md is a brief, so these were decided here. The owner may want another answe
    deducted for services that were already used.
 4. **Can a party split up?** Here it can't. A service that fails one traveler's need is lost for the
    whole booking, and the options are for the whole booking.
-6. **Does it matter at which place two services meet?** Here any place in common will do. If a boat
-   trip from the hotel now ends at another marina, the step-free van back from the old one still
-   connects, because both list the hotel. A dependency could name its meeting place.
 7. **Is an increase charged on a substitute?** Here it is, in full, whether it came before or after
    the substitution. So a better room and then an increase of 150.00 costs 150.00 more, which
    strains rule 5 below. A substitution could cancel its service's increases instead.

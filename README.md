@@ -63,7 +63,8 @@ Two services **no longer connect** if:
 - The wait between them is longer than `max_wait_minutes`. If that's left out, a transfer that's
   `after` or `before` anything but a stay may wait 180 minutes longer than as booked, and any other
   wait has no limit.
-- They need the same place, and have none in common.
+- They need the same place, and have fewer places in common than as booked. A place that's listed
+  twice counts once.
 
 | A change is | If |
 |-|-|
@@ -82,6 +83,9 @@ an `access_lost` or `significant` change, and otherwise for the contract's fee.
 - **The 180 minutes** take no account of how long this traveler can wait. Without
   `max_wait_minutes`, an onward flight, an excursion or a transfer that depends only on a stay can
   wait for days and still be usable.
+- **Places are only counted,** since a dossier doesn't say where two services meet or in what order
+  they visit their places. A boat that still lists the marina, but now ends elsewhere, keeps its
+  van. One that drops a shared stop loses the van, even if they'd have met at another.
 
 ## What's proved, and what's tested
 
@@ -136,8 +140,6 @@ Losses, rights, costs, classes and blame are also compared with a plain model, o
 and holidays of four services. The limits on single values, such as that a period ends after it
 starts, are checked at run time, when a dossier is read or built. Nothing can check that a dossier
 is true to the booking, so a need or a dependency that isn't entered isn't protected.
-
-A service can still be called usable when it meets another at the wrong end.
 
 Time grows with the square of a dossier's size. One with 2,000 services and 4,000 changes takes
 about a fifth of a second.

@@ -62,6 +62,12 @@ pub fn Connection.is_on_time(self, own: Period, other: Period) -> Bool {
   @dependency.is_on_time(own, other) and not is_too_long
 }
 
+pub fn Connection.is_in_place(self, own: Places, other: Places) -> Bool {
+  has_fewer = @dependency.same_place
+    and in_common(own, other).size < in_common(@own.places, @other.places).size
+  @dependency.is_in_place(own, other) and not has_fewer
+}
+
 pub fn Connection.holds(self, own: Slot, other: Slot) -> Bool {
-  @is_on_time(own.period, other.period) and @dependency.is_in_place(own.places, other.places)
+  @is_on_time(own.period, other.period) and @is_in_place(own.places, other.places)
 }

@@ -133,7 +133,7 @@ fn need_checks(changed: Arrangement) -> List<NeedCheck> {
 fn holds(connection: Connection, topic: Topic, own: Slot, other: Slot) -> Bool {
   match topic {
     :times => connection.is_on_time(own.period, other.period)
-    :supply => connection.dependency.is_in_place(own.places, other.places)
+    :supply => connection.is_in_place(own.places, other.places)
     :price => true
   }
 }
