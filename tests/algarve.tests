@@ -121,3 +121,52 @@ test "a van that moves to the new port too still connects" {
   expect severities(met) == [:minor, :minor]
   expect met.options.cancel.settlement.cost == 1025
 }
+
+fn three_days_late() -> List<Change> {
+  [moved("flight", "15T08:00", "15T11:00"), moved("transfer", "15T13:00", "15T14:00")]
+}
+
+test "a late arrival reduces the stay, and loses the excursion that it misses" {
+  late = assessed(three_days_late())
+  expect severities(late) == [:significant, :minor] and late.changes[0].loses == ["boat"]
+  expect statuses(late) == [:usable, :usable, :usable, :disconnected("flight")]
+  expect late.services[2].price_reduction == 483.85 and late.services[2].grounds == []
+  expect late.options.travel?.settlement.cost == 1366.15
+  expect late.options.travel?.settlement.refund == 133.85
+}
+
+test "hours that a stay's new times leave out aren't taken off twice" {
+  late = assessed(three_days_late() + [moved("hotel", "15T14:00", "19T10:00")])
+  expect late.services[2].price_reduction == 504.88
+}
+
+test "a stay that's over before the traveler arrives is lost" {
+  late = assessed([moved("flight", "19T08:00", "19T11:00")])
+  expect severities(late) == [:access_lost]
+  expect late.changes[0].loses == ["transfer", "hotel", "boat"]
+  expect statuses(late)[2] == :disconnected("flight")
+}
+
+fn example_with_flight_home() -> Dossier {
+  var dossier = example()
+  dossier.booking.services.push(Service {
+    id: "home",
+    kind: :travel,
+    price: 400,
+    places: ["Faro", "Gatwick"],
+    period: june("19T14:00", "19T17:00"),
+  })
+
+  dossier
+}
+
+test "an early flight home reduces the stay, on top of a late arrival" {
+  sooner = moved("home", "18T14:00", "18T17:00")
+  early = assessed([sooner], example_with_flight_home())
+  expect early.services[2].price_reduction == 140.25
+  expect early.options.travel?.settlement.cost == 2259.75
+
+  both = assessed(three_days_late() + [sooner], example_with_flight_home())
+  expect both.services[2].price_reduction == 624.09
+  expect both.options.travel?.settlement.cost == 1625.91
+}
