@@ -1,6 +1,7 @@
 // `assess` takes a dossier, and says what the traveler is owed.
 import json { Json }
 import time
+import ./absence { micros_left_by }
 import ./access { Need }
 import ./arrangement { cents_worth, increase_on, increases_count_once, period_now, supply_now }
 import ./booking { Service }
@@ -57,7 +58,7 @@ pub fn assess(dossier: Dossier) -> Assessment {
     }
   }
 
-  // So is one that misses a connection.
+  // So is one that misses a connection, or that a changed journey keeps the traveler from.
   claim if succeeds {
     every other in 0..services.size {
       every at in 0..services.size {
@@ -228,6 +229,17 @@ pub fn assess(dossier: Dossier) -> Assessment {
           supply_now(service, dossier.changes),
           period_now(service, dossier.changes),
         ) and result.services[at].price_increase.units == increase_on(service, dossier.changes)
+      }
+    }
+  }
+
+  // Nobody pays for a larger share of a stay than any journey leaves them.
+  claim if succeeds {
+    result.services.size == services.size and every at, stay in services {
+      stay.kind is not :stay or every journey in services {
+        (stay.price - result.services[at].price_reduction).units
+            * (stay.period.ends.micros() - stay.period.starts.micros())
+          <= stay.price.units * micros_left_by(journey, stay, dossier.changes)
       }
     }
   }

@@ -1,4 +1,5 @@
 // The whole holiday as it now stands, and which of its services the travelers can still use.
+import ./absence { is_kept_from }
 import ./access { Name, is_known_to_meet }
 import ./arrangement { Arrangement, is_current, period_now, places_now, supply_now }
 import ./booking { Dependency, Service, has_unique_ids, is_booked, meets_in_place, meets_in_time }
@@ -38,14 +39,14 @@ pub spec fn is_taken_away(service: Service, changes: [Change]) -> Bool {
   }
 }
 
-// The service depends on `other`, and their times or places no longer meet, or the wait is too
-// long.
+// The service depends on `other` and no longer connects with it, or `other` is a journey that keeps
+// the traveler from it.
 pub spec fn misses(service: Service, other: Service, changes: [Change]) -> Bool {
   own_period = period_now(service, changes)
   other_period = period_now(other, changes)
   own_places = places_now(service, changes)
   other_places = places_now(other, changes)
-  any dependency in service.depends_on {
+  is_kept_from(service, other, changes) or any dependency in service.depends_on {
     dependency.service == other.id
       and not (meets_in_time(dependency, own_period, other_period)
         and not waits_too_long(dependency, service, other, own_period, other_period)
@@ -60,9 +61,8 @@ pub spec fn is_undisturbed(group: [Bool], services: [Service], changes: [Change]
   group.size == services.size and every at in 0..services.size {
     if group[at] {
       not is_taken_away(services[at], changes) and every other in 0..services.size {
-        if relies_on(services[at], services[other]) {
-          group[other] and not misses(services[at], services[other], changes)
-        }
+        not misses(services[at], services[other], changes)
+          and (group[other] or not relies_on(services[at], services[other]))
       }
     }
   }

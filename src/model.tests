@@ -249,9 +249,65 @@ fn World.is_left_waiting(self, tie: Tie, own: State, other: State) -> Bool {
   from.kind is :transfer and to.kind is not :stay and longer_by * @pace.minutes > 180
 }
 
-fn World.is_broken(self, tie: Tie, states: [State]) -> Bool {
-  (own, other) = (states[tie.from], states[tie.to])
-  tie.is_late(own, other) or @is_left_waiting(tie, own, other) or @is_apart(tie, own, other)
+fn State.ticks(self) -> List<Int> { List.filled_by(@end - @start, n => @start + n) }
+
+// Counts the ticks of `own` that a journey takes by its late end, and by its early start.
+fn World.ticks_away(self, own: State, journey: Id, states: [State]) -> (Int, Int) {
+  (booked, now) = (@parts[journey].state(), states[journey])
+  if @parts[journey].kind is not :travel or now.is_dropped { return (0, 0) }
+
+  late = own.ticks().count(tick => booked.end <= tick < now.end)
+  early = own.ticks().count(tick => now.start <= tick < booked.start)
+  (late, early)
+}
+
+// One service can miss another that it's tied to, or any journey.
+type Bond = tie(Tie) | journey(from: Id, to: Id)
+
+fn Bond.ends(self) -> (Id, Id) {
+  match self {
+    :tie(tie) => (tie.from, tie.to)
+    :journey(from, to) => (from, to)
+  }
+}
+
+fn World.bonds(self) -> List<Bond> {
+  var bonds = @ties().map(tie => Bond.tie(tie))
+  for from in 0..=3 {
+    for to in 0..=3 {
+      if @parts[to].kind is :travel { bonds.push(:journey(from, to)) }
+    }
+  }
+
+  bonds
+}
+
+fn World.is_broken(self, bond: Bond, states: [State]) -> Bool {
+  (from, to) = bond.ends()
+  (own, other) = (states[from], states[to])
+  if bond is :tie(tie) {
+    return tie.is_late(own, other)
+      or @is_left_waiting(tie, own, other)
+      or @is_apart(tie, own, other)
+  }
+
+  (late, early) = @ticks_away(own, to, states)
+  match @parts[from].kind {
+    :excursion => late > 0 or early > 0
+    :stay => max(late, early) == own.ticks().size
+    :travel | :transfer => false
+  }
+}
+
+fn World.ticks_left(self, id: Id, states: [State]) -> Int {
+  var late = 0, early = 0
+  for journey in 0..=3 {
+    away = @ticks_away(states[id], journey, states)
+    late = max(late, away.0)
+    early = max(early, away.1)
+  }
+
+  max(states[id].ticks().size - late - early, 0)
 }
 
 fn World.spread(self, edit lost: List<Bool>) {
@@ -266,8 +322,8 @@ fn World.spread(self, edit lost: List<Bool>) {
 fn World.lost(self) -> List<Bool> {
   states = @states()
   var lost = List.filled_by(4, id => states[id].is_gone(@parts[id]))
-  for tie in @ties() {
-    if @is_broken(tie, states) { lost[tie.from] = true }
+  for bond in @bonds() {
+    if @is_broken(bond, states) { lost[bond.ends().0] = true }
   }
 
   @spread(edit lost)
@@ -308,7 +364,12 @@ fn World.answer(self) -> Answer {
     if @contract.is_breached(part, state) { is_free = true }
 
     whole = part.extra + 1
-    left = if part.kind is :stay | :excursion { min(state.end - state.start, whole) } else { whole }
+    left = if part.kind is :stay | :excursion {
+      min(@ticks_left(id, @states()), whole)
+    } else {
+      whole
+    }
+
     kept += min(state.swap?.worth else part.cents, part.cents) * left / whole
     charged += @notices.filter(notice => notice.to == id).sum(notice => notice.rise())
   }
@@ -362,21 +423,22 @@ fn World.standing(self, id: Id, is_retiming: Bool) -> Int? {
   found
 }
 
-// Says whether the tie would break if these were the only notices.
-fn World.breaks(self, tie: Tie, take notices: List<Notice>) -> Bool {
-  @is_broken(tie, World { ..self, notices }.states())
+// Says whether the bond would break if these were the only notices.
+fn World.breaks(self, bond: Bond, take notices: List<Notice>) -> Bool {
+  @is_broken(bond, World { ..self, notices }.states())
 }
 
 // The notice has to be one that stands.
-fn World.is_blamed(self, notice: Notice, tie: Tie) -> Bool {
+fn World.is_blamed(self, notice: Notice, bond: Bond) -> Bool {
   states = @states()
-  if notice.to != tie.from and notice.to != tie.to { return false }
-  if states[tie.from].is_dropped or states[tie.to].is_dropped { return false }
+  (from, to) = bond.ends()
+  if notice.to != from and notice.to != to { return false }
+  if states[from].is_dropped or states[to].is_dropped { return false }
 
-  far_end = if notice.to == tie.from { tie.to } else { tie.from }
-  at = @standing(far_end, notice.is_retiming()) else return @breaks(tie, [notice])
-  is_excused = not @breaks(tie, [notice]) and @breaks(tie, [@notices[at]])
-  @breaks(tie, [notice, @notices[at]]) and not is_excused
+  far_end = if notice.to == from { to } else { from }
+  at = @standing(far_end, notice.is_retiming()) else return @breaks(bond, [notice])
+  is_excused = not @breaks(bond, [notice]) and @breaks(bond, [@notices[at]])
+  @breaks(bond, [notice, @notices[at]]) and not is_excused
 }
 
 data Verdict { severity: Severity, loses: List<Name> = [], fits: List<Fit> = [] }
@@ -399,8 +461,8 @@ fn World.verdict(self, at: Int) -> Verdict {
   alone = part.state().after(notice.says, part)
   var lost = List.filled(4, false)
   lost[notice.to] = alone.is_gone(part)
-  for tie in @ties() {
-    if @is_blamed(notice, tie) { lost[tie.from] = true }
+  for bond in @bonds() {
+    if @is_blamed(notice, bond) { lost[bond.ends().0] = true }
   }
 
   @spread(edit lost)
@@ -468,4 +530,22 @@ test "a meeting place is judged and blamed as in the model" (drawn: World, towns
 
   expect_answer(world)
   expect_verdicts(world)
+}
+
+// The services are drawn close together, so that both journeys often reach the same one.
+test "time away is priced and blamed as in the model" (
+  drawn: World,
+  shifts: [(Shift, Shift); 4],
+  times: [(Slack, Slack); 4],
+) {
+  var world = drawn.retimed(shifts)
+  for id, kind in [Kind.travel, :travel, :stay, :excursion] {
+    world.parts[id] = Part { ..world.parts[id], kind, start: times[id].0 * 2, extra: times[id].1 }
+  }
+
+  // It's tried again with nothing else that could lose the stay, and so hide its price.
+  for tried in [world, World { ..world, links: [], notices: world.notices[..4] }] {
+    expect_answer(tried)
+    expect_verdicts(tried)
+  }
 }
