@@ -15,9 +15,6 @@ SPEC.md is a brief, so these were decided here. The owner may want another answe
 7. **Is an increase charged on a substitute?** Here it is, in full, whether it came before or after
    the substitution. So a better room and then an increase of 150.00 costs 150.00 more, which
    strains rule 5 below. A substitution could cancel its service's increases instead.
-8. **Does a late arrival reduce the stay?** Here it doesn't, unless the stay is given new times. A
-   traveler who accepts a flight three days late pays for every night, and for an excursion on a
-   missed day unless it depends on the flight. That strains rule 5 too.
 9. **Is a notice blamed for undoing a repair?** Here changes are compared with the booking. If a
    transfer is moved to meet a late flight and then moved back, that last notice is `minor`, and the
    flight's is `access_lost`. The options are the same either way.
@@ -31,7 +28,8 @@ SPEC.md is a brief, so these were decided here. The owner may want another answe
 3. Every price increase counts, however small. If together they pass the contract's share of the
    price that I first agreed to, I can cancel without a fee.
 4. When I lose a service, everything that depends on it is counted as lost too.
-5. I never pay for a service that I can't use, nor extra for a substitute that I didn't ask for.
+5. I never pay for a service that I can't use, for time that a changed journey keeps me from, or
+   extra for a substitute.
 6. The money adds up: what I've paid, less my refund, plus what's left to pay, is what my option
    costs. Canceling never costs more than traveling.
 
@@ -49,8 +47,11 @@ SPEC.md is a brief, so these were decided here. The owner may want another answe
 - Reductions neither offset increases nor lower their limit. An increase on a lost service counts
   toward the limit, though it isn't charged.
 - A better substitute or a longer stay costs nothing more.
-- A shortened stay or excursion is reduced in proportion to the time lost. A journey isn't, and a
-  late arrival doesn't shorten a stay unless the stay is given new times.
+- A shortened stay or excursion is reduced in proportion to the time lost. A journey or a transfer
+  isn't. Time away is taken from a stay's current times, so a longer stay can make up for it.
+- A journey that's lost but not withdrawn still keeps the traveler away by its new times.
+- A service that misses several others is said to be disconnected from the first of its
+  dependencies that it misses, or else from the first such journey in the booking.
 - The fee is a share of the original price less the reductions, without the increases. If it's more
   than was paid, the rest is owed.
 - The narrowest late fee that covers the day applies, and of two that are as narrow, the cheaper.

@@ -66,6 +66,14 @@ Two services **no longer connect** if:
 - They need the same place, and have fewer places in common than as booked. A place that's listed
   twice counts once.
 
+A journey (kind `travel`) that now ends later keeps the traveler **away** from its booked end until
+its new one. One that now starts earlier keeps them away from its new start until its booked one. A
+withdrawn journey does neither, and no dependency has to be entered.
+- An excursion that overlaps such a time is lost, and so is a stay that lies wholly within one. Just
+  touching isn't overlapping. It's `disconnected` from that journey, like any missed connection.
+- Any other stay is shortened by the most that any one late end takes from it, and the most that any
+  one early start does, down to nothing. That alone gives no right to cancel.
+
 | A change is | If |
 |-|-|
 | `access_lost` | it loses a service that has a confirmed need |
@@ -86,6 +94,10 @@ an `access_lost` or `significant` change, and otherwise for the contract's fee.
 - **Places are only counted,** since a dossier doesn't say where two services meet or in what order
   they visit their places. A boat that still lists the marina, but now ends elsewhere, keeps its
   van. One that drops a shared stop loses the van, even if they'd have met at another.
+- **Time away** takes a late end for an arrival and an early start for a departure, wherever the
+  journey goes. A late transfer or a withdrawn flight takes nothing from a stay, and nor does the
+  way from the airport. Of two late ends that take different hours from one stay, only the larger
+  counts, and so with two early starts. The rest is still charged.
 
 ## What's proved, and what's tested
 

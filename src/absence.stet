@@ -1,7 +1,9 @@
-// The times when a changed journey keeps the traveler away, and what those take from other services.
-import ./arrangement { period_now, supply_now }
+// The times when a changed journey keeps the traveler away, and what those take from other
+// services.
+import ./arrangement { Arrangement, is_current, period_now, supply_now }
 import ./booking { Period, Service }
 import ./changes { Change }
+import ./terms { Kind }
 
 // How much of the period lies between two moments. It's nothing if `until` isn't after `from`.
 spec fn micros_between(period: Period, from: Moment, until: Moment) -> Int {
@@ -25,7 +27,8 @@ spec fn taken_by_early_start(period: Period, journey: Service, changes: [Change]
 // How much of the service's current times this one journey leaves the traveler.
 pub spec fn micros_left_by(journey: Service, service: Service, changes: [Change]) -> Int {
   period = period_now(service, changes)
-  period.ends.micros() - period.starts.micros()
+  period.ends.micros()
+    - period.starts.micros()
     - taken_by_late_end(period, journey, changes)
     - taken_by_early_start(period, journey, changes)
 }
@@ -39,4 +42,69 @@ pub spec fn is_kept_from(service: Service, journey: Service, changes: [Change]) 
     :stay => left == 0
     :travel | :transfer => false
   }
+}
+
+// The length that the service is priced by. A stay loses the most that any one late end takes from
+// it, and the most that any one early start does.
+pub spec fn micros_left(service: Service, services: [Service], changes: [Change]) -> Int {
+  period = period_now(service, changes)
+  length = period.ends.micros() - period.starts.micros()
+  if service.kind is not :stay { return length }
+
+  late = services.map(journey => taken_by_late_end(period, journey, changes)).max() else 0
+  early = services.map(journey => taken_by_early_start(period, journey, changes)).max() else 0
+  max(length - late - early, 0)
+}
+
+// Returns the time from the journey's booked end to its new one, if it now ends later.
+fn late_end(journey: Arrangement) -> Period? {
+  if not journey.is_running_journey() or journey.period.ends <= journey.booked.period.ends {
+    return none
+  }
+
+  Period { starts: journey.booked.period.ends, ends: journey.period.ends }
+}
+
+// Returns the time from the journey's new start to its booked one, if it now starts earlier.
+fn early_start(journey: Arrangement) -> Period? {
+  if not journey.is_running_journey() or journey.period.starts >= journey.booked.period.starts {
+    return none
+  }
+
+  Period { starts: journey.period.starts, ends: journey.booked.period.starts }
+}
+
+fn overlap(period: Period, away: Period?) -> Duration {
+  some(Period { starts, ends }) = away else return 0s
+  max(min(period.ends, ends) - max(period.starts, starts), 0s)
+}
+
+// Says whether the journey would lose a service of this kind at these times.
+pub fn rules_out(journey: Arrangement, kind: Kind, period: Period) -> Bool {
+  if not journey.is_running_journey() { return false }
+
+  taken = max(overlap(period, late_end(journey)), overlap(period, early_start(journey)))
+  match kind {
+    :excursion => taken > 0s
+    :stay => taken == period.length()
+    :travel | :transfer => false
+  }
+}
+
+// A withdrawn service has no times, so no journey keeps the traveler from it.
+pub fn keeps_from(journey: Arrangement, own: Arrangement) -> Bool {
+  rules_out(journey, own.booked.kind, own.period) and own.supply is not :withdrawn
+}
+
+// Returns the length that the service is priced by. Only a stay can be used in part.
+pub fn time_left(own: Arrangement, arrangements: [Arrangement]) -> Duration {
+  if own.booked.kind is not :stay { return own.period.length() }
+
+  var late = 0s, early = 0s
+  for journey in arrangements {
+    late = max(late, overlap(own.period, late_end(journey)))
+    early = max(early, overlap(own.period, early_start(journey)))
+  }
+
+  max(own.period.length() - late - early, 0s)
 }

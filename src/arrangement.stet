@@ -47,15 +47,15 @@ pub proof fn increases_count_once(services: [Service], changes: [Change]) {
   }
 }
 
-// What the service is worth to a traveler who can use it, in cents, rounded down.
-pub spec fn cents_worth(booked: Service, supply: Supply, period: Period) -> Int {
+// What the service is worth to a traveler who can use `length` microseconds of it, in cents,
+// rounded down.
+pub spec fn cents_worth(booked: Service, supply: Supply, length: Int) -> Int {
   cents = match supply {
     :as_booked => booked.price.units
     :substituted(substitute) => min(substitute.worth.units, booked.price.units)
     :withdrawn => 0
   }
 
-  length = period.ends.micros() - period.starts.micros()
   booked_length = booked.period.ends.micros() - booked.period.starts.micros()
   is_cut_short = booked.kind is :stay | :excursion and length < booked_length
   if is_cut_short { cents * length / booked_length } else { cents }
@@ -120,17 +120,23 @@ pub fn Arrangement.slot(self) -> Slot {
   Slot { places, period: @period }
 }
 
+pub fn Arrangement.is_running_journey(self) -> Bool {
+  @booked.kind is :travel and @supply is not :withdrawn
+}
+
 pub fn Arrangement.is_unsuitable(self) -> Bool {
   @supply is :substituted(substitute) and not substitute.survey.suits(@booked.needs)
 }
 
-// Returns what the service is now worth to a traveler who can use it. A better or longer one is
-// worth no more than was agreed, since the traveler didn't ask for it.
-pub fn Arrangement.value(self) -> Amount {
-  claim result.units == cents_worth(@booked, @supply, @period)
+// Returns what the service is now worth to a traveler who can use it for `length`. A better or
+// longer one is worth no more than was agreed, since the traveler didn't ask for it.
+pub fn Arrangement.value(self, length: Duration) -> Amount {
+  require length >= 0s
+
+  claim result.units == cents_worth(@booked, @supply, length.micros())
   claim result <= @booked.price
   claim if @supply is :substituted(substitute) { result <= substitute.worth }
-  claim if @supply is :as_booked and @period == @booked.period { result == @booked.price }
+  claim if @supply is :as_booked and length == @booked.period.length() { result == @booked.price }
 
   worth: Amount = match @supply {
     :as_booked => @booked.price
@@ -138,7 +144,6 @@ pub fn Arrangement.value(self) -> Amount {
     :withdrawn => 0
   }
 
-  length = @period.length()
   booked_length = @booked.period.length()
   if not @booked.kind.is_sold_by_time or length >= booked_length { return worth }
   worth.mul_div(length.micros(), booked_length.micros(), :down) else never

@@ -4,6 +4,11 @@ fn arranged(id: Str, changes: [Change]) -> Arrangement {
   Arrangement(usual_booking().service(id) else panic("no such service"), changes)
 }
 
+fn worth(id: Str, changes: [Change]) -> Amount {
+  arrangement = arranged(id, changes)
+  arrangement.value(arrangement.period.length())
+}
+
 test "the notice with the latest date stands, wherever it's listed" {
   var changes: List<Change> = [
     change("hotel", :withdrawal, "2027-02-01"),
@@ -33,16 +38,16 @@ test "new times and a substitute don't replace each other, and increases add up"
 }
 
 test "a cheaper substitute is worth less, and a dearer one is worth no more" {
-  expect arranged("hotel", [change("hotel", room(900, worth: 1000))]).value() == 1000
-  expect arranged("hotel", [change("hotel", room(900, worth: 5000))]).value() == 1100
+  expect worth("hotel", [change("hotel", room(900, worth: 1000))]) == 1000
+  expect worth("hotel", [change("hotel", room(900, worth: 5000))]) == 1100
 }
 
 test "a shorter stay loses value in proportion, but a shorter flight doesn't" {
   shorter = change("hotel", :new_times(hours(39, 114)))
-  expect arranged("hotel", [shorter]).value() == 825
-  expect arranged("hotel", [shorter, change("hotel", room(900, worth: 1000))]).value() == 750
-  expect arranged("hotel", [change("hotel", :new_times(hours(0, 200)))]).value() == 1100
-  expect arranged("flight", [change("flight", :new_times(hours(8, 9)))]).value() == 600
+  expect worth("hotel", [shorter]) == 825
+  expect worth("hotel", [shorter, change("hotel", room(900, worth: 1000))]) == 750
+  expect worth("hotel", [change("hotel", :new_times(hours(0, 200)))]) == 1100
+  expect worth("flight", [change("flight", :new_times(hours(8, 9)))]) == 600
 }
 
 test "of a service's new times, the latest stand, and another service's don't count" {

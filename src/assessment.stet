@@ -1,7 +1,7 @@
 // `assess` takes a dossier, and says what the traveler is owed.
 import json { Json }
 import time
-import ./absence { micros_left_by }
+import ./absence { micros_left, micros_left_by, time_left }
 import ./access { Need }
 import ./arrangement { cents_worth, increase_on, increases_count_once, period_now, supply_now }
 import ./booking { Service }
@@ -227,7 +227,7 @@ pub fn assess(dossier: Dossier) -> Assessment {
         (service.price - result.services[at].price_reduction).units == cents_worth(
           service,
           supply_now(service, dossier.changes),
-          period_now(service, dossier.changes),
+          micros_left(service, services, dossier.changes),
         ) and result.services[at].price_increase.units == increase_on(service, dossier.changes)
       }
     }
@@ -314,10 +314,10 @@ pub fn assess(dossier: Dossier) -> Assessment {
   terms = dossier.terms
   current = Holiday(booking.services, dossier.changes)
   prove identical(current.arrangements.map(each => each.booked), services)
-  outcomes = List.filled_by(
-    booking.services.size,
-    at => Outcome(current.arrangements[at], current.statuses[at], terms),
-  )
+  outcomes = List.filled_by(booking.services.size, at => {
+    own = current.arrangements[at]
+    Outcome(own, current.statuses[at], time_left(own, current.arrangements), terms)
+  })
 
   // The options' totals are at most the dossier's, which were checked, so they can't overflow.
   proof increases_count_once(services, dossier.changes)

@@ -1,5 +1,5 @@
 // The whole holiday as it now stands, and which of its services the travelers can still use.
-import ./absence { is_kept_from }
+import ./absence { is_kept_from, keeps_from }
 import ./access { Name, is_known_to_meet }
 import ./arrangement { Arrangement, is_current, period_now, places_now, supply_now }
 import ./booking { Dependency, Service, has_unique_ids, is_booked, meets_in_place, meets_in_time }
@@ -11,7 +11,7 @@ pub type Status =
   | usable
   | withdrawn
   | unsuitable          // Its substitute isn't known to meet every confirmed need.
-  | disconnected(Name)  // It no longer meets this service, in time or in place.
+  | disconnected(Name)  // It no longer meets this service, or this journey keeps the traveler away.
   | cut_off(Name)       // It depends on this service, whose loss took it too.
 
 // Each list is in the order of the booking's services.
@@ -124,9 +124,9 @@ pub fn is_broken(dependency: Dependency, own: Arrangement, other: Arrangement) -
     and not connection.holds(own.slot(), other.slot())
 }
 
-// One of `own`'s connections with `other` is broken.
+// One of `own`'s connections with `other` is broken, or `other` keeps the traveler from it.
 spec fn has_parted(own: Arrangement, other: Arrangement) -> Bool {
-  any dependency in own.booked.depends_on {
+  keeps_from(other, own) or any dependency in own.booked.depends_on {
     dependency.service == other.booked.id and is_broken(dependency, own, other)
   }
 }
@@ -185,7 +185,8 @@ fn own_status(own: Arrangement, arrangements: [Arrangement]) -> Status {
     if is_broken(dependency, own, other) { return :disconnected(dependency.service) }
   }
 
-  :usable
+  journey = arrangements.first_where(other => keeps_from(other, own)) else return :usable
+  :disconnected(journey.booked.id)
 }
 
 fn arrange(services: [Service], changes: [Change]) -> List<Arrangement> {

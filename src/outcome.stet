@@ -109,7 +109,14 @@ fn lost_needs(lost: Arrangement) -> List<Need> {
   lost.booked.needs
 }
 
-internal fn Outcome.new(arrangement: Arrangement, status: Status, terms: Terms) -> Outcome {
+internal fn Outcome.new(
+  arrangement: Arrangement,
+  status: Status,
+  time_left: Duration,
+  terms: Terms,
+) -> Outcome {
+  require time_left >= 0s
+
   claim result.service == arrangement.booked.id and result.status == status
   claim result.price_reduction <= arrangement.booked.price
   claim if status is not :usable {
@@ -118,7 +125,7 @@ internal fn Outcome.new(arrangement: Arrangement, status: Status, terms: Terms) 
 
   claim if status is :usable {
     (arrangement.booked.price - result.price_reduction).units
-        == cents_worth(arrangement.booked, arrangement.supply, arrangement.period)
+        == cents_worth(arrangement.booked, arrangement.supply, time_left.micros())
       and result.price_increase == arrangement.increase
   }
 
@@ -147,7 +154,7 @@ internal fn Outcome.new(arrangement: Arrangement, status: Status, terms: Terms) 
       status,
       lost_needs: [],
       grounds: substitute_grounds(arrangement, terms) + timing_grounds(arrangement, terms),
-      price_reduction: booked.price - arrangement.value(),
+      price_reduction: booked.price - arrangement.value(time_left),
       price_increase: arrangement.increase,
     }
   } else {

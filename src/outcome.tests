@@ -10,7 +10,8 @@ fn outcome(
   var service = copy (usual_booking().service(id) else panic("no such service"))
   if id == "hotel" { service.needs.push(need("door_width_mm", :at_least(700))) }
   changes = [change(id, what), change(id, :price_increase(5))]
-  Outcome(Arrangement(service, changes), status, terms)
+  arrangement = Arrangement(service, changes)
+  Outcome(arrangement, status, arrangement.period.length(), terms)
 }
 
 test "a lost service is refunded in full, and its increase isn't charged" {

@@ -1,4 +1,5 @@
 // Classifies each change by all that it leads to, and not only by what it does to its own service.
+import ./absence { keeps_from, rules_out }
 import ./access { Fit, Measure, Name, Need, Survey, is_known, is_known_to_meet }
 import ./arrangement { Arrangement, is_current, supply_now }
 import ./booking { Dependency, Service, Slot }
@@ -189,15 +190,24 @@ fn losses(current: Holiday, changed_at: Size, topic: Topic) -> List<read Arrange
     is_to_blame(id, topic, dependency, changed, other)
   })
 
-  var has_failed = List.filled(arrangements.size, false)
-  has_failed[changed_at] = is_taken_away or is_disconnected
+  // A service's new times do no harm while the journey is as booked. So, as with a connection, the
+  // journey is always blamed, and the service is too unless it would have been lost anyway.
+  is_moved_away = topic == :times
+    and arrangements.any(
+      journey => keeps_from(journey, changed)
+        and not rules_out(journey, changed.booked.kind, changed.booked.period)
+    )
+
+  var has_failed = arrangements.map(each => topic == :times and keeps_from(changed, each))
+  has_failed[changed_at] = is_taken_away or is_disconnected or is_moved_away
   for at in current.dependents[changed_at] {
     invariant if is_taken_away { has_failed[changed_at] }
 
-    has_failed[at] = arrangements[at].booked.depends_on.any(
-      dependency => dependency.service == id
-        and is_to_blame(id, topic, dependency, arrangements[at], changed)
-    )
+    has_failed[at] = has_failed[at]
+      or arrangements[at].booked.depends_on.any(
+        dependency => dependency.service == id
+          and is_to_blame(id, topic, dependency, arrangements[at], changed)
+      )
   }
 
   // Nothing that's usable has failed, so the loss can't reach any of it.
