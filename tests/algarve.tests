@@ -170,3 +170,23 @@ test "an early flight home reduces the stay, on top of a late arrival" {
   expect both.services[2].price_reduction == 624.09
   expect both.options.travel?.settlement.cost == 1625.91
 }
+
+fn better_room() -> Change {
+  var survey = Survey {}
+  survey.measurements["door_width_mm"] = some(900)
+  survey.measurements["shower_step_mm"] = some(10)
+  swapped("hotel", 1300, ["Hotel Mar"], survey)
+}
+
+test "an increase on a substitute is counted, but isn't charged" {
+  upgraded = assessed([better_room(), notice("hotel", :price_increase(150))])
+  expect upgraded.options.travel?.settlement.cost == 2000
+  expect upgraded.increases.total == 150
+  expect upgraded.options.cancel.settlement.cost == 1000
+}
+
+test "an increase before a substitute isn't charged either, and can still make canceling free" {
+  upgraded = assessed([notice("hotel", :price_increase(160.01)), better_room()])
+  expect upgraded.options.travel?.settlement.cost == 2000
+  expect severities(upgraded) == [:significant, :minor] and upgraded.options.cancel.is_free
+}
