@@ -233,6 +233,17 @@ pub fn assess(dossier: Dossier) -> Assessment {
     }
   }
 
+  // With all that's charged for it, a substitute costs no more than was booked, or than it's worth.
+  claim if succeeds {
+    result.services.size == services.size and every at, service in services {
+      if supply_now(service, dossier.changes) is :substituted(substitute) {
+        service.price.units - result.services[at].price_reduction.units
+            + result.services[at].price_increase.units
+          <= min(service.price.units, substitute.worth.units)
+      }
+    }
+  }
+
   // Nobody pays for a larger share of a stay than any journey leaves them.
   claim if succeeds {
     result.services.size == services.size and every at, stay in services {

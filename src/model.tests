@@ -371,7 +371,9 @@ fn World.answer(self) -> Answer {
     }
 
     kept += min(state.swap?.worth else part.cents, part.cents) * left / whole
-    charged += @notices.filter(notice => notice.to == id).sum(notice => notice.rise())
+    if state.swap is none {
+      charged += @notices.filter(notice => notice.to == id).sum(notice => notice.rise())
+    }
   }
 
   rate = @contract.bands.sorted().first_where(band => @days_left <= band.0)?.1 else @contract.fee
