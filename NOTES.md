@@ -12,9 +12,6 @@ SPEC.md is a brief, so these were decided here. The owner may want another answe
    deducted for services that were already used.
 4. **Can a party split up?** Here it can't. A service that fails one traveler's need is lost for the
    whole booking, and the options are for the whole booking.
-7. **Is an increase charged on a substitute?** Here it is, in full, whether it came before or after
-   the substitution. So a better room and then an increase of 150.00 costs 150.00 more, which
-   strains rule 5 below. A substitution could cancel its service's increases instead.
 9. **Is a notice blamed for undoing a repair?** Here changes are compared with the booking. If a
    transfer is moved to meet a late flight and then moved back, that last notice is `minor`, and the
    flight's is `access_lost`. The options are the same either way.
@@ -25,8 +22,8 @@ SPEC.md is a brief, so these were decided here. The owner may want another answe
 1. If I lose an access need that was confirmed in writing, I can cancel without a fee, and I get
    back all that I've paid. No term of the contract takes that away.
 2. A substitute is never called suitable for me unless it's known to meet each of my needs.
-3. Every price increase counts, however small. If together they pass the contract's share of the
-   price that I first agreed to, I can cancel without a fee.
+3. Every price increase counts, however small, and whether it's charged or not. If together they
+   pass the contract's share of the price that I first agreed to, I can cancel without a fee.
 4. When I lose a service, everything that depends on it is counted as lost too.
 5. I never pay for a service that I can't use, for time that a changed journey keeps me from, or
    extra for a substitute.

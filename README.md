@@ -82,9 +82,10 @@ withdrawn journey does neither, and no dependency has to be entered.
 | `minor` | none of those apply |
 
 The traveler may **travel** without the lost services, which aren't paid for, and with a reduction
-for any cheaper substitute or shortened stay or excursion. Or they may **cancel**, for free after
-an `access_lost` or `significant` change, and otherwise for the contract's fee.
-[NOTES.md](NOTES.md) has the finer rules and the open questions.
+for any cheaper substitute or shortened stay or excursion. No increase is charged on a service whose
+substitute stands, whichever was notified first, though it counts toward the limit. Or they may
+**cancel**, for free after an `access_lost` or `significant` change, and otherwise for the
+contract's fee. [NOTES.md](NOTES.md) has the finer rules and the open questions.
 
 ## Where the rules guess
 
@@ -98,6 +99,8 @@ an `access_lost` or `significant` change, and otherwise for the contract's fee.
   journey goes. A late transfer or a withdrawn flight takes nothing from a stay, and nor does the
   way from the airport. Of two late ends that take different hours from one stay, only the larger
   counts, and so with two early starts. The rest is still charged.
+- **An increase on a substitute** is taken to be its cost, so it's waived even if it had another
+  cause, such as a tax, or the traveler asked for the upgrade.
 
 ## What's proved, and what's tested
 

@@ -220,7 +220,7 @@ pub fn assess(dossier: Dossier) -> Assessment {
     }
   }
 
-  // A usable one costs what it's now worth, and its own increases.
+  // A usable one costs what it's now worth, and its own increases unless it's a substitute.
   claim if succeeds {
     result.services.size == services.size and every at, service in services {
       if not is_lost(result, at) {
@@ -228,7 +228,13 @@ pub fn assess(dossier: Dossier) -> Assessment {
           service,
           supply_now(service, dossier.changes),
           micros_left(service, services, dossier.changes),
-        ) and result.services[at].price_increase.units == increase_on(service, dossier.changes)
+        )
+          and result.services[at].price_increase.units
+            == if supply_now(service, dossier.changes) is :substituted(_) {
+              0
+            } else {
+              increase_on(service, dossier.changes)
+            }
       }
     }
   }
@@ -237,7 +243,8 @@ pub fn assess(dossier: Dossier) -> Assessment {
   claim if succeeds {
     result.services.size == services.size and every at, service in services {
       if supply_now(service, dossier.changes) is :substituted(substitute) {
-        service.price.units - result.services[at].price_reduction.units
+        service.price.units
+            - result.services[at].price_reduction.units
             + result.services[at].price_increase.units
           <= min(service.price.units, substitute.worth.units)
       }

@@ -126,7 +126,8 @@ internal fn Outcome.new(
   claim if status is :usable {
     (arrangement.booked.price - result.price_reduction).units
         == cents_worth(arrangement.booked, arrangement.supply, time_left.micros())
-      and result.price_increase == arrangement.increase
+      and result.price_increase
+        == if arrangement.supply is :as_booked { arrangement.increase } else { 0 }
   }
 
   claim every need: Need {
@@ -155,7 +156,7 @@ internal fn Outcome.new(
       lost_needs: [],
       grounds: substitute_grounds(arrangement, terms) + timing_grounds(arrangement, terms),
       price_reduction: booked.price - arrangement.value(time_left),
-      price_increase: arrangement.increase,
+      price_increase: if arrangement.supply is :as_booked { arrangement.increase } else { 0 },
     }
   } else {
     Outcome {

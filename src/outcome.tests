@@ -39,8 +39,12 @@ test "a substitute loses the needs that it fails, and a withdrawal loses them al
 
 test "a downgrade is refunded, and gives grounds once it's past the limit" {
   at_limit = outcome("hotel", room(900, worth: 880))
-  expect at_limit.grounds == [] and at_limit.price_reduction == 220 and at_limit.price_increase == 5
+  expect at_limit.grounds == [] and at_limit.price_reduction == 220 and at_limit.price_increase == 0
   expect outcome("hotel", room(900, worth: 879.99)).grounds == [:downgraded]
+}
+
+test "an increase is charged on a service that only has new times" {
+  expect outcome("hotel", :new_times(hours(15, 115))).price_increase == 5
 }
 
 test "a shift gives grounds once it's past the limit, earlier or later" {

@@ -1,4 +1,4 @@
-import holiday_altered { Percent, Substitute, assess }
+import holiday_altered { Percent, Period, Substitute, assess }
 import ../samples { change, dossier_with, hours, need, room, van }
 
 fn lines_for(entered: Dossier) -> List<Text> {
@@ -120,7 +120,7 @@ test "a fee's rate is shown exactly, and a rate of 0 isn't called a right to can
 
 test "a service's reduction and increase are shown down to a cent, in the booking's currency" {
   var entered = dossier_with([
-    change("hotel", room(900, worth: 1099.99)),
+    change("hotel", :new_times(Period { ..hours(14, 114), ends: hours(14, 114).ends - 1s })),
     change("hotel", :price_increase(0.01)),
   ])
   entered.booking.currency = "EUR"
