@@ -190,3 +190,16 @@ test "an increase before a substitute isn't charged either, and can still make c
   expect upgraded.options.travel?.settlement.cost == 2000
   expect severities(upgraded) == [:significant, :minor] and upgraded.options.cancel.is_free
 }
+
+fn june_date(day: Int) -> time.Date { time.Date.of(2027, 6, day) else panic("not a day in June") }
+
+fn example_departing(departure: time.Date) -> Dossier {
+  var dossier = example()
+  dossier.booking.departure = departure
+  dossier
+}
+
+test "a departure that's a day from the first service is accepted" {
+  expect assessed([], example_departing(june_date(each(11, 13)))).options.cancel.settlement.cost
+    == 1000
+}

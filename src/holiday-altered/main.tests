@@ -57,6 +57,17 @@ test "a dossier that can't be judged is refused, with the reason" with scenarios
   })
 }
 
+test "a departure that's over a day from the first service is refused" with scenarios {
+  departure = each("2027-12-06", "2027-06-10", "2027-06-14")
+  mistyped = example().replace(`"departure": "2027-06-12"`, "\"departure\": \"{departure}\"")
+  with_tool(() => {
+    expect run_command("", input: mistyped) == refusal(
+      1,
+      "the departure, {departure}, is more than a day from the earliest service's start, 2027-06-12 (UTC)",
+    )
+  })
+}
+
 test "a field that's missing or impossible is refused by name, and never given a default" {
   (right, wrong, field) = each(
     (`, "same_place": true`, "", "same_place"),
