@@ -68,6 +68,14 @@ spec fn can_be_added_up(dossier: Dossier) -> Bool {
   prices + dossier.changes.sum(change => change.increase().units) <= Int.max_value()
 }
 
+// In UTC, nothing starts before the eve of departure, and something starts by the day after it.
+spec fn departs_with_services(booking: Booking) -> Bool {
+  day = 86_400_000_000
+  departure = booking.departure.day_number()
+  booking.services.all(service => service.period.starts.micros() >= (departure - 1) * day)
+    and booking.services.any(service => service.period.starts.micros() < (departure + 2) * day)
+}
+
 pub spec fn has_no_mistake(dossier: Dossier) -> Bool {
   services = dossier.booking.services
   has_unique_ids(services)
@@ -75,6 +83,7 @@ pub spec fn has_no_mistake(dossier: Dossier) -> Bool {
     and dossier.changes.all(change => is_booked(change.service, services))
     and dossier.changes.all(change => change.notified <= dossier.assessed_on)
     and can_be_added_up(dossier)
+    and departs_with_services(dossier.booking)
 }
 
 // A connection that never worked would be blamed on a supplier.

@@ -1,6 +1,7 @@
 // Compares `assess` with a plain model, on holidays of four services. The model works in whole
 // ticks and cents, and calls none of the library's rules. Its ranges are small, so that limits
 // are often met exactly.
+import time
 import ./access { Figure, Fit, Name, Need, Survey }
 import ./assessment { assess }
 import ./booking { Booking, Dependency, Period, Places, Service, Timing }
@@ -182,7 +183,8 @@ fn World.change(self, notice: Notice) -> Change {
 }
 
 fn World.dossier(self) -> Dossier {
-  departure = date("2027-06-12")
+  first = @parts.min_by(part => part.start) else panic("there are four")
+  departure = time.date(@period(first.state()).starts)
   Dossier {
     assessed_on: departure.plus_days(-@days_left) else panic("it's in the same year"),
     booking: Booking {
