@@ -15,8 +15,6 @@ SPEC.md is a brief, so these were decided here. The owner may want another answe
 9. **Is a notice blamed for undoing a repair?** Here changes are compared with the booking. If a
    transfer is moved to meet a late flight and then moved back, that last notice is `minor`, and the
    flight's is `access_lost`. The options are the same either way.
-10. **Does `departure` have to agree with the services' times?** Here it isn't checked, and it alone
-    sets the fee. Entering 6 December for 12 June lowers the example's rate from 50% to 10%.
 
 ## Rules that must always hold
 1. If I lose an access need that was confirmed in writing, I can cancel without a fee, and I get
@@ -62,4 +60,5 @@ SPEC.md is a brief, so these were decided here. The owner may want another answe
   depends on itself or a connection that didn't work as booked, has a change that's dated after the
   assessment, or has prices and increases that add up to more than 92,233,720,368,547,758.07.
 - It's also refused if `max_wait_minutes` is on a `during` or `any_time` dependency, or is less than
-  the booked wait.
+  the booked wait, or if `departure` is more than a day from the date, in UTC, on which the earliest
+  service was booked to start.

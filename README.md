@@ -101,6 +101,8 @@ contract's fee. [NOTES.md](NOTES.md) has the finer rules and the open questions.
   counts, and so with two early starts. The rest is still charged.
 - **An increase on a substitute** is taken to be its cost, so it's waived even if it had another
   cause, such as a tax, or the traveler asked for the upgrade.
+- **The departure** may be a day either side of the earliest service's date in UTC, to allow for time
+  zones. So a slip of one day isn't caught, and can change the fee at the edge of a late fee's band.
 
 ## What's proved, and what's tested
 

@@ -28,6 +28,7 @@ pub type Mistake =
   | too_much_money
   | no_wait_to_limit(service: Text, other: Text)
   | booked_wait_too_long(service: Text, other: Text)
+  | wrong_departure(departure: time.Date, first_start: Moment)
 
 pub Mistake is Shown {
   fn text(self) -> Text {
@@ -44,6 +45,11 @@ pub Mistake is Shown {
         "'{service}' isn't after or before '{other}', so it can't have max_wait_minutes"
       :booked_wait_too_long(service, other) =>
         "as booked, the wait between '{service}' and '{other}' is longer than max_wait_minutes"
+      :wrong_departure(departure, first_start) => {
+        // A start can be outside the years that a Date holds, so its date is cut from its text.
+        start = "{first_start}"
+        "the departure, {departure}, is more than a day from the earliest service's start, {start.cut('T').0} (UTC)"
+      }
     }
   }
 }
@@ -121,6 +127,17 @@ fn Dossier.check_total(self) {
   }
 }
 
+// The departure sets the fee. A day either way allows for its being a local date.
+fn check_departure(booking: Booking) {
+  claim succeeds == departs_with_services(booking)
+
+  first_start = booking.services.map(service => service.period.starts).min() else never
+  midnight = booking.departure.start_of_day()
+  if first_start < midnight - 24h or first_start >= midnight + 48h {
+    fail Mistake.wrong_departure(booking.departure, first_start)
+  }
+}
+
 // Fails with the first mistake.
 internal fn Dossier.check(self) {
   claim succeeds == has_no_mistake(self)
@@ -142,4 +159,5 @@ internal fn Dossier.check(self) {
   }
 
   @check_total()
+  check_departure(@booking)
 }

@@ -1,5 +1,5 @@
-import ./booking { Dependency }
-import ./samples { change, dossier_with, link }
+import ./booking { Dependency, Period }
+import ./samples { change, date, dossier_with, hours, link }
 
 fn check_with_dinner_needing(take dependency: Dependency) {
   var dossier = dossier_with([])
@@ -45,6 +45,28 @@ test "money is refused only when its total can't be held" {
   dossier_with([change("boat", :price_increase(92_233_720_368_545_758.07))]).check()
   expect dossier_with([change("boat", :price_increase(92_233_720_368_545_758.08))])
     .check() fails :too_much_money
+}
+
+test "the departure is compared with the earliest start's date in UTC, wherever that's listed" {
+  (starts, departure, is_near) = each(
+    (hours(-24, 0).starts, "2027-06-12", true),
+    (hours(-24, 0).starts - 1us, "2027-06-12", false),
+    (hours(0, 1).starts - 1us, "2027-06-10", true),
+    (hours(0, 1).starts, "2027-06-10", false),
+  )
+  var dossier = dossier_with([])
+  dossier.booking.departure = date(departure)
+  dossier.booking.services[2].period = Period { starts, ends: hours(14, 114).ends }
+  if is_near {
+    dossier.check()
+  } else {
+    expect dossier.check() fails :wrong_departure(date(departure), starts)
+  }
+}
+
+test "a start after the year 9999 is still named by its own date" {
+  last = date("9999-12-31")
+  expect message(:wrong_departure(last, last.start_of_day() + 48h)).ends_with("+010000-01-02 (UTC)")
 }
 
 fn message(mistake: Mistake) -> Text { mistake.text() }
