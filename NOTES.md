@@ -1,20 +1,10 @@
 # Notes
 
 ## Open questions
-SPEC.md is a brief, so these were decided here. The owner may want another answer.
-
-1. **Does a right to cancel outlive the change that gave it?** Here it doesn't. The holiday is
-   judged as it now stands, so a suitable room that's offered after an unsuitable one ends the
-   right. A traveler who has already canceled should be assessed on the changes known that day.
-2. **Is an unknown measurement a lost need?** Here it is, until the measurement is supplied, so it
-   allows free cancellation. Only measurements that a confirmed need asks about count.
-3. **What is owed once the trip has begun?** Here the same as on the day of departure. Nothing is
-   deducted for services that were already used.
-4. **Can a party split up?** Here it can't. A service that fails one traveler's need is lost for the
-   whole booking, and the options are for the whole booking.
-9. **Is a notice blamed for undoing a repair?** Here changes are compared with the booking. If a
-   transfer is moved to meet a late flight and then moved back, that last notice is `minor`, and the
-   flight's is `access_lost`. The options are the same either way.
+1. **Should two late ends that take different hours from one stay both count?** As the owner asked,
+   only the larger does, and so with two early starts. If a flight takes 10 hours from a stay and a
+   ferry takes another 20, only 20 come off. So rule 5 below holds for each journey, but not for
+   several together. Taking off every hour that's covered by any of them would mend that.
 
 ## Rules that must always hold
 1. If I lose an access need that was confirmed in writing, I can cancel without a fee, and I get
@@ -29,6 +19,16 @@ SPEC.md is a brief, so these were decided here. The owner may want another answe
    costs. Canceling never costs more than traveling.
 
 ## Other rules
+- A right to cancel ends with the change that gave it, since the holiday is judged as it now stands.
+  A traveler who has already canceled should be assessed on the changes known that day.
+- An unknown measurement is a lost need until it's supplied. Only those that a confirmed need asks
+  about count.
+- A party doesn't split. A service that fails one traveler's need is lost for the whole booking, and
+  the options are for the whole booking.
+- Blame compares changes with the booking. If a transfer is moved to meet a late flight and then
+  moved back, that last notice is `minor`, and the flight's is `access_lost`.
+- Nothing is deducted for services that were already used. If `assessed_on` is after `departure`,
+  the report's third line says so.
 - Of a service's substitutions and withdrawals, the one with the latest date stands, and so do its
   latest new times. On one date, the one that's listed later stands. Increases all add up.
 - A substitute keeps the service's current times, and inherits no measurements. Enter a room that

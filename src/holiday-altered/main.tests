@@ -1,5 +1,6 @@
 // These tests run the real main on a simulated machine.
-import holiday_altered { Assessment }
+import holiday_altered { Assessment, Change }
+import time
 import server/scenarios { CommandResult, run_command }
 
 const example_bytes: [u8] = embed "../../examples/algarve.json"
@@ -66,6 +67,20 @@ test "a departure that's over a day from the first service is refused" with scen
       "the departure, {departure}, is more than a day from the earliest service's start, 2027-06-12 (UTC)",
     )
   })
+}
+
+test "a report says that nothing is deducted, but only after the day of departure" {
+  notice = "Assessed after departure: nothing is deducted for services already used."
+  (day, expected): (Int, List<Str>) =
+    each((18, [notice, "", "Changes"]), (13, [notice, "", "Changes"]), (12, ["", "Changes"]))
+
+  var entered = json.decode_strict<Dossier>(example())
+  entered.assessed_on = time.Date.of(2027, 6, day) else panic("not a day in June")
+  entered.changes = [Change { service: "hotel", notified: entered.assessed_on, what: :withdrawal }]
+  report = describe(entered, assess(entered))
+  lines = report.lines()
+  expect lines[2..2 + expected.size] == expected
+  expect lines.last() == "     Refund: 1,500.00."
 }
 
 test "a field that's missing or impossible is refused by name, and never given a default" {

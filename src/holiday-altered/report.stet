@@ -131,9 +131,12 @@ pub fn describe(entered: Dossier, assessed: Assessment) -> Text {
     "Booking {booking.reference}, departing {booking.departure}, assessed on {entered.assessed_on}",
     "Original price: {money_text(assessed.original_price)}. Paid: {money_text(booking.paid)}. "
       + "Amounts are in {booking.currency}.",
-    "",
-    if entered.changes.is_empty() { "No changes" } else { "Changes" },
   ]
+  if entered.assessed_on > booking.departure {
+    lines.push("Assessed after departure: nothing is deducted for services already used.")
+  }
+
+  lines += ["", if entered.changes.is_empty() { "No changes" } else { "Changes" }]
   for at, change in entered.changes { lines += change_lines(at + 1, change, assessed.changes[at]) }
 
   lines += ["", "Services"]
