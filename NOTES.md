@@ -5,6 +5,10 @@
    only the larger does, and so with two early starts. If a flight takes 10 hours from a stay and a
    ferry takes another 20, only 20 come off. So rule 5 below holds for each journey, but not for
    several together. Taking off every hour that's covered by any of them would mend that.
+2. **What of a stay that a late end and an early start use up between them?** It doesn't lie within
+   either, so it's `usable` at no cost, and gives no right to cancel even if it has a confirmed need.
+   Here its increases aren't charged, because of rule 5. If any of it is left, they're charged in
+   full, as on any shortened stay.
 
 ## Rules that must always hold
 1. If I lose an access need that was confirmed in writing, I can cancel without a fee, and I get

@@ -1,5 +1,6 @@
 import ./assessment { Assessment, assess }
 import ./booking { Period }
+import ./money { Amount }
 import ./samples { change, dossier_with, hours, room }
 
 // The flight lands at hour 11, the hotel is from 14 to 114, and the boat trip from 58 to 64. The
@@ -62,6 +63,13 @@ test "of two late ends, the one that takes more counts" {
 test "a late end and an early start can leave nothing of a stay, but no less" {
   hotel = assessed([moved("flight", 8, 80), moved("ferry", 40, 118)]).services[2]
   expect hotel.status is :usable and hotel.price_reduction == 1100
+}
+
+test "an increase is charged on a stay only if some of it is left" {
+  (leaves, charged): (Int, Amount) = each((81, 50), (80, 0), (40, 0))
+  rise = change("hotel", :price_increase(50))
+  assessment = assessed([moved("flight", 8, 80), moved("ferry", leaves, 118), rise])
+  expect assessment.services[2].price_increase == charged and assessment.increases.total == 50
 }
 
 test "an excursion's new times share the blame only if it would otherwise have been kept" {

@@ -220,7 +220,8 @@ pub fn assess(dossier: Dossier) -> Assessment {
     }
   }
 
-  // A usable one costs what it's now worth, and its own increases unless it's a substitute.
+  // A usable one costs what it's now worth, and its own increases, unless it's a substitute or no
+  // time is left of it.
   claim if succeeds {
     result.services.size == services.size and every at, service in services {
       if not is_lost(result, at) {
@@ -230,11 +231,12 @@ pub fn assess(dossier: Dossier) -> Assessment {
           micros_left(service, services, dossier.changes),
         )
           and result.services[at].price_increase.units
-            == if supply_now(service, dossier.changes) is :substituted(_) {
-              0
-            } else {
-              increase_on(service, dossier.changes)
-            }
+            == if supply_now(service, dossier.changes) is :substituted(_)
+                or micros_left(service, services, dossier.changes) == 0 {
+                  0
+                } else {
+                  increase_on(service, dossier.changes)
+                }
       }
     }
   }

@@ -373,7 +373,7 @@ fn World.answer(self) -> Answer {
     }
 
     kept += min(state.swap?.worth else part.cents, part.cents) * left / whole
-    if state.swap is none {
+    if state.swap is none and left > 0 {
       charged += @notices.filter(notice => notice.to == id).sum(notice => notice.rise())
     }
   }

@@ -127,7 +127,11 @@ internal fn Outcome.new(
     (arrangement.booked.price - result.price_reduction).units
         == cents_worth(arrangement.booked, arrangement.supply, time_left.micros())
       and result.price_increase
-        == if arrangement.supply is :as_booked { arrangement.increase } else { 0 }
+        == if arrangement.supply is :as_booked and time_left > 0s {
+          arrangement.increase
+        } else {
+          0
+        }
   }
 
   claim every need: Need {
@@ -150,13 +154,14 @@ internal fn Outcome.new(
 
   booked = arrangement.booked
   if status is :usable {
+    is_charged = arrangement.supply is :as_booked and time_left > 0s
     Outcome {
       service: booked.id,
       status,
       lost_needs: [],
       grounds: substitute_grounds(arrangement, terms) + timing_grounds(arrangement, terms),
       price_reduction: booked.price - arrangement.value(time_left),
-      price_increase: if arrangement.supply is :as_booked { arrangement.increase } else { 0 },
+      price_increase: if is_charged { arrangement.increase } else { 0 },
     }
   } else {
     Outcome {
