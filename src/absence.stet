@@ -1,6 +1,6 @@
 // The times when a changed journey keeps the traveler away, and what those take from other
 // services.
-import ./arrangement { Arrangement, is_current, period_now, supply_now }
+import ./arrangement { Arrangement, cents_worth, is_current, period_now, supply_now }
 import ./booking { Period, Service }
 import ./changes { Change }
 import ./terms { Kind }
@@ -25,7 +25,7 @@ spec fn taken_by_early_start(period: Period, journey: Service, changes: [Change]
 }
 
 // How much of the service's current times this one journey leaves the traveler.
-pub spec fn micros_left_by(journey: Service, service: Service, changes: [Change]) -> Int {
+spec fn micros_left_by(journey: Service, service: Service, changes: [Change]) -> Int {
   period = period_now(service, changes)
   period.ends.micros()
     - period.starts.micros()
@@ -35,6 +35,8 @@ pub spec fn micros_left_by(journey: Service, service: Service, changes: [Change]
 
 // The journey keeps the traveler from some of an excursion, or from all of a stay.
 pub spec fn is_kept_from(service: Service, journey: Service, changes: [Change]) -> Bool {
+  opaque
+
   period = period_now(service, changes)
   left = micros_left_by(journey, service, changes)
   match service.kind {
@@ -44,16 +46,52 @@ pub spec fn is_kept_from(service: Service, journey: Service, changes: [Change]) 
   }
 }
 
+spec fn most(amounts: [Int]) -> Int {
+  claim result >= 0 and every amount in amounts { amount <= result }
+  claim result == 0 or any amount in amounts { amount == result }
+
+  last = amounts.last() else return 0
+  max(most(amounts[..amounts.size - 1]), last)
+}
+
 // The length that the service is priced by. A stay loses the most that any one late end takes from
 // it, and the most that any one early start does.
 pub spec fn micros_left(service: Service, services: [Service], changes: [Change]) -> Int {
+  opaque
+
+  claim result >= 0
+  claim service.kind is not :stay
+    or every journey in services { result <= micros_left_by(journey, service, changes) }
+
   period = period_now(service, changes)
   length = period.ends.micros() - period.starts.micros()
   if service.kind is not :stay { return length }
 
-  late = services.map(journey => taken_by_late_end(period, journey, changes)).max() else 0
-  early = services.map(journey => taken_by_early_start(period, journey, changes)).max() else 0
+  late = most(services.map(journey => taken_by_late_end(period, journey, changes)))
+  early = most(services.map(journey => taken_by_early_start(period, journey, changes)))
   max(length - late - early, 0)
+}
+
+// As a share of the stay's price, `cents` is no more than any journey leaves of its booked length.
+pub spec fn pays_for_no_time_away(
+  cents: Int,
+  stay: Service,
+  services: [Service],
+  changes: [Change],
+) -> Bool {
+  opaque
+
+  booked_length = stay.period.ends.micros() - stay.period.starts.micros()
+  every journey in services {
+    cents * booked_length <= stay.price.units * micros_left_by(journey, stay, changes)
+  }
+}
+
+pub proof fn worth_leaves_out_time_away(stay: Service, services: [Service], changes: [Change]) {
+  spec cents = cents_worth(stay, supply_now(stay, changes), micros_left(stay, services, changes))
+
+  claim if stay.kind is :stay { pays_for_no_time_away(cents, stay, services, changes) }
+  claim pays_for_no_time_away(0, stay, services, changes)
 }
 
 // Returns the time from the journey's booked end to its new one, if it now ends later.
@@ -93,15 +131,35 @@ pub fn rules_out(journey: Arrangement, kind: Kind, period: Period) -> Bool {
 
 // A withdrawn service has no times, so no journey keeps the traveler from it.
 pub fn keeps_from(journey: Arrangement, own: Arrangement) -> Bool {
+  claim every changes: List<Change> {
+    if is_current(journey, journey.booked, changes) and is_current(own, own.booked, changes) {
+      result == (is_kept_from(own.booked, journey.booked, changes) and own.supply is not :withdrawn)
+    }
+  }
+
   rules_out(journey, own.booked.kind, own.period) and own.supply is not :withdrawn
 }
 
 // Returns the length that the service is priced by. Only a stay can be used in part.
 pub fn time_left(own: Arrangement, arrangements: [Arrangement]) -> Duration {
+  claim never panics
+  claim result >= 0s
+  claim every changes: List<Change> {
+    if is_current(own, own.booked, changes)
+        and every each in arrangements { is_current(each, each.booked, changes) } {
+      result.micros() == micros_left(own.booked, arrangements.map(each => each.booked), changes)
+    }
+  }
+
   if own.booked.kind is not :stay { return own.period.length() }
 
   var late = 0s, early = 0s
-  for journey in arrangements {
+  for at, journey in arrangements {
+    invariant late.micros()
+      == most(arrangements[..at].map(each => overlap(own.period, late_end(each)).micros()))
+    invariant early.micros()
+      == most(arrangements[..at].map(each => overlap(own.period, early_start(each)).micros()))
+
     late = max(late, overlap(own.period, late_end(journey)))
     early = max(early, overlap(own.period, early_start(journey)))
   }

@@ -1,17 +1,19 @@
 // `assess` takes a dossier, and says what the traveler is owed.
 import json { Json }
 import time
-import ./absence { micros_left, micros_left_by, time_left }
+import ./absence { micros_left, pays_for_no_time_away, time_left, worth_leaves_out_time_away }
 import ./access { Need }
 import ./arrangement { cents_worth, increase_on, increases_count_once, period_now, supply_now }
 import ./booking { Service }
-import ./changes { total_increase }
+import ./changes { Change, total_increase }
 import ./dossier { Dossier, has_no_mistake }
 import ./holiday { Holiday, blames_itself, has_true_reason, is_taken_away, is_undisturbed, misses }
 import ./knock_on { relies_on }
 import ./money { Amount }
 import ./options { Options, adds_up }
-import ./outcome { Ground, Outcome, is_lost_with, loss_gives, supply_gives, times_give }
+import ./outcome {
+  Ground, Outcome, gives_some_ground, is_lost_with, loss_gives, supply_gives, times_give,
+}
 import ./ruling { Ruling, class_of, overlooks_nothing, running_total }
 import ./terms { is_fee_for }
 
@@ -38,6 +40,21 @@ spec fn gives(ground: Ground, service: Service, is_usable: Bool, dossier: Dossie
 
   supply_gives(ground, service, supply_now(service, dossier.changes), dossier.terms)
     or times_give(ground, service, period_now(service, dossier.changes), dossier.terms)
+}
+
+// The service costs what the time that's left of it is worth. Its own increases are charged too,
+// unless it's a substitute or no time is left.
+spec fn is_priced_fairly(
+  outcome: Outcome,
+  service: Service,
+  services: [Service],
+  changes: [Change],
+) -> Bool {
+  supply = supply_now(service, changes)
+  left = micros_left(service, services, changes)
+  is_waived = supply is :substituted(_) or left == 0
+  service.price.units - outcome.price_reduction.units == cents_worth(service, supply, left)
+    and outcome.price_increase.units == if is_waived { 0 } else { increase_on(service, changes) }
 }
 
 // Fails with a `dossier.Mistake` if the dossier can't be judged.
@@ -220,23 +237,11 @@ pub fn assess(dossier: Dossier) -> Assessment {
     }
   }
 
-  // A usable one costs what it's now worth, and its own increases, unless it's a substitute or no
-  // time is left of it.
+  // A usable one costs what it's now worth, and any increases that may be charged on it.
   claim if succeeds {
     result.services.size == services.size and every at, service in services {
       if not is_lost(result, at) {
-        (service.price - result.services[at].price_reduction).units == cents_worth(
-          service,
-          supply_now(service, dossier.changes),
-          micros_left(service, services, dossier.changes),
-        )
-          and result.services[at].price_increase.units
-            == if supply_now(service, dossier.changes) is :substituted(_)
-                or micros_left(service, services, dossier.changes) == 0 {
-                  0
-                } else {
-                  increase_on(service, dossier.changes)
-                }
+        is_priced_fairly(result.services[at], service, services, dossier.changes)
       }
     }
   }
@@ -256,10 +261,13 @@ pub fn assess(dossier: Dossier) -> Assessment {
   // Nobody pays for a larger share of a stay than any journey leaves them.
   claim if succeeds {
     result.services.size == services.size and every at, stay in services {
-      stay.kind is not :stay or every journey in services {
-        (stay.price - result.services[at].price_reduction).units
-            * (stay.period.ends.micros() - stay.period.starts.micros())
-          <= stay.price.units * micros_left_by(journey, stay, dossier.changes)
+      if stay.kind is :stay {
+        pays_for_no_time_away(
+          stay.price.units - result.services[at].price_reduction.units,
+          stay,
+          services,
+          dossier.changes,
+        )
       }
     }
   }
@@ -339,6 +347,29 @@ pub fn assess(dossier: Dossier) -> Assessment {
     Outcome(own, current.statuses[at], time_left(own, current.arrangements), terms)
   })
 
+  prove every at in 0..services.size {
+    time_left(current.arrangements[at], current.arrangements).micros()
+      == micros_left(services[at], services, dossier.changes)
+  }
+
+  prove every at in 0..services.size {
+    current.statuses[at] is not :usable
+      or is_priced_fairly(outcomes[at], services[at], services, dossier.changes)
+  }
+
+  prove every at in 0..services.size {
+    if services[at].kind is :stay {
+      pays_for_no_time_away(
+        services[at].price.units - outcomes[at].price_reduction.units,
+        services[at],
+        services,
+        dossier.changes,
+      )
+    }
+  } by {
+    worth_leaves_out_time_away(services[at], services, dossier.changes)
+  }
+
   // The options' totals are at most the dossier's, which were checked, so they can't overflow.
   proof increases_count_once(services, dossier.changes)
   prove every at in 0..services.size {
@@ -360,6 +391,12 @@ pub fn assess(dossier: Dossier) -> Assessment {
     List.filled_by(dossier.changes.size, at => Ruling(dossier.changes, at, current, terms, limit))
 
   is_free = increases.is_over_limit or outcomes.any(outcome => not outcome.grounds.is_empty())
+  prove every at in 0..services.size {
+    if gives_some_ground(current.arrangements[at], current.statuses[at], terms) {
+      outcomes[at].grounds.size > 0 and is_free
+    }
+  }
+
   days_left = time.days_between(dossier.assessed_on, booking.departure)
   fee_percent = if is_free { none } else { some(terms.fee_percent(days_left)) }
 

@@ -1,6 +1,8 @@
 // What it takes for two services still to connect, which depends on how they were booked.
 import ./access { Name }
-import ./booking { Dependency, Period, Places, Service, Slot, meets_in_time, micros_waited }
+import ./booking {
+  Dependency, Period, Places, Service, Slot, meets_in_place, meets_in_time, micros_waited,
+}
 
 // A transfer whose dependency gives no longest wait may wait this much longer than as booked.
 const extra_transfer_wait = 180m
@@ -26,11 +28,9 @@ pub spec fn waits_too_long(
     and wait - booked_wait > 180 * 60_000_000
 }
 
-// The places are a set, so one that's listed twice counts once.
-fn in_common(own: [Name], other: [Name]) -> Set<Name> {
-  claim every place: Name { result.has(place) == (own.has(place) and other.has(place)) }
-
-  Set.of(own).intersection(Set.of(other))
+// A place that's listed twice counts once.
+spec fn places_in_common(own: [Name], other: [Name]) -> Int {
+  range_list(0, own.size).count(at => other.has(own[at]) and not own[..at].has(own[at]))
 }
 
 // The services need the same place, and these lists have fewer in common than the booked ones.
@@ -42,7 +42,7 @@ pub spec fn shares_too_few(
   other_places: Places,
 ) -> Bool {
   dependency.same_place
-    and in_common(own_places, other_places).size < in_common(own.places, other.places).size
+    and places_in_common(own_places, other_places) < places_in_common(own.places, other.places)
 }
 
 // Returns none if there's no limit.
@@ -62,9 +62,26 @@ pub fn Connection.is_on_time(self, own: Period, other: Period) -> Bool {
   @dependency.is_on_time(own, other) and not is_too_long
 }
 
+fn count_in_common(own: [Name], other: [Name]) -> Int {
+  claim never panics
+  claim result == places_in_common(own, other)
+
+  var count = 0
+  for at, place in own {
+    if other.has(place) and not own[..at].has(place) { count += 1 }
+  }
+
+  count
+}
+
 pub fn Connection.is_in_place(self, own: Places, other: Places) -> Bool {
+  claim result
+    == (meets_in_place(@dependency, own, other)
+      and not shares_too_few(@dependency, @own, @other, own, other))
+
   has_fewer = @dependency.same_place
-    and in_common(own, other).size < in_common(@own.places, @other.places).size
+    and (own != @own.places or other != @other.places)
+    and count_in_common(own, other) < count_in_common(@own.places, @other.places)
   @dependency.is_in_place(own, other) and not has_fewer
 }
 

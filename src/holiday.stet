@@ -42,6 +42,8 @@ pub spec fn is_taken_away(service: Service, changes: [Change]) -> Bool {
 // The service depends on `other` and no longer connects with it, or `other` is a journey that keeps
 // the traveler from it.
 pub spec fn misses(service: Service, other: Service, changes: [Change]) -> Bool {
+  opaque
+
   own_period = period_now(service, changes)
   other_period = period_now(other, changes)
   own_places = places_now(service, changes)

@@ -48,6 +48,18 @@ pub spec fn times_give(ground: Ground, booked: Service, period: Period, terms: T
   ground is :shifted and terms.main_services.has(booked.kind) and not is_near
 }
 
+pub spec fn gives_some_ground(arrangement: Arrangement, status: Status, terms: Terms) -> Bool {
+  booked = arrangement.booked
+  if status is not :usable {
+    return loss_gives(:access_need_lost, booked, terms)
+      or loss_gives(:main_service_lost, booked, terms)
+  }
+
+  supply_gives(:moved, booked, arrangement.supply, terms)
+    or supply_gives(:downgraded, booked, arrangement.supply, terms)
+    or times_give(:shifted, booked, arrangement.period, terms)
+}
+
 // Of a lost service, a substitute that doesn't suit loses just the needs that it isn't known to
 // meet. Any other loss takes them all.
 pub spec fn is_lost_with(need: Need, booked: Service, supply: Supply) -> Bool {
@@ -151,6 +163,8 @@ internal fn Outcome.new(
         loss_gives(ground, arrangement.booked, terms)
       }
   }
+
+  claim if gives_some_ground(arrangement, status, terms) { result.grounds.size > 0 }
 
   booked = arrangement.booked
   if status is :usable {

@@ -9,7 +9,8 @@ import ./holiday { Holiday, is_broken, position_of, takes_away }
 import ./knock_on { follow, is_out_of_reach }
 import ./money { Amount }
 import ./outcome {
-  Ground, grounds_if_lost, loss_gives, substitute_grounds, supply_gives, times_give, timing_grounds,
+  Ground, gives_some_ground, grounds_if_lost, loss_gives, substitute_grounds, supply_gives,
+  times_give, timing_grounds,
 }
 import ./terms { Terms }
 
@@ -292,6 +293,13 @@ internal fn Ruling.new(
     result.severity is :superseded
       or result.severity
         == class_of(changes[at], result.loses, current.arrangements.map(each => each.booked), terms)
+  }
+
+  claim if result.severity is :significant | :access_lost {
+    changes.sum(change => change.increase()) > increase_limit
+      or any each in 0..current.arrangements.size {
+        gives_some_ground(current.arrangements[each], current.statuses[each], terms)
+      }
   }
 
   service = changes[at].service
