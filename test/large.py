@@ -45,16 +45,38 @@ dossier = {
     "changes": changes,
 }
 
-printed = subprocess.run(
-    [os.environ["PROGRAM"], "--json"],
-    input=json.dumps(dossier).encode(),
-    stdout=subprocess.PIPE,
-    check=True,
-)
-assessment = json.loads(printed.stdout)
+
+def assess():
+    printed = subprocess.run(
+        [os.environ["PROGRAM"], "--json"],
+        input=json.dumps(dossier).encode(),
+        stdout=subprocess.PIPE,
+        check=True,
+    )
+    return json.loads(printed.stdout)
+
+
+assessment = assess()
 assert assessment["increases"] == {"total": count, "limit": 8 * count, "is_over_limit": False}
 assert assessment["changes"][-1]["severity"] == "access_lost"
 assert len(assessment["changes"][-1]["loses"]) == count
 assert "travel" not in assessment["options"]
 assert assessment["options"]["cancel"]["is_free"]
 assert assessment["options"]["cancel"]["settlement"]["refund"] == 5000
+
+# Now every other service is a journey, which ends late enough to take half of each of the stays.
+night = {"starts": "2027-06-12T09:00:00Z", "ends": "2027-06-12T19:00:00Z"}
+late = {"starts": "2027-06-12T08:00:00Z", "ends": "2027-06-12T14:00:00Z"}
+journeys, stays = services[0::2], services[1::2]
+for journey in journeys:
+    journey["kind"] = "travel"
+for stay in stays:
+    stay.update(kind="stay", period=night)
+dossier["changes"] = [
+    {"service": journey["id"], "notified": "2027-01-01", "what": {"new_times": late}}
+    for journey in journeys
+]
+
+assessment = assess()
+assert assessment["options"]["travel"]["price_reduction"] == 50 * len(stays)
+assert not assessment["options"]["cancel"]["is_free"]
