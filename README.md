@@ -56,7 +56,8 @@ have up to two decimal places, and times have an offset from UTC. An unknown fie
 ## How it decides
 
 A service is **lost** if it's withdrawn, its substitute isn't known to meet each of its needs, it
-no longer connects with a service that it depends on, or it depends on one that's lost.
+no longer connects with a service that it depends on, a changed journey keeps the traveler from it,
+or it depends on one that's lost.
 
 Two services **no longer connect** if:
 - There's less time to spare than `gap_minutes`.
@@ -90,8 +91,8 @@ contract's fee. [NOTES.md](NOTES.md) has the finer rules and the open questions.
 ## Where the rules guess
 
 - **The 180 minutes** take no account of how long this traveler can wait. Without
-  `max_wait_minutes`, an onward flight, an excursion or a transfer that depends only on a stay can
-  wait for days and still be usable.
+  `max_wait_minutes`, an onward flight or an excursion can be days after what it follows and still
+  be usable, and so can a transfer that depends only on a stay.
 - **Places are only counted,** since a dossier doesn't say where two services meet or in what order
   they visit their places. A boat that still lists the marina, but now ends elsewhere, keeps its
   van. One that drops a shared stop loses the van, even if they'd have met at another.
@@ -115,16 +116,17 @@ claims are at the top of that function, in [src/assessment.stet](src/assessment.
 
 **Losses**
 - A service is lost if the latest notice about its supply withdraws it, or offers a substitute that
-  fails a confirmed need or is unknown for one. So is a service that misses a connection, in time or
-  in place, and everything that depends on a lost service.
+  fails a confirmed need or is unknown for one. So is a service that misses a connection, by too
+  little time, too long a wait or too few places in common. So is an excursion that overlaps a time
+  away, a stay that lies within one, and everything that depends on a lost service.
 - Nothing else is lost, and the reason that's given for a loss is true. Following the reasons always
-  leads to a service that was withdrawn, is unsuitable or missed a connection.
+  leads to a service that was withdrawn, is unsuitable, missed a connection or fell in a time away.
 - The needs that are named as lost are those that an unsuitable substitute isn't known to meet, or
   else all of a lost service's needs.
 
 **The right to cancel**
 - Losing a service with a confirmed need allows free cancellation, whatever the terms. So do
-  increases that together pass the contract's share of the original price.
+  increases that together pass the contract's share of the original price, charged or not.
 - So does a main service that's lost or moved, or shifted or downgraded by more than the terms
   allow. Nothing else does.
 - A free cancellation refunds all that was paid, and leaves nothing to pay.
@@ -139,7 +141,11 @@ claims are at the top of that function, in [src/assessment.stet](src/assessment.
 
 **Money**
 - A lost service's whole price is taken off, and no increase on it is charged. Any other costs
-  what it's now worth, up to its booked price, plus its own increases, even on a substitute.
+  what it's now worth, up to its booked price, with a stay shortened by time away as above. Its own
+  increases are added, unless it's a substitute or a stay with no time left.
+- With all that's charged for it, a substitute costs no more than was booked, or than it's worth.
+- Before increases, a stay costs no larger a share of its price than any one journey leaves of its
+  booked length. That isn't so of several journeys together.
 - Traveling is offered if any service is usable, and leaves out those that aren't.
 - A fee is at the contract's rate for the day, on the original price less the reductions.
 - Each option's refund or balance squares its cost with what was paid, and canceling never costs
@@ -147,9 +153,9 @@ claims are at the top of that function, in [src/assessment.stet](src/assessment.
 
 The proofs stop there. These are only tested:
 
-- Which change is blamed for a missed connection, and that a change's `loses` is complete. So a
-  delay that loses a step-free transfer is proved to allow free cancellation, but it's only tested
-  that the delay is the change that's called `access_lost`.
+- Which change is blamed for a missed connection or a time away, and that a change's `loses` is
+  complete. So a delay that loses a step-free transfer is proved to allow free cancellation, but
+  it's only tested that the delay is the change that's called `access_lost`.
 - Which mistake a refusal names, and its words.
 - The command: reading the JSON, the report, the JSON that it prints, and its exit codes.
 
