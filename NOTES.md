@@ -1,14 +1,9 @@
 # Notes
 
 ## Open questions
-1. **Should two late ends that take different hours from one stay both count?** As the owner asked,
-   only the larger does, and so with two early starts. If a flight takes 10 hours from a stay and a
-   ferry takes another 20, only 20 come off. So rule 5 below holds for each journey, but not for
-   several together. Taking off every hour that's covered by any of them would mend that.
-2. **What of a stay that a late end and an early start use up between them?** It doesn't lie within
-   either, so it's `usable` at no cost, and gives no right to cancel even if it has a confirmed need.
-   Here its increases aren't charged, because of rule 5. If any of it is left, they're charged in
-   full, as on any shortened stay.
+1. **Should an offer be open if it leaves no time in a stay that has a confirmed need?** An offer can
+   move two journeys so that they use up a stay between them. The owner has settled that such a stay
+   is `usable`, with nothing charged. So no need counts as lost, and the offer can be `open`.
 
 ## Rules that must always hold
 1. If I lose an access need that was confirmed in writing, I can cancel without a fee, and I get
@@ -21,6 +16,11 @@
    extra for a substitute.
 6. The money adds up: what I've paid, less my refund, plus what's left to pay, is what my option
    costs. Canceling never costs more than traveling.
+7. No offer is put to me as an option if it would lose a confirmed need that I still have, or its
+   substitute isn't known to meet each of my needs.
+8. Being made an offer never takes away my right to cancel, or makes traveling or canceling cost
+   more.
+9. The money adds up for each open offer, and canceling never costs more than any of them.
 
 ## Other rules
 - A right to cancel ends with the change that gave it, since the holiday is judged as it now stands.
@@ -48,11 +48,17 @@
 - A better substitute or a longer stay costs nothing more.
 - A shortened stay or excursion is reduced in proportion to the time lost. A journey or a transfer
   isn't. Time away is taken from a stay's current times, so a longer stay can make up for it.
+- A stay loses every hour that any changed journey keeps the traveler from, and each hour only once.
+  One that several times away use up between them is `usable`, and gives no right to cancel. Nothing
+  is charged for it, not even its increases. If any of it is left, they're charged in full.
 - A journey that's lost but not withdrawn still keeps the traveler away by its new times.
 - A service that misses several others is said to be disconnected from the first of its
   dependencies that it misses, or else from the first such journey in the booking.
 - The fee is a share of the original price less the reductions, without the increases. If it's more
   than was paid, the rest is owed.
+- A fee is never more than the cheapest open offer costs. Even if that's nothing, canceling isn't
+  called free, and `fee_percent` is the contract's. The report names the offer only if it lowers the
+  fee, and of several that are as cheap, the one that it lists first.
 - The narrowest late fee that covers the day applies, and of two that are as narrow, the cheaper.
 - Fractions of a cent are rounded in the traveler's favor.
 - Traveling isn't offered if every service is lost.
@@ -66,3 +72,14 @@
 - It's also refused if `max_wait_minutes` is on a `during` or `any_time` dependency, or is less than
   the booked wait, or if `departure` is more than a day from the date, in UTC, on which the earliest
   service was booked to start.
+- It's refused, naming the offer, if one repeats another's id, has no changes, names a service that
+  isn't booked, has a withdrawal or an increase, or gives one service two substitutions or two new
+  times. That goes for an expired offer too. An offer may have the same id as a service.
+- An offer can still be taken on its `open_until` day.
+- An offer is `unverified` if it would work with each unknown need met, even if no one measurement
+  could meet them all.
+- Offers are ranked by the needs that their `services` name as lost. Two travelers with the same
+  need count as two.
+- An offer's `services` are priced without its goodwill. Their `grounds` are those that its changes
+  would give as notices, and are no right to cancel now.
+- The report gives an offer's new times in UTC.
