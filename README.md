@@ -72,8 +72,8 @@ its new one. One that now starts earlier keeps them away from its new start unti
 withdrawn journey does neither, and no dependency has to be entered.
 - An excursion that overlaps such a time is lost, and so is a stay that lies wholly within one. Just
   touching isn't overlapping. It's `disconnected` from that journey, like any missed connection.
-- Any other stay is shortened by the most that any one late end takes from it, and the most that any
-  one early start does, down to nothing. That alone gives no right to cancel.
+- Any other stay is shortened by every hour that any journey keeps the traveler away, each counted
+  once. That alone gives no right to cancel, even if nothing is left.
 
 | A change is | If |
 |-|-|
@@ -98,8 +98,7 @@ contract's fee. [NOTES.md](NOTES.md) has the finer rules and the open questions.
   van. One that drops a shared stop loses the van, even if they'd have met at another.
 - **Time away** takes a late end for an arrival and an early start for a departure, wherever the
   journey goes. A late transfer or a withdrawn flight takes nothing from a stay, and nor does the
-  way from the airport. Of two late ends that take different hours from one stay, only the larger
-  counts, and so with two early starts. The rest is still charged.
+  way from the airport.
 - **An increase on a substitute** is taken to be its cost, so it's waived even if it had another
   cause, such as a tax, or the traveler asked for the upgrade.
 - **The departure** may be a day either side of the earliest service's date in UTC, to allow for time

@@ -46,16 +46,18 @@ pub spec fn is_kept_from(service: Service, journey: Service, changes: [Change]) 
   }
 }
 
-spec fn most(amounts: [Int]) -> Int {
-  claim result >= 0 and every amount in amounts { amount <= result }
-  claim result == 0 or any amount in amounts { amount == result }
-
-  last = amounts.last() else return 0
-  max(most(amounts[..amounts.size - 1]), last)
+// Some journey keeps the traveler away for the microsecond that starts at `micro`.
+spec fn is_away(micro: Int, services: [Service], changes: [Change]) -> Bool {
+  any journey in services {
+    now = period_now(journey, changes)
+    is_running(journey, changes)
+      and (journey.period.ends.micros() <= micro < now.ends.micros()
+        or now.starts.micros() <= micro < journey.period.starts.micros())
+  }
 }
 
-// The length that the service is priced by. A stay loses the most that any one late end takes from
-// it, and the most that any one early start does.
+// The length that the service is priced by. Of a stay, that's each microsecond for which no journey
+// keeps the traveler away.
 pub spec fn micros_left(service: Service, services: [Service], changes: [Change]) -> Int {
   opaque
 
@@ -64,12 +66,10 @@ pub spec fn micros_left(service: Service, services: [Service], changes: [Change]
     or every journey in services { result <= micros_left_by(journey, service, changes) }
 
   period = period_now(service, changes)
-  length = period.ends.micros() - period.starts.micros()
-  if service.kind is not :stay { return length }
+  if service.kind is not :stay { return period.ends.micros() - period.starts.micros() }
 
-  late = most(services.map(journey => taken_by_late_end(period, journey, changes)))
-  early = most(services.map(journey => taken_by_early_start(period, journey, changes)))
-  max(length - late - early, 0)
+  range_list(period.starts.micros(), period.ends.micros())
+    .count(micro => not is_away(micro, services, changes))
 }
 
 // As a share of the stay's price, `cents` is no more than any journey leaves of its booked length.
@@ -140,29 +140,23 @@ pub fn keeps_from(journey: Arrangement, own: Arrangement) -> Bool {
   rules_out(journey, own.booked.kind, own.period) and own.supply is not :withdrawn
 }
 
-// Returns the length that the service is priced by. Only a stay can be used in part.
-pub fn time_left(own: Arrangement, arrangements: [Arrangement]) -> Duration {
-  claim never panics
-  claim result >= 0s
-  claim every changes: List<Change> {
-    if is_current(own, own.booked, changes)
-        and every each in arrangements { is_current(each, each.booked, changes) } {
-      result.micros() == micros_left(own.booked, arrangements.map(each => each.booked), changes)
-    }
-  }
+// Lists the times away in the order that they start. They may overlap.
+pub fn times_away(arrangements: [Arrangement]) -> List<Period> {
+  (arrangements.filter_map(late_end) + arrangements.filter_map(early_start)).sorted_by(
+    away => away.starts
+  )
+}
 
+// Returns the length that the service is priced by. Only a stay can be used in part. `absences` has
+// to be in the order that they start.
+pub fn time_left(own: Arrangement, absences: [Period]) -> Duration {
   if own.booked.kind is not :stay { return own.period.length() }
 
-  var late = 0s, early = 0s
-  for at, journey in arrangements {
-    invariant late.micros()
-      == most(arrangements[..at].map(each => overlap(own.period, late_end(each)).micros()))
-    invariant early.micros()
-      == most(arrangements[..at].map(each => overlap(own.period, early_start(each)).micros()))
-
-    late = max(late, overlap(own.period, late_end(journey)))
-    early = max(early, overlap(own.period, early_start(journey)))
+  var left = 0s, back = own.period.starts
+  for away in absences {
+    left += max(min(away.starts, own.period.ends) - back, 0s)
+    back = max(back, away.ends)
   }
 
-  max(own.period.length() - late - early, 0s)
+  left + max(own.period.ends - back, 0s)
 }

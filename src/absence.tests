@@ -55,9 +55,17 @@ test "a cheaper room is reduced from what it's worth" {
   expect reduced.services[2].price_reduction == 200
 }
 
-test "of two late ends, the one that takes more counts" {
-  both = assessed([moved("flight", 8, 24), moved("ferry", 30, 52)], ferry: hours(30, 32))
-  expect both.services[2].price_reduction == 220
+test "each hour that either of two late ends takes comes off, and only once" {
+  (lands, hours_off): (Int, Int) = each((24, 30), (32, 38), (40, 38), (52, 38), (56, 42))
+  both = assessed([moved("flight", 8, lands), moved("ferry", 30, 52)], ferry: hours(30, 32))
+  expect both.services[2].price_reduction.units == 1100 * hours_off
+}
+
+test "two late ends can use up a stay, which stays usable with nothing charged" {
+  changes = [moved("flight", 8, 32), moved("ferry", 30, 114), change("hotel", :price_increase(50))]
+  used_up = assessed(changes, ferry: hours(30, 32))
+  expect used_up.services[2].status is :usable and not used_up.options.cancel.is_free
+  expect used_up.services[2].price_reduction == 1100 and used_up.services[2].price_increase == 0
 }
 
 test "a late end and an early start can leave nothing of a stay, but no less" {

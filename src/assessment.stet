@@ -1,7 +1,9 @@
 // `assess` takes a dossier, and says what the traveler is owed.
 import json { Json }
 import time
-import ./absence { micros_left, pays_for_no_time_away, time_left, worth_leaves_out_time_away }
+import ./absence {
+  micros_left, pays_for_no_time_away, time_left, times_away, worth_leaves_out_time_away,
+}
 import ./access { Need }
 import ./arrangement { cents_worth, increase_on, increases_count_once, period_now, supply_now }
 import ./booking { Service }
@@ -342,13 +344,14 @@ pub fn assess(dossier: Dossier) -> Assessment {
   terms = dossier.terms
   current = Holiday(booking.services, dossier.changes)
   prove identical(current.arrangements.map(each => each.booked), services)
+  absences = times_away(current.arrangements)
   outcomes = List.filled_by(booking.services.size, at => {
     own = current.arrangements[at]
-    Outcome(own, current.statuses[at], time_left(own, current.arrangements), terms)
+    Outcome(own, current.statuses[at], time_left(own, absences), terms)
   })
 
   prove every at in 0..services.size {
-    time_left(current.arrangements[at], current.arrangements).micros()
+    time_left(current.arrangements[at], absences).micros()
       == micros_left(services[at], services, dossier.changes)
   }
 

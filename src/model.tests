@@ -302,14 +302,14 @@ fn World.is_broken(self, bond: Bond, states: [State]) -> Bool {
 }
 
 fn World.ticks_left(self, id: Id, states: [State]) -> Int {
-  var late = 0, early = 0
+  var left = states[id].ticks()
   for journey in 0..=3 {
-    away = @ticks_away(states[id], journey, states)
-    late = max(late, away.0)
-    early = max(early, away.1)
+    left.retain(tick => {
+      @ticks_away(State { ..states[id], start: tick, end: tick + 1 }, journey, states) == (0, 0)
+    })
   }
 
-  max(states[id].ticks().size - late - early, 0)
+  left.size
 }
 
 fn World.spread(self, edit lost: List<Bool>) {

@@ -171,6 +171,32 @@ test "an early flight home reduces the stay, on top of a late arrival" {
   expect both.options.travel?.settlement.cost == 1625.91
 }
 
+fn with_ferry(take dossier: Dossier) -> Dossier {
+  dossier.booking.services.push(Service {
+    id: "ferry",
+    kind: :travel,
+    price: 50,
+    places: ["Island", "Faro"],
+    period: june("16T08:00", "16T10:00"),
+  })
+
+  dossier
+}
+
+fn late_ferry() -> Change { moved("ferry", "17T04:00", "17T06:00") }
+
+test "two late ends that take different hours from a stay both count" {
+  late_flight = [moved("flight", "12T21:00", "13T00:00"), moved("transfer", "13T02:00", "13T03:00")]
+  both = assessed([late_ferry()] + late_flight, with_ferry(example()))
+  expect both.services[2].price_reduction == 210.37
+}
+
+test "hours that a late end and an early start both take count once" {
+  changes = [late_ferry(), moved("home", "17T00:00", "17T03:00")]
+  both = assessed(changes, with_ferry(example_with_flight_home()))
+  expect both.services[2].price_reduction == 504.88
+}
+
 fn better_room() -> Change {
   var survey = Survey {}
   survey.measurements["door_width_mm"] = some(900)
