@@ -10,6 +10,7 @@ import ./src/changes
 import ./src/dossier
 import ./src/holiday
 import ./src/money
+import ./src/offer
 import ./src/options
 import ./src/outcome
 import ./src/ruling
@@ -41,6 +42,9 @@ pub type Change = changes.Change
 pub type Alteration = changes.Alteration
 pub type Substitute = changes.Substitute
 pub type Survey = access.Survey
+
+pub type Offer = offer.Offer
+pub type OfferedChange = offer.OfferedChange
 
 // What comes back.
 pub type Assessment = assessment.Assessment

@@ -6,6 +6,7 @@ import ./booking {
 }
 import ./changes { Change }
 import ./money { Money }
+import ./offer { Offer }
 import ./terms { Terms }
 
 pub data Dossier {
@@ -13,6 +14,7 @@ pub data Dossier {
   booking: Booking,
   terms: Terms,
   changes: List<Change>,
+  offers: List<Offer> = [],
 }
 
 pub Dossier is Json
@@ -29,6 +31,13 @@ pub type Mistake =
   | no_wait_to_limit(service: Text, other: Text)
   | booked_wait_too_long(service: Text, other: Text)
   | wrong_departure(departure: time.Date, first_start: Moment)
+  | repeated_offer(offer: Text)
+  | empty_offer(offer: Text)
+  | unknown_offered_service(offer: Text, service: Text)
+  | offered_withdrawal(offer: Text, service: Text)
+  | offered_increase(offer: Text, service: Text)
+  | substituted_twice(offer: Text, service: Text)
+  | retimed_twice(offer: Text, service: Text)
 
 pub Mistake is Shown {
   fn text(self) -> Text {
@@ -50,6 +59,14 @@ pub Mistake is Shown {
         start = "{first_start}"
         "the departure, {departure}, is more than a day from the earliest service's start, {start.cut('T').0} (UTC)"
       }
+      :repeated_offer(offer) => "two offers have the id '{offer}'"
+      :empty_offer(offer) => "offer '{offer}' has no changes"
+      :unknown_offered_service(offer, service) =>
+        "offer '{offer}' changes '{service}', which isn't booked"
+      :offered_withdrawal(offer, service) => "offer '{offer}' can't withdraw '{service}'"
+      :offered_increase(offer, service) => "offer '{offer}' can't raise the price of '{service}'"
+      :substituted_twice(offer, service) => "offer '{offer}' has two substitutions for '{service}'"
+      :retimed_twice(offer, service) => "offer '{offer}' gives '{service}' new times twice"
     }
   }
 }
@@ -82,6 +99,24 @@ spec fn departs_with_services(booking: Booking) -> Bool {
     and booking.services.any(service => service.period.starts.micros() < (departure + 2) * day)
 }
 
+// The offer has changes, and only substitutes or moves booked services, each at most once.
+pub spec fn is_well_formed(offer: Offer, services: [Service]) -> Bool {
+  offer.changes.size > 0 and every at, change in offer.changes {
+    is_booked(change.service, services)
+      and change.what is :substitution(_) | :new_times(_)
+      and every earlier in offer.changes[..at] {
+        earlier.service != change.service
+          or (earlier.what is :new_times(_)) != (change.what is :new_times(_))
+      }
+  }
+}
+
+spec fn has_sound_offers(offers: [Offer], services: [Service]) -> Bool {
+  every at, offer in offers {
+    is_well_formed(offer, services) and every earlier in 0..at { offers[earlier].id != offer.id }
+  }
+}
+
 pub spec fn has_no_mistake(dossier: Dossier) -> Bool {
   services = dossier.booking.services
   has_unique_ids(services)
@@ -90,6 +125,7 @@ pub spec fn has_no_mistake(dossier: Dossier) -> Bool {
     and dossier.changes.all(change => change.notified <= dossier.assessed_on)
     and can_be_added_up(dossier)
     and departs_with_services(dossier.booking)
+    and has_sound_offers(dossier.offers, services)
 }
 
 // A connection that never worked would be blamed on a supplier.
@@ -138,6 +174,45 @@ fn check_departure(booking: Booking) {
   }
 }
 
+// An offer's second notice on one subject would silently supersede its first.
+fn check_offer(booking: Booking, offer: Offer) {
+  claim succeeds == is_well_formed(offer, booking.services)
+
+  if offer.changes.is_empty() { fail Mistake.empty_offer(offer.id) }
+
+  for at, change in offer.changes {
+    service = change.service
+    if booking.service(service) is none { fail Mistake.unknown_offered_service(offer.id, service) }
+
+    earlier = offer.changes[..at]
+    match change.what {
+      :withdrawal => fail Mistake.offered_withdrawal(offer.id, service)
+      :price_increase(_) => fail Mistake.offered_increase(offer.id, service)
+      :substitution(_) => if earlier.any(
+        each => each.service == service and each.what is :substitution(_)
+      ) {
+        fail Mistake.substituted_twice(offer.id, service)
+      }
+      :new_times(_) => if earlier.any(
+        each => each.service == service and each.what is :new_times(_)
+      ) {
+        fail Mistake.retimed_twice(offer.id, service)
+      }
+    }
+  }
+}
+
+fn Dossier.check_offers(self) {
+  claim succeeds == has_sound_offers(@offers, @booking.services)
+
+  var ids = Set<Text>()
+  for offer in @offers {
+    if ids.has(offer.id) { fail Mistake.repeated_offer(offer.id) }
+    ids.add(offer.id)
+    check_offer(@booking, offer)
+  }
+}
+
 // Fails with the first mistake.
 internal fn Dossier.check(self) {
   claim succeeds == has_no_mistake(self)
@@ -160,4 +235,5 @@ internal fn Dossier.check(self) {
 
   @check_total()
   check_departure(@booking)
+  @check_offers()
 }
