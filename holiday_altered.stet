@@ -4,6 +4,7 @@
 pub module
 
 import ./src/access
+import ./src/appraisal
 import ./src/assessment
 import ./src/booking
 import ./src/changes
@@ -63,6 +64,9 @@ pub type Options = options.Options
 pub type Travel = options.Travel
 pub type Cancellation = options.Cancellation
 pub type Settlement = options.Settlement
+
+pub type Appraisal = appraisal.Appraisal
+pub type Verdict = appraisal.Verdict
 
 // Single values.
 pub type Name = access.Name

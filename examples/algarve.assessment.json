@@ -119,5 +119,6 @@
         "still_to_pay": 0.00
       }
     }
-  }
+  },
+  "offers": []
 }

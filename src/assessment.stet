@@ -5,6 +5,7 @@ import ./absence {
   micros_left, pays_for_no_time_away, time_left, times_away, worth_leaves_out_time_away,
 }
 import ./access { Need }
+import ./appraisal { Appraisal }
 import ./arrangement { cents_worth, increase_on, increases_count_once, period_now, supply_now }
 import ./booking { Service }
 import ./changes { Change, total_increase }
@@ -14,7 +15,8 @@ import ./knock_on { relies_on }
 import ./money { Amount }
 import ./options { Options, adds_up }
 import ./outcome {
-  Ground, Outcome, gives_some_ground, is_lost_with, loss_gives, supply_gives, times_give,
+  Ground, Outcome, gives_some_ground, is_lost_with, loss_gives, outcomes_of, supply_gives,
+  times_give,
 }
 import ./ruling { Ruling, class_of, overlooks_nothing, running_total }
 import ./terms { is_fee_for }
@@ -28,6 +30,7 @@ pub data Assessment {
   services: List<Outcome>,  // In the booking's order.
   increases: Increases,
   options: Options,
+  offers: List<Appraisal> = [],
 }
 
 pub Assessment is Json
@@ -344,14 +347,10 @@ pub fn assess(dossier: Dossier) -> Assessment {
   terms = dossier.terms
   current = Holiday(booking.services, dossier.changes)
   prove identical(current.arrangements.map(each => each.booked), services)
-  absences = times_away(current.arrangements)
-  outcomes = List.filled_by(booking.services.size, at => {
-    own = current.arrangements[at]
-    Outcome(own, current.statuses[at], time_left(own, absences), terms)
-  })
+  outcomes = outcomes_of(current, terms)
 
   prove every at in 0..services.size {
-    time_left(current.arrangements[at], absences).micros()
+    time_left(current.arrangements[at], times_away(current.arrangements)).micros()
       == micros_left(services[at], services, dossier.changes)
   }
 
@@ -403,11 +402,14 @@ pub fn assess(dossier: Dossier) -> Assessment {
   days_left = time.days_between(dossier.assessed_on, booking.departure)
   fee_percent = if is_free { none } else { some(terms.fee_percent(days_left)) }
 
+  offers = dossier.offers.map(offer => Appraisal(offer, dossier, outcomes))
+
   Assessment {
     original_price,
     changes: rulings,
     options: Options(outcomes, original_price, booking.paid, fee_percent),
     services: outcomes,
     increases,
+    offers,
   }
 }

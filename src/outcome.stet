@@ -1,8 +1,9 @@
 // What the changes come to for one service: the needs lost, the rights gained and the money.
+import ./absence { time_left, times_away }
 import ./access { Name, Need, is_known_to_meet }
 import ./arrangement { Arrangement, Supply, cents_worth }
 import ./booking { Period, Service }
-import ./holiday { Status }
+import ./holiday { Holiday, Status }
 import ./money { Amount, excess, share }
 import ./terms { Terms }
 
@@ -187,4 +188,13 @@ internal fn Outcome.new(
       price_increase: 0,
     }
   }
+}
+
+// Returns each service's outcome, in the booking's order.
+pub fn outcomes_of(holiday: Holiday, terms: Terms) -> List<Outcome> {
+  absences = times_away(holiday.arrangements)
+  List.filled_by(holiday.arrangements.size, at => {
+    own = holiday.arrangements[at]
+    Outcome(own, holiday.statuses[at], time_left(own, absences), terms)
+  })
 }

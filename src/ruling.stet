@@ -113,7 +113,7 @@ pub spec fn running_total(changes: [Change], at: Int) -> Int {
     })
 }
 
-fn need_checks(changed: Arrangement) -> List<NeedCheck> {
+pub fn check_needs(changed: Arrangement) -> List<NeedCheck> {
   claim match changed.supply {
     :substituted(substitute) => reports_on(result, changed.booked.needs, substitute.survey)
     :as_booked | :withdrawn => result.size == 0
@@ -345,7 +345,7 @@ internal fn Ruling.new(
   Ruling {
     service,
     severity: severity_of(own_grounds + lost_grounds),
-    need_checks: if topic == :supply { need_checks(changed) } else { [] },
+    need_checks: if topic == :supply { check_needs(changed) } else { [] },
     loses,
   }
 }

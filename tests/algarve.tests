@@ -8,7 +8,7 @@ import time
 
 const example_bytes: [u8] = embed "../examples/algarve.json"
 
-fn example() -> Dossier {
+pub fn example() -> Dossier {
   json.decode_strict<Dossier>(example_bytes) catch e { panic("the example can't be read: {e}") }
 }
 
@@ -17,9 +17,11 @@ fn moment(day_and_time: Str) -> Moment {
 }
 
 // Each end is a day and a time, as in "12T13:00".
-fn june(starts: Str, ends: Str) -> Period { Period { starts: moment(starts), ends: moment(ends) } }
+pub fn june(starts: Str, ends: Str) -> Period {
+  Period { starts: moment(starts), ends: moment(ends) }
+}
 
-fn notice(service: Str, take what: Alteration) -> Change {
+pub fn notice(service: Str, take what: Alteration) -> Change {
   Change { service, notified: time.Date.of(2027, 4, 28) else panic("not a date"), what }
 }
 

@@ -1,0 +1,152 @@
+// Assesses examples/algarve.json with offers. Dates are in June 2027, and times at +01:00.
+import holiday_altered {
+  Amount, Assessment, Change, Dossier, Measure, Name, Offer, OfferedChange, Substitute, Survey,
+  Verdict, assess,
+}
+import time
+import ./algarve { example, june, notice }
+
+fn date(text: Str) -> time.Date { time.Date.read(text) else panic("not a date") }
+
+fn room(
+  worth: Amount,
+  hotel: Name = "Hotel Mar",
+  door: Measure? = 900,
+  step: Measure? = 10,
+) -> OfferedChange {
+  measurements = Map<Text, Measure?>.of_pairs([("door_width_mm", door), ("shower_step_mm", step)])
+  substitute = Substitute { worth, places: [hotel], survey: Survey { measurements } }
+  OfferedChange { service: "hotel", what: :substitution(substitute) }
+}
+
+fn van_to_sol(is_step_free: Bool? = true) -> OfferedChange {
+  survey = Survey { facilities: Map.of_pairs([("step_free", is_step_free)]) }
+  substitute = Substitute { worth: 100, places: ["Faro", "Hotel Sol"], survey }
+  OfferedChange { service: "transfer", what: :substitution(substitute) }
+}
+
+fn move(service: Str, starts: Str, ends: Str) -> OfferedChange {
+  OfferedChange { service, what: :new_times(june(starts, ends)) }
+}
+
+fn offer(id: Name, take changes: List<OfferedChange>, goodwill: Amount = 0) -> Offer {
+  Offer { id, changes, goodwill }
+}
+
+fn later_van(open_until: Str = "2027-05-01") -> Offer {
+  moved = offer("later-van", [move("transfer", "12T14:00", "12T15:00")], goodwill: 25)
+  Offer { ..moved, open_until: date(open_until) }
+}
+
+fn sol_van() -> Offer { offer("sol-van", [room(900, "Hotel Sol"), van_to_sol()]) }
+
+fn assessed(
+  take offers: List<Offer>,
+  take changes: List<Change> = example().changes,
+) -> Assessment {
+  assess(Dossier { ..example(), changes, offers })
+}
+
+fn verdicts(assessment: Assessment) -> List<(Name, Verdict)> {
+  assessment.offers.map(each => (each.id, each.verdict))
+}
+
+test "a later van restores the transfer, up to its last day" {
+  van = assessed([later_van()]).offers[0]
+  expect van.verdict is :open and van.restores == ["transfer"] and van.loses == []
+  expect van.need_checks == [] and van.services.all(each => each.status is :usable)
+
+  expired = assessed([later_van("2027-04-30")]).offers[0]
+  expect expired.verdict is :expired and expired.restores == ["transfer"]
+}
+
+test "a van that's a minute too soon is unsuitable, unless it has expired" {
+  too_soon = offer("later-van", [move("transfer", "12T13:29", "12T15:00")], goodwill: 25)
+  expect assessed([too_soon]).offers[0].verdict is :unsuitable
+  expect assessed([Offer { ..too_soon, open_until: date("2027-04-30") }]).offers[0].verdict
+    is :expired
+}
+
+fn seven_offers() -> List<Offer> {
+  [
+    offer("narrow", [room(1150, door: 840, step: none)]),
+    offer("unmeasured", [room(1150, step: none)]),
+    offer("sol", [room(900, "Hotel Sol")]),
+    sol_van(),
+    offer("suite", [room(1300)]),
+    offer("twin", [room(1150)]),
+    offer("annex", [room(1000)]),
+  ]
+}
+
+fn hotel_withdrawn() -> List<Change> { [notice("hotel", :withdrawal)] }
+
+test "each offer for a withdrawn hotel is judged alone" {
+  (id, verdict, restores): (Str, Verdict, List<Name>) = each(
+    ("narrow", :unsuitable, []),
+    ("unmeasured", :unverified, []),
+    ("sol", :open, ["hotel"]),
+    ("sol-van", :open, ["transfer", "hotel"]),
+    ("suite", :open, ["transfer", "hotel", "boat"]),
+    ("twin", :open, ["transfer", "hotel", "boat"]),
+    ("annex", :open, ["transfer", "hotel", "boat"]),
+  )
+  assessment = assessed(seven_offers(), hotel_withdrawn())
+  found = assessment.offers.first_where(each => each.id == id) else panic("it's missing")
+  expect found.verdict == verdict and found.restores == restores and found.loses == []
+  expect assessment.options.cancel.settlement.refund == 1500
+}
+
+test "need checks follow the offer's own order, and are only for its substitutes" {
+  changes: List<OfferedChange> = [
+    room(900, "Hotel Sol", step: none),
+    move("hotel", "12T15:00", "19T10:00"),
+    van_to_sol(),
+  ]
+  checks = assessed([offer("sol-van", changes)]).offers[0].need_checks
+  expect checks.map(each => each.need.feature) == ["door_width_mm", "shower_step_mm", "step_free"]
+  expect checks.map(each => each.fit) == [:met, :unknown, :met]
+}
+
+fn offers_for_an_intact_holiday() -> List<Offer> {
+  later_flight = move("flight", "12T09:00", "12T12:00")
+  [
+    offer("later-both", [later_flight, move("transfer", "12T14:00", "12T15:00")]),
+    sol_van(),
+    offer("later-flight", [later_flight]),
+    offer("sol", [room(900, "Hotel Sol", step: none)]),
+  ]
+}
+
+test "an offer may lose a service, but not one with a confirmed need" {
+  assessment = assessed(offers_for_an_intact_holiday(), [])
+  expect verdicts(assessment) == [
+    ("later-both", :open),
+    ("sol-van", :open),
+    ("later-flight", :unsuitable),
+    ("sol", :unsuitable),
+  ]
+  expect assessment.offers.map(each => each.loses)
+    == [[], ["boat"], ["transfer"], ["transfer", "hotel", "boat"]]
+  expect assessment.options.cancel.settlement.cost == 1000
+}
+
+fn unmeasured_room_notified() -> List<Change> { [notice("hotel", room(1150, step: none).what)] }
+
+test "new times don't bring back what's withdrawn, or lost with an unknown that isn't the offer's" {
+  changes = each([notice("transfer", :withdrawal)], unmeasured_room_notified())
+  expect assessed([later_van()], changes).offers[0].verdict is :unsuitable
+}
+
+test "an offer's unknown is only supposed to be met for its own substitute" {
+  unknown_van = offer("van", [van_to_sol(is_step_free: none)])
+  (step, verdict): (Measure?, Verdict) = each((10, :unverified), (none, :unsuitable))
+  moved_to_sol: List<Change> = [notice("hotel", room(900, "Hotel Sol", step: step).what)]
+  expect assessed([unknown_van], moved_to_sol).offers[0].verdict == verdict
+}
+
+test "an offer replaces a notice, even one from the day of the assessment" {
+  var changes = unmeasured_room_notified()
+  changes[0].notified = date(each("2027-04-28", "2027-05-01"))
+  expect assessed([offer("twin", [room(1150)])], changes).offers[0].verdict is :open
+}
