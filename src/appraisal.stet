@@ -5,6 +5,8 @@ import ./changes { Change }
 import ./dossier { Dossier }
 import ./holiday { Holiday, Status, position_of }
 import ./offer { Offer }
+import ./money { Amount }
+import ./options { Travel }
 import ./outcome { Outcome, outcomes_of }
 import ./ruling { NeedCheck, check_needs }
 
@@ -18,6 +20,7 @@ pub data Appraisal {
   loses: List<Name>,             // Usable ones that become lost.
   need_checks: List<NeedCheck>,  // For each of the offer's own substitutes, as they were entered.
   services: List<Outcome>,       // As they'd be with the offer.
+  travel: Travel?,               // Only an open offer is priced.
 }
 
 // Says whether these statuses keep all that the offer changes, and each usable service with a need.
@@ -80,6 +83,15 @@ internal fn Appraisal.new(offer: Offer, dossier: Dossier, standing: [Outcome]) -
     :unsuitable
   }
 
+  paid = dossier.booking.paid
+  travel = if verdict is :open {
+    some(
+      Travel(outcomes, dossier.booking.original_price(), paid).less_goodwill(offer.goodwill, paid)
+    )
+  } else {
+    none
+  }
+
   Appraisal {
     id: offer.id,
     verdict,
@@ -87,5 +99,20 @@ internal fn Appraisal.new(offer: Offer, dossier: Dossier, standing: [Outcome]) -
     loses: regained(outcomes, standing),
     need_checks: checks,
     services: outcomes,
+    travel,
   }
+}
+
+// A lower rank comes first. Offers that can't be taken all have the same one, after any other.
+fn Appraisal.rank(self) -> (Bool, Int, Int, Amount) {
+  travel = @travel else return (true, 0, 0, 0)
+  lost_needs = @services.flat_map(outcome => outcome.lost_needs)
+  (false, lost_needs.size, travel.without.size, travel.settlement.cost)
+}
+
+// Judges all of the dossier's offers, and puts the best first. Those that tie stay as entered.
+pub fn appraise_offers(dossier: Dossier, standing: [Outcome]) -> List<Appraisal> {
+  var appraisals = dossier.offers.map(offer => Appraisal(offer, dossier, standing))
+  appraisals.sort_by(appraisal => appraisal.rank())
+  appraisals
 }

@@ -5,7 +5,7 @@ import ./absence {
   micros_left, pays_for_no_time_away, time_left, times_away, worth_leaves_out_time_away,
 }
 import ./access { Need }
-import ./appraisal { Appraisal }
+import ./appraisal { Appraisal, appraise_offers }
 import ./arrangement { cents_worth, increase_on, increases_count_once, period_now, supply_now }
 import ./booking { Service }
 import ./changes { Change, total_increase }
@@ -30,7 +30,7 @@ pub data Assessment {
   services: List<Outcome>,  // In the booking's order.
   increases: Increases,
   options: Options,
-  offers: List<Appraisal> = [],
+  offers: List<Appraisal> = [],  // The open ones come first, and the best of those.
 }
 
 pub Assessment is Json
@@ -402,7 +402,7 @@ pub fn assess(dossier: Dossier) -> Assessment {
   days_left = time.days_between(dossier.assessed_on, booking.departure)
   fee_percent = if is_free { none } else { some(terms.fee_percent(days_left)) }
 
-  offers = dossier.offers.map(offer => Appraisal(offer, dossier, outcomes))
+  offers = appraise_offers(dossier, outcomes)
 
   Assessment {
     original_price,

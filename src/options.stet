@@ -29,6 +29,29 @@ fn settle(cost: Amount, paid: Amount) -> Settlement {
   Settlement { cost, refund: excess(paid, cost), still_to_pay: excess(cost, paid) }
 }
 
+internal fn Travel.new(outcomes: [Outcome], original_price: Amount, paid: Amount) -> Travel {
+  require outcomes.sum(outcome => outcome.price_reduction) <= original_price
+
+  price_reduction: Amount = outcomes.sum(outcome => outcome.price_reduction)
+  price_increase: Amount = outcomes.sum(outcome => outcome.price_increase)
+  Travel {
+    without: outcomes.filter(outcome => outcome.status is not :usable).map(lost => lost.service),
+    price_reduction,
+    price_increase,
+    settlement: settle(original_price - price_reduction + price_increase, paid),
+  }
+}
+
+// Goodwill can bring the cost down to nothing, and any more of it goes unused.
+internal fn Travel.less_goodwill(self, goodwill: Amount, paid: Amount) -> Travel {
+  used = min(goodwill, @settlement.cost)
+  Travel {
+    ..self,
+    price_reduction: @price_reduction + used,
+    settlement: settle(@settlement.cost - used, paid),
+  }
+}
+
 // `fee_percent` is none if the traveler has the right to cancel without a fee.
 internal fn Options.new(
   outcomes: [Outcome],
@@ -67,15 +90,8 @@ internal fn Options.new(
   // Nobody has to travel because it's cheaper than staying at home.
   claim if result.travel is some(travel) { result.cancel.settlement.cost <= travel.settlement.cost }
 
-  price_reduction: Amount = outcomes.sum(outcome => outcome.price_reduction)
-  price_increase: Amount = outcomes.sum(outcome => outcome.price_increase)
-  reduced_price: Amount = original_price - price_reduction
-  travel = Travel {
-    without: outcomes.filter(outcome => outcome.status is not :usable).map(lost => lost.service),
-    price_reduction,
-    price_increase,
-    settlement: settle(reduced_price + price_increase, paid),
-  }
+  travel = Travel(outcomes, original_price, paid)
+  reduced_price: Amount = original_price - travel.price_reduction
 
   // No fee is due on what's no longer supplied, or on increases that the traveler never accepted.
   percent: Percent = fee_percent else 0

@@ -1,7 +1,7 @@
 // Assesses examples/algarve.json with offers. Dates are in June 2027, and times at +01:00.
 import holiday_altered {
-  Amount, Assessment, Change, Dossier, Measure, Name, Offer, OfferedChange, Substitute, Survey,
-  Verdict, assess,
+  Amount, Assessment, Change, Dossier, Measure, Name, Offer, OfferedChange, Service, Settlement,
+  Substitute, Survey, Travel, Verdict, assess,
 }
 import time
 import ./algarve { example, june, notice }
@@ -149,4 +149,60 @@ test "an offer replaces a notice, even one from the day of the assessment" {
   var changes = unmeasured_room_notified()
   changes[0].notified = date(each("2027-04-28", "2027-05-01"))
   expect assessed([offer("twin", [room(1150)])], changes).offers[0].verdict is :open
+}
+
+fn costs(assessment: Assessment) -> List<Amount?> {
+  assessment.offers.map(each => each.travel?.settlement.cost)
+}
+
+test "an open offer is priced with its goodwill, and the other options stay as they are" {
+  assessment = assessed([later_van()])
+  expect assessment.offers[0].travel == Travel {
+    without: [],
+    price_reduction: 75,
+    price_increase: 45,
+    settlement: Settlement { cost: 1970, refund: 0, still_to_pay: 470 },
+  }
+
+  expect assessment.options.travel?.settlement.cost == 1895
+  expect assessment.options.cancel.settlement.refund == 1500
+  expect costs(assessed([later_van("2027-04-30")])) == [none]
+}
+
+test "open offers are ranked by needs, services, cost and entry, and the others follow" {
+  assessment = assessed(seven_offers(), hotel_withdrawn())
+  expect assessment.offers.map(each => each.id)
+    == ["annex", "suite", "twin", "sol-van", "sol", "narrow", "unmeasured"]
+  expect costs(assessment) == [1850, 2000, 2000, 1600, 1500, none, none]
+}
+
+test "keeping a need comes before keeping more services" {
+  no_van = offer("no-van", [room(900)])
+  no_boat = offer("no-boats", [move("hotel", "12T14:00", "14T09:00")] + later_van().changes)
+  var dossier = Dossier { ..example(), offers: [no_van, no_boat] }
+  dossier.booking.services.push(Service { ..dossier.booking.services[3], id: "second-boat" })
+  ranked = assess(dossier).offers
+  expect ranked.map(each => each.travel?.without else []) == [["boat", "second-boat"], ["transfer"]]
+}
+
+test "an offer costs what traveling would with its changes" {
+  expect costs(assessed(offers_for_an_intact_holiday(), [])) == [2000, 1600, none, none]
+  expect costs(assessed([offer("twin", [room(1150)])], unmeasured_room_notified())) == [2000]
+}
+
+test "an offered substitute carries no increase, and the increase still makes canceling free" {
+  assessment =
+    assessed([offer("twin", [room(1150)], goodwill: 20)], [notice("hotel", :price_increase(170))])
+  expect costs(assessment) == [1980] and assessment.offers[0].travel?.price_increase == 0
+  expect assessment.options.travel?.settlement.cost == 2170 and assessment.options.cancel.is_free
+}
+
+test "goodwill also covers increases, and the largest that can be held is no trouble" {
+  lavish = Offer { ..later_van(), goodwill: each(1995, 1995.01, 92_233_720_368_547_758.07) }
+  expect assessed([lavish]).offers[0].travel == Travel {
+    without: [],
+    price_reduction: 2045,
+    price_increase: 45,
+    settlement: Settlement { cost: 0, refund: 1500, still_to_pay: 0 },
+  }
 }
