@@ -116,3 +116,8 @@ pub fn appraise_offers(dossier: Dossier, standing: [Outcome]) -> List<Appraisal>
   appraisals.sort_by(appraisal => appraisal.rank())
   appraisals
 }
+
+// Returns what the cheapest open offer costs.
+pub fn lowest_cost(appraisals: [Appraisal]) -> Amount? {
+  appraisals.filter_map(appraisal => appraisal.travel?.settlement.cost).min()
+}

@@ -4,8 +4,8 @@ import time
 import ./absence {
   micros_left, pays_for_no_time_away, time_left, times_away, worth_leaves_out_time_away,
 }
-import ./access { Need }
-import ./appraisal { Appraisal, appraise_offers }
+import ./access { Name, Need }
+import ./appraisal { Appraisal, appraise_offers, lowest_cost }
 import ./arrangement { cents_worth, increase_on, increases_count_once, period_now, supply_now }
 import ./booking { Service }
 import ./changes { Change, total_increase }
@@ -13,7 +13,7 @@ import ./dossier { Dossier, has_no_mistake }
 import ./holiday { Holiday, blames_itself, has_true_reason, is_taken_away, is_undisturbed, misses }
 import ./knock_on { relies_on }
 import ./money { Amount }
-import ./options { Options, adds_up }
+import ./options { Options, adds_up, contract_fee }
 import ./outcome {
   Ground, Outcome, gives_some_ground, is_lost_with, loss_gives, outcomes_of, supply_gives,
   times_give,
@@ -34,6 +34,13 @@ pub data Assessment {
 }
 
 pub Assessment is Json
+
+// Names the offer that brings the fee below the contract's. Of several, it's the first.
+pub fn Assessment.offer_lowering_fee(self) -> Name? {
+  fee = @options.cancel.settlement.cost
+  if fee >= contract_fee(@services, @original_price, @options.cancel.fee_percent) { return none }
+  @offers.first_where(offer => offer.travel?.settlement.cost == fee)?.id
+}
 
 spec fn is_lost(assessment: Assessment, at: Int) -> Bool {
   0 <= at < assessment.services.size and assessment.services[at].status is not :usable
@@ -60,6 +67,17 @@ spec fn is_priced_fairly(
   is_waived = supply is :substituted(_) or left == 0
   service.price.units - outcome.price_reduction.units == cents_worth(service, supply, left)
     and outcome.price_increase.units == if is_waived { 0 } else { increase_on(service, changes) }
+}
+
+// In cents, `fee` is the least of what's due by the contract and what each open offer costs.
+spec fn is_capped_fee(fee: Int, due: Int, offers: [Appraisal]) -> Bool {
+  fee <= due
+    and every offer in offers {
+      if offer.travel is some(travel) { fee <= travel.settlement.cost.units }
+    }
+    and (fee == due or any offer in offers {
+      offer.travel is some(travel) and travel.settlement.cost.units == fee
+    })
 }
 
 // Fails with a `dossier.Mistake` if the dossier can't be judged.
@@ -300,18 +318,22 @@ pub fn assess(dossier: Dossier) -> Assessment {
     travel.price_increase <= result.increases.total
   }
 
-  // Any fee is at the contract's rate for the day, on the price less the reductions.
+  // Any fee is at the contract's rate for the day, on the price less the reductions, or is what the
+  // cheapest open offer costs, if that's less.
   claim if succeeds and not result.options.cancel.is_free {
     is_fee_for(
       result.options.cancel.fee_percent,
       dossier.booking.departure.day_number() - dossier.assessed_on.day_number(),
       dossier.terms,
     )
-      and result.options.cancel.settlement.cost.units
-        == (
+      and is_capped_fee(
+        result.options.cancel.settlement.cost.units,
+        (
           services.sum(service => service.price)
             - result.services.sum(outcome => outcome.price_reduction)
-        ).units * result.options.cancel.fee_percent.units / 10_000
+        ).units * result.options.cancel.fee_percent.units / 10_000,
+        result.offers,
+      )
   }
 
   // The totals that are shown are those that were used.
@@ -407,7 +429,7 @@ pub fn assess(dossier: Dossier) -> Assessment {
   Assessment {
     original_price,
     changes: rulings,
-    options: Options(outcomes, original_price, booking.paid, fee_percent),
+    options: Options(outcomes, original_price, booking.paid, fee_percent, lowest_cost(offers)),
     services: outcomes,
     increases,
     offers,

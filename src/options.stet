@@ -13,7 +13,7 @@ pub data Travel {
   settlement: Settlement,
 }
 
-// The settlement's cost is the fee.
+// The settlement's cost is the fee. An open offer can bring it below the contract's `fee_percent`.
 pub data Cancellation { is_free: Bool, fee_percent: Percent, settlement: Settlement }
 
 // There's no way to travel if every service is lost.
@@ -52,12 +52,19 @@ internal fn Travel.less_goodwill(self, goodwill: Amount, paid: Amount) -> Travel
   }
 }
 
-// `fee_percent` is none if the traveler has the right to cancel without a fee.
+// No fee is due on what's no longer supplied, or on increases that the traveler never accepted.
+pub fn contract_fee(outcomes: [Outcome], original_price: Amount, percent: Percent) -> Amount {
+  share(original_price - outcomes.sum(outcome => outcome.price_reduction), percent)
+}
+
+// `fee_percent` is none if the traveler has the right to cancel without a fee. `cheapest_offer` is
+// what the cheapest open offer costs, if there is one.
 internal fn Options.new(
   outcomes: [Outcome],
   original_price: Amount,
   paid: Amount,
   fee_percent: Percent?,
+  cheapest_offer: Amount? = none,
 ) -> Options {
   require outcomes.sum(outcome => outcome.price_reduction) <= original_price
 
@@ -67,9 +74,10 @@ internal fn Options.new(
   }
 
   claim result.cancel.fee_percent == (fee_percent else 0)
+  spec due = (original_price - outcomes.sum(outcome => outcome.price_reduction)).units
+    * (fee_percent else 0).units / 10_000
   claim result.cancel.settlement.cost.units
-    == (original_price - outcomes.sum(outcome => outcome.price_reduction)).units
-      * result.cancel.fee_percent.units / 10_000
+    == if cheapest_offer is some(cost) { min(due, cost.units) } else { due }
 
   claim adds_up(result.cancel.settlement, paid)
   claim (result.travel is not none) == outcomes.any(outcome => outcome.status is :usable)
@@ -91,14 +99,12 @@ internal fn Options.new(
   claim if result.travel is some(travel) { result.cancel.settlement.cost <= travel.settlement.cost }
 
   travel = Travel(outcomes, original_price, paid)
-  reduced_price: Amount = original_price - travel.price_reduction
-
-  // No fee is due on what's no longer supplied, or on increases that the traveler never accepted.
   percent: Percent = fee_percent else 0
+  fee = contract_fee(outcomes, original_price, percent)
   cancel = Cancellation {
     is_free: fee_percent is none,
     fee_percent: percent,
-    settlement: settle(share(reduced_price, percent), paid),
+    settlement: settle(min(fee, cheapest_offer else fee), paid),
   }
 
   can_travel = outcomes.any(outcome => outcome.status is :usable)

@@ -1,7 +1,7 @@
 // Assesses examples/algarve.json with offers. Dates are in June 2027, and times at +01:00.
 import holiday_altered {
-  Amount, Assessment, Change, Dossier, Measure, Name, Offer, OfferedChange, Service, Settlement,
-  Substitute, Survey, Travel, Verdict, assess,
+  Amount, Assessment, Cancellation, Change, Dossier, Measure, Name, Offer, OfferedChange, Service,
+  Settlement, Substitute, Survey, Travel, Verdict, assess,
 }
 import time
 import ./algarve { example, june, notice }
@@ -205,4 +205,49 @@ test "goodwill also covers increases, and the largest that can be held is no tro
     price_increase: 45,
     settlement: Settlement { cost: 0, refund: 1500, still_to_pay: 0 },
   }
+}
+
+// The contract's fee is then the whole price.
+fn assessed_in_june(take offers: List<Offer>) -> Assessment {
+  assess(Dossier { ..example(), assessed_on: date("2027-06-01"), changes: [], offers })
+}
+
+test "a fee is never more than an open offer costs" {
+  assessment = assessed_in_june([offer("annex", [room(1000)], goodwill: 50)])
+  expect costs(assessment) == [1800] and assessment.offer_lowering_fee() == "annex"
+  expect assessment.options.cancel == Cancellation {
+    is_free: false,
+    fee_percent: 100,
+    settlement: Settlement { cost: 1800, refund: 0, still_to_pay: 300 },
+  }
+}
+
+test "an offer doesn't lower the fee if it can't be taken, or costs just as much" {
+  assessment = assessed_in_june([
+    each(
+      Offer { ..offer("annex", [room(1000)], goodwill: 50), open_until: date("2027-05-31") },
+      offer("unmeasured", [room(1000, step: none)]),
+      offer("narrow", [room(1000, door: 840)]),
+      offer("twin", [room(1150)]),
+    ),
+  ])
+  expect assessment.options.cancel.settlement.cost == 2000
+  expect assessment.offer_lowering_fee() is none
+}
+
+test "an offer that costs nothing leaves no fee, but gives no right to cancel" {
+  assessment = assessed_in_june([offer("annex", [room(1000)], goodwill: 5000)])
+  nothing = Settlement { cost: 0, refund: 1500, still_to_pay: 0 }
+  expect assessment.offers[0].travel?.price_reduction == 2000
+  expect assessment.offers[0].travel?.settlement == nothing
+  expect assessment.options.cancel
+    == Cancellation { is_free: false, fee_percent: 100, settlement: nothing }
+}
+
+test "the cheapest open offer lowers the fee, even if it isn't the best" {
+  same_again = Offer { ..sol_van(), id: "same-again" }
+  assessment = assessed_in_june([sol_van(), same_again, offer("annex", [room(1000)])])
+  expect costs(assessment) == [1850, 1600, 1600]
+  expect assessment.options.cancel.settlement.cost == 1600
+  expect assessment.offer_lowering_fee() == "sol-van"
 }
