@@ -6,6 +6,8 @@ import server/scenarios { CommandResult, run_command }
 const example_bytes: [u8] = embed "../../examples/algarve.json"
 const example_report: [u8] = embed "../../examples/algarve.txt"
 const example_assessment: [u8] = embed "../../examples/algarve.assessment.json"
+const offers_bytes: [u8] = embed "../../examples/offers.json"
+const offers_report: [u8] = embed "../../examples/offers.txt"
 
 fn example() -> Text { example_bytes.utf8() else panic("the example is UTF-8") }
 
@@ -171,4 +173,20 @@ test "an offer may give one service both a substitute and new times" with scenar
     both = example_offering([offer_of([offered_room, offered_times])])
     expect run_command("", input: both).exit_code == 0
   })
+}
+
+test "the report of the example with offers" {
+  expect answer(offers_bytes, as_json: false).bytes == offers_report
+}
+
+fn names_in(object: json.Node) -> List<Text> { object.entries().map(entry => Text(entry.name)) }
+
+test "an offer's JSON has its fields by these names, and a price only if it's open" {
+  printed = json.parse(answer(offers_bytes, as_json: true))
+  offers = printed.at("offers")
+  fields: List<Text> = ["id", "verdict", "restores", "loses", "need_checks", "services"]
+  expect names_in(offers.item(0)) == fields + ["travel"]
+
+  (at, verdict) = each((3, "unsuitable"), (4, "unverified"), (5, "expired"))
+  expect names_in(offers.item(at)) == fields and offers.item(at).at("verdict").text() == verdict
 }

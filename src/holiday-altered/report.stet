@@ -1,8 +1,8 @@
 // Writes an assessment for a person to read.
 import printf
 import holiday_altered {
-  Amount, Assessment, Cancellation, Change, Dossier, Ground, Increases, Measure, Need, NeedCheck,
-  Outcome, Ruling, Settlement, Severity, Status, Travel,
+  Amount, Appraisal, Assessment, Booking, Cancellation, Change, Dossier, Ground, Increases, Measure,
+  Need, NeedCheck, Offer, Outcome, Ruling, Settlement, Severity, Status, Travel,
 }
 
 table severity_text(severity: Severity) -> Str {
@@ -23,6 +23,11 @@ table ground_text(ground: Ground) -> Str {
 fn money_text(amount: Amount) -> Text { amount.text().with_commas() }
 
 fn measure_text(measure: Measure) -> Text { measure.text().without_trailing_zeros() }
+
+// A time's own offset isn't kept. Its seconds are left out if it has none.
+fn moment_text(moment: Moment) -> Text {
+  "{moment}".replace("T", " ").trim_suffix("Z").trim_suffix(":00.000") + " UTC"
+}
 
 fn need_text(need: Need) -> Text {
   requirement = match need.must_be {
@@ -88,15 +93,115 @@ fn balance_text(settlement: Settlement) -> Text {
   "Still to pay: {money_text(settlement.still_to_pay)}."
 }
 
-fn travel_lines(travel: Travel) -> List<Text> {
-  without = if travel.without.is_empty() { "" } else { " without: {travel.without.join(", ")}" }
+fn price_lines(travel: Travel) -> List<Text> {
   [
-    "  Travel{without}",
     "     Price reduction: {money_text(travel.price_reduction)}. "
       + "Increases: {money_text(travel.price_increase)}. "
       + "New price: {money_text(travel.settlement.cost)}.",
     "     {balance_text(travel.settlement)}",
   ]
+}
+
+fn travel_lines(travel: Travel) -> List<Text> {
+  without = if travel.without.is_empty() { "" } else { " without: {travel.without.join(", ")}" }
+  ["  Travel{without}"] + price_lines(travel)
+}
+
+// Says what the offer changes, with each substitute's need checks below it.
+fn offered_lines(offer: Offer, appraised: Appraisal, booking: Booking) -> List<Text> {
+  var lines = List<Text>(), checks = appraised.need_checks[..]
+  for change in offer.changes {
+    match change.what {
+      :substitution(substitute) => {
+        lines.push(
+          "     Replaces {change.service} with one worth {money_text(substitute.worth)}, "
+            + "at {substitute.places.join(", ")}"
+        )
+        booked = booking.services.first_where(service => service.id == change.service)
+          else panic("an offer only changes booked services")
+        for checked in checks[..booked.needs.size] { lines.push("        {check_text(checked)}") }
+        checks = checks[booked.needs.size..]
+      }
+      :new_times(period) => lines.push(
+        "     Moves {change.service} to {moment_text(period.starts)}, until {moment_text(period.ends)}"
+      )
+      :withdrawal | :price_increase(_) => panic("an offer with one of these is refused")
+    }
+  }
+
+  lines
+}
+
+fn without_lines(lost: Outcome) -> List<Text> {
+  ["     Without {lost.service}: {status_text(lost.status)}"]
+    + lost.lost_needs.map(need => "        Lost: {need_text(need)}")
+}
+
+fn open_offer_lines(
+  offer: Offer,
+  appraised: Appraisal,
+  travel: Travel,
+  booking: Booking,
+) -> List<Text> {
+  var lines = ["  Take offer {offer.id}"] + offered_lines(offer, appraised, booking)
+  if not appraised.restores.is_empty() {
+    lines.push("     Restores: {appraised.restores.join(", ")}")
+  }
+
+  for service in appraised.services {
+    if service.status is not :usable { lines += without_lines(service) }
+  }
+
+  if offer.open_until is some(last_day) { lines.push("     Open until {last_day}.") }
+  if offer.goodwill > 0 {
+    used = travel.price_reduction - appraised.services.sum(service => service.price_reduction)
+    part = if used == offer.goodwill { "which" } else { "of which {money_text(used)}" }
+    lines.push(
+      "     Goodwill: {money_text(offer.goodwill)}, {part} is part of the price reduction."
+    )
+  }
+
+  lines + price_lines(travel)
+}
+
+fn is_changed_by(offer: Offer, service: Outcome) -> Bool {
+  offer.changes.any(change => change.service == service.service)
+}
+
+// All that an unverified offer's own substitutes lose are the needs that they're unknown for.
+fn question_lines(offer: Offer, appraised: Appraisal) -> List<Text> {
+  var lines = List<Text>()
+  for service in appraised.services {
+    if service.status is not :unsuitable or not is_changed_by(offer, service) { continue }
+    for feature in Set.of(service.lost_needs.map(need => need.feature)) {
+      lines.push("     Ask about {feature} for {service.service}, which is unknown.")
+    }
+  }
+
+  lines
+}
+
+// Names the losses that stop the offer from working, and leaves out any others.
+fn obstacle_lines(offer: Offer, appraised: Appraisal) -> List<Text> {
+  var lines = List<Text>()
+  for service in appraised.services {
+    if service.status is :usable { continue }
+    takes_a_need = not service.lost_needs.is_empty() and appraised.loses.has(service.service)
+    if takes_a_need or is_changed_by(offer, service) { lines += without_lines(service) }
+  }
+
+  lines
+}
+
+fn closed_offer_lines(offer: Offer, appraised: Appraisal, booking: Booking) -> List<Text> {
+  reasons: List<Text> = match appraised.verdict {
+    :expired => ["     It was only open until {offer.open_until else panic("it has expired")}."]
+    :unverified => question_lines(offer, appraised)
+    :unsuitable => obstacle_lines(offer, appraised)
+    :open => panic("an open offer is priced")
+  }
+
+  ["  {offer.id}: {appraised.verdict.name}"] + offered_lines(offer, appraised, booking) + reasons
 }
 
 fn cancel_lines(cancel: Cancellation, assessed: Assessment) -> List<Text> {
@@ -117,6 +222,10 @@ fn cancel_lines(cancel: Cancellation, assessed: Assessment) -> List<Text> {
 
   if assessed.increases.is_over_limit {
     lines.push("     Because the increases are over the limit")
+  }
+
+  if assessed.offer_lowering_fee() is some(offer) {
+    lines.push("     The fee is lowered to what offer {offer} would cost.")
   }
 
   lines + ["     {balance_text(cancel.settlement)}"]
@@ -143,7 +252,19 @@ pub fn describe(entered: Dossier, assessed: Assessment) -> Text {
   lines += assessed.services.flat_map(service_lines)
   lines += ["", increases_text(assessed.increases), "", "Options"]
   if assessed.options.travel is some(travel) { lines += travel_lines(travel) }
+
+  offers = Map.of(entered.offers, offer => (offer.id, offer))
+  var closed = List<Text>()
+  for appraised in assessed.offers {
+    if appraised.travel is some(travel) {
+      lines += open_offer_lines(offers[appraised.id], appraised, travel, booking)
+    } else {
+      closed += closed_offer_lines(offers[appraised.id], appraised, booking)
+    }
+  }
+
   lines += cancel_lines(assessed.options.cancel, assessed)
+  if not closed.is_empty() { lines += ["", "Offers that can't be taken"] + closed }
 
   // A name with a line break in it mustn't be able to pass for a line of the report.
   lines.map(line => printf.replace_control_chars(line) + "\n").join("")

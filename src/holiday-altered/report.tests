@@ -1,5 +1,5 @@
-import holiday_altered { Percent, Period, Substitute, assess }
-import ../samples { change, dossier_with, hours, need, room, van }
+import holiday_altered { Alteration, OfferedChange, Percent, Period, Substitute, assess }
+import ../samples { change, date, dossier_with, hours, need, room, van }
 
 fn lines_for(entered: Dossier) -> List<Text> {
   describe(entered, assess(entered)).lines().map(line => Text(line.trim()))
@@ -156,3 +156,92 @@ test "a name can't add a line to the report" {
   entered.booking.reference = "x\nCancel without a fee\n"
   expect not lines_for(entered).has("Cancel without a fee")
 }
+
+fn offer_of(id: Str, changes: [(Str, Alteration)]) -> Offer {
+  Offer { id, changes: changes.map(((service, what)) => OfferedChange { service, what }) }
+}
+
+// Returns the report from the line that starts with `first`.
+fn lines_from(first: Str, entered: Dossier) -> List<Text> {
+  lines = lines_for(entered)
+  copy lines[(lines.find_where(line => line.starts_with(first)) else panic("no such line"))..]
+}
+
+test "an offer's new times, its last day and the goodwill that's used are shown" {
+  var entered = dossier_with([change("flight", :new_times(hours(10, 13)))])
+  later = offer_of("later-van", [("transfer", :new_times(hours(14, 15)))])
+  entered.offers = [Offer { ..later, open_until: date("2027-05-01"), goodwill: 5000 }]
+  expect lines_from("Take offer", entered) == [
+    "Take offer later-van",
+    "Moves transfer to 2027-06-12 14:00 UTC, until 2027-06-12 15:00 UTC",
+    "Restores: transfer",
+    "Open until 2027-05-01.",
+    "Goodwill: 5,000.00, of which 2,000.00 is part of the price reduction.",
+    "Price reduction: 2,000.00. Increases: 0.00. New price: 0.00.",
+    "Refund: 1,500.00.",
+    "Cancel without a fee",
+    "Because a confirmed access need is lost: transfer",
+    "Refund: 1,500.00.",
+  ]
+}
+
+test "an offer is named under the fee only if it lowers it" {
+  (goodwill, expected): (Amount, List<Text>) = each(
+    (1000, ["Cancel for a fee of 1,000.00 (50%)", "Refund: 500.00."]),
+    (
+      1000.01,
+      [
+        "Cancel for a fee of 999.99 (50%)",
+        "The fee is lowered to what offer twin would cost.",
+        "Refund: 500.01.",
+      ],
+    ),
+  )
+  var entered = dossier_with([])
+  entered.offers = [Offer { ..offer_of("twin", [("hotel", room(900))]), goodwill }]
+  expect lines_from("Cancel", entered) == expected
+}
+
+test "an unverified offer asks once about each feature of each of its own substitutes" {
+  var entered =
+    dossier_with([change("dinner", :substitution(Substitute { worth: 50, places: ["Marina"] }))])
+  entered.booking.services[4].needs.push(need("ramp", :provided))
+  entered.booking.services[2].needs.push(Need {
+    ..need("door_width_mm", :at_least(900)),
+    traveler: "Omar",
+  })
+
+  entered.offers = [offer_of("both", [("hotel", room(none)), ("transfer", van(none))])]
+  expect lines_from("both: unverified", entered).filter(line => line.starts_with("Ask")) == [
+    "Ask about step_free for transfer, which is unknown.",
+    "Ask about door_width_mm for hotel, which is unknown.",
+  ]
+}
+
+test "an unsuitable offer is explained by the need that it would lose, and not by other losses" {
+  var entered = dossier_with([])
+  entered.offers = [offer_of("sol", [("hotel", room(900, hotel: "Hotel Sol"))])]
+  expect not lines_for(entered).has("Take offer sol")
+  expect lines_from("Offers that can't be taken", entered)[1..] == [
+    "sol: unsuitable",
+    "Replaces hotel with one worth 1,100.00, at Hotel Sol",
+    "Maya needs door_width_mm of at least 850 (letter of 4 January): met, at 900",
+    "Without transfer: no longer connects with hotel",
+    "Lost: Maya needs step_free (letter of 4 January)",
+  ]
+}
+
+test "an offer that leaves its own service lost says why, though it has no need" {
+  var entered = dossier_with([change("boat", :withdrawal)])
+  entered.offers = [offer_of("supper", [("dinner", :new_times(hours(66, 68)))])]
+  expect lines_for(entered).last() == "Without dinner: lost along with boat"
+}
+
+test "an offer's id can't add a line to the report" {
+  var entered = dossier_with([])
+  entered.offers = [offer_of("x\nTake offer y\n", [("hotel", room(780))])]
+  expect not lines_for(entered).has("Take offer y")
+}
+
+expect moment_text(hours(14, 15).starts + 30s) == "2027-06-12 14:00:30.000 UTC"
+expect moment_text(date("9999-12-31").start_of_day() + 25h) == "+010000-01-01 01:00 UTC"
