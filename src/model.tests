@@ -3,11 +3,13 @@
 // are often met exactly.
 import time
 import ./access { Figure, Fit, Name, Need, Survey }
-import ./assessment { assess }
+import ./appraisal
+import ./assessment { Assessment, assess }
 import ./booking { Booking, Dependency, Period, Places, Service, Timing }
 import ./changes { Alteration, Change, Substitute }
 import ./dossier { Dossier }
 import ./money { Hundredths, Money }
+import ./offer { Offer, OfferedChange }
 import ./ruling { Severity }
 import ./samples { change, date, need }
 import ./terms { Kind, LateFee, Minutes, Terms }
@@ -552,4 +554,179 @@ test "time away is priced and blamed as in the model" (
     expect_answer(tried)
     expect_verdicts(tried)
   }
+}
+
+// A pitch is the model's offer. It's open for `days_open` more days, or with none for good.
+data Pitch { first: Step, others: List<Step>, days_open: Shift?, goodwill: Cents }
+data Step { to: Id, does: Does }
+
+type Does = swap(Swap) | move(start: Shift, end: Shift)
+
+// They're on the last day that any notice can be. Of two steps on one subject, the first is kept.
+fn Pitch.notices(self) -> List<Notice> {
+  var notices = List<Notice>()
+  for step in [@first] + @others.first_items(2) {
+    says: Says = match step.does {
+      :swap(swap) => :swap(swap)
+      :move(by, end_by) => :move(by, end_by)
+    }
+
+    notice = Notice { to: step.to, day: 3, says }
+    if not notices.any(each => each.to == step.to and each.is_retiming() == notice.is_retiming()) {
+      notices.push(notice)
+    }
+  }
+
+  notices
+}
+
+fn World.notified(self, notices: [Notice]) -> World {
+  World { ..self, notices: @notices + notices }
+}
+
+fn World.offering(self, pitches: [Pitch]) -> Dossier {
+  var dossier = @dossier()
+  for at, pitch in pitches {
+    dossier.offers.push(Offer {
+      id: "{at}",
+      changes: pitch.notices()
+        .map(notice => OfferedChange { service: "{notice.to}", what: @change(notice).what }),
+      open_until: pitch.days_open.map(
+        days => dossier.assessed_on.plus_days(days) else panic("it's near")
+      ),
+      goodwill: Money.units(pitch.goodwill),
+    })
+  }
+
+  dossier
+}
+
+fn World.works(self, notices: [Notice]) -> Bool {
+  (before, after) = (@lost(), @notified(notices).lost())
+  notices.all(notice => not after[notice.to])
+    and [0, 1, 2, 3].all(id => before[id] or not after[id] or @parts[id].needs.is_empty())
+}
+
+// Fills in each unknown with an answer that meets the need.
+fn Notice.verified(self) -> Notice {
+  :swap(swap) = @says else return self
+  known = Swap {
+    ..swap,
+    door: swap.door else 85,
+    step: swap.step else 85,
+    hoist: swap.hoist else true,
+  }
+
+  Notice { ..self, says: :swap(known) }
+}
+
+fn World.lost_need_count(self) -> Int {
+  var count = 0
+  lost = @lost()
+  for id, state in @states() {
+    needs = @parts[id].needs
+    failed = if state.swap is some(swap) { needs.count(each => swap.fit(each) != :met) } else { 0 }
+    if lost[id] {
+      count += if failed > 0 { failed } else { needs.size }
+    }
+  }
+
+  count
+}
+
+data Review {
+  id: Name,
+  verdict: appraisal.Verdict,
+  restores: List<Name>,
+  loses: List<Name>,
+  fits: List<Fit>,
+  cost: Int?,
+}
+
+fn World.review(self, at: Int, pitch: Pitch) -> Review {
+  notices = pitch.notices()
+  (before, after) = (@lost(), @notified(notices).answer())
+  verdict: appraisal.Verdict = if (pitch.days_open else 0) < 0 {
+    :expired
+  } else if @works(notices) {
+    :open
+  } else if @works(notices.map(notice => notice.verified())) {
+    :unverified
+  } else {
+    :unsuitable
+  }
+
+  var fits = List<Fit>()
+  for notice in notices {
+    if notice.says is :swap(swap) {
+      fits += @parts[notice.to].needs.keys().map(each => swap.fit(each))
+    }
+  }
+
+  Review {
+    id: "{at}",
+    verdict,
+    restores: [0, 1, 2, 3].filter(id => before[id] and not after.lost[id]).map(id => Name("{id}")),
+    loses: [0, 1, 2, 3].filter(id => after.lost[id] and not before[id]).map(id => Name("{id}")),
+    fits,
+    cost: if verdict is :open {
+      after.travel_cost.map(cost => max(cost - pitch.goodwill, 0))
+    } else {
+      none
+    },
+  }
+}
+
+fn World.reviews(self, pitches: [Pitch]) -> List<Review> {
+  var open = List<(Int, Int, Int, Int)>(), others = List<Review>()
+  for at, pitch in pitches {
+    (review, taken) = (@review(at, pitch), @notified(pitch.notices()))
+    if review.cost is some(cost) {
+      open.push((taken.lost_need_count(), taken.lost().count(is_lost => is_lost), cost, at))
+    } else {
+      others.push(review)
+    }
+  }
+
+  open.sorted().map(key => @review(key.3, pitches[key.3])) + others
+}
+
+fn expect_reviews(world: World, pitches: [Pitch]) {
+  assessment = assess(world.offering(pitches))
+  reviews = world.reviews(pitches)
+  expect reviews == assessment.offers.map(each => Review {
+    id: each.id,
+    verdict: each.verdict,
+    restores: each.restores,
+    loses: each.loses,
+    fits: each.need_checks.map(checked => checked.fit),
+    cost: each.travel.map(travel => travel.settlement.cost.units),
+  })
+
+  for at, pitch in pitches {
+    expect assessment.offers.first_where(each => each.id == "{at}")?.services
+      == assess(world.notified(pitch.notices()).dossier()).services
+  }
+
+  fee = world.answer().fee
+  lowering =
+    reviews.filter(review => (review.cost else fee) < fee).min_by(review => review.cost else fee)
+  expect assessment.options.cancel.settlement.cost.units == (lowering?.cost else fee)
+  expect assessment.offer_lowering_fee() == lowering?.id
+
+  // Nothing else differs from the assessment without offers.
+  plain = assess(world.dossier())
+  var rest = Assessment { ..assessment, offers: [] }
+  rest.options.cancel.settlement = plain.options.cancel.settlement
+  expect rest == plain
+}
+
+test "offers are judged, priced and ranked as in the model" (world: World, pitches: [Pitch; 4]) {
+  expect_reviews(world, pitches)
+
+  // After most notices canceling is free, so it's tried again with none, and the highest fee.
+  var intact = World { ..world, notices: [] }
+  intact.contract.bands.clear()
+  intact.contract.fee = 10_000
+  expect_reviews(intact, pitches)
 }
