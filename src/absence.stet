@@ -56,6 +56,35 @@ spec fn is_away(micro: Int, services: [Service], changes: [Change]) -> Bool {
   }
 }
 
+spec fn micros_present(from: Int, until: Int, services: [Service], changes: [Change]) -> Int {
+  range_list(from, until).count(micro => not is_away(micro, services, changes))
+}
+
+// All the journeys together leave no more of a period than any one of them does.
+proof fn presence_is_limited(
+  from: Int,
+  until: Int,
+  journey: Service,
+  services: [Service],
+  changes: [Change],
+) {
+  require from <= until and any each in services { identical(each, journey) }
+  require is_running(journey, changes)
+
+  decreases until - from
+
+  spec now = period_now(journey, changes)
+  claim micros_present(from, until, services, changes)
+    <= until
+      - from
+      - max(min(until, now.ends.micros()) - max(from, journey.period.ends.micros()), 0)
+      - max(min(until, journey.period.starts.micros()) - max(from, now.starts.micros()), 0)
+
+  if from < until {
+    presence_is_limited(from, until - 1, journey, services, changes)
+  }
+}
+
 // The length that the service is priced by. Of a stay, that's each microsecond for which no journey
 // keeps the traveler away.
 pub spec fn micros_left(service: Service, services: [Service], changes: [Change]) -> Int {
@@ -68,8 +97,16 @@ pub spec fn micros_left(service: Service, services: [Service], changes: [Change]
   period = period_now(service, changes)
   if service.kind is not :stay { return period.ends.micros() - period.starts.micros() }
 
-  range_list(period.starts.micros(), period.ends.micros())
-    .count(micro => not is_away(micro, services, changes))
+  prove every journey in services {
+    if is_running(journey, changes) {
+      micros_present(period.starts.micros(), period.ends.micros(), services, changes)
+        <= micros_left_by(journey, service, changes)
+    }
+  } by {
+    presence_is_limited(period.starts.micros(), period.ends.micros(), journey, services, changes)
+  }
+
+  micros_present(period.starts.micros(), period.ends.micros(), services, changes)
 }
 
 // As a share of the stay's price, `cents` is no more than any journey leaves of its booked length.
@@ -140,23 +177,87 @@ pub fn keeps_from(journey: Arrangement, own: Arrangement) -> Bool {
   rules_out(journey, own.booked.kind, own.period) and own.supply is not :withdrawn
 }
 
+spec fn covers(absences: [Period], micro: Int) -> Bool {
+  any away in absences { away.starts.micros() <= micro < away.ends.micros() }
+}
+
+spec fn is_in_order(absences: [Period]) -> Bool {
+  every later in 0..absences.size {
+    every earlier in 0..later { absences[earlier].starts <= absences[later].starts }
+  }
+}
+
+spec fn micros_uncovered(from: Int, until: Int, absences: [Period]) -> Int {
+  range_list(from, until).count(micro => not covers(absences, micro))
+}
+
+// Nothing is covered before the first absence, and only the others matter after it.
+proof fn pass_first_absence(from: Int, until: Int, absences: [Period]) {
+  require absences.size > 0 and is_in_order(absences)
+
+  decreases until - from
+
+  claim micros_uncovered(from, until, absences)
+    == max(min(absences[0].starts.micros(), until) - from, 0)
+      + micros_uncovered(max(from, absences[0].ends.micros()), until, absences[1..])
+
+  if from < until { pass_first_absence(from, until - 1, absences) }
+}
+
 // Lists the times away in the order that they start. They may overlap.
-pub fn times_away(arrangements: [Arrangement]) -> List<Period> {
+fn times_away(arrangements: [Arrangement]) -> List<Period> {
+  claim never panics
+  claim is_in_order(result)
+  claim every changes: List<Change> {
+    if every each in arrangements { is_current(each, each.booked, changes) } {
+      every micro: Int {
+        covers(result, micro) == is_away(micro, arrangements.map(each => each.booked), changes)
+      }
+    }
+  }
+
   (arrangements.filter_map(late_end) + arrangements.filter_map(early_start)).sorted_by(
     away => away.starts
   )
 }
 
-// Returns the length that the service is priced by. Only a stay can be used in part. `absences` has
-// to be in the order that they start.
-pub fn time_left(own: Arrangement, absences: [Period]) -> Duration {
-  if own.booked.kind is not :stay { return own.period.length() }
+fn time_outside(period: Period, absences: [Period]) -> Duration {
+  proved require is_in_order(absences)
 
-  var left = 0s, back = own.period.starts
-  for away in absences {
-    left += max(min(away.starts, own.period.ends) - back, 0s)
+  claim never panics
+  claim result.micros() == micros_uncovered(period.starts.micros(), period.ends.micros(), absences)
+
+  var left = 0s, back = period.starts
+  for at, away in absences {
+    invariant back >= period.starts
+    invariant left.micros() + micros_uncovered(back.micros(), period.ends.micros(), absences[at..])
+      == micros_uncovered(period.starts.micros(), period.ends.micros(), absences)
+
+    proof pass_first_absence(back.micros(), period.ends.micros(), absences[at..])
+    left += max(min(away.starts, period.ends) - back, 0s)
     back = max(back, away.ends)
   }
 
-  left + max(own.period.ends - back, 0s)
+  left + max(period.ends - back, 0s)
+}
+
+// Returns the length that each service is priced by. Only a stay can be used in part.
+pub fn times_left(arrangements: [Arrangement]) -> List<Duration> {
+  claim never panics
+  claim result.size == arrangements.size and every left in result { left >= 0s }
+  claim every changes: List<Change> {
+    if every each in arrangements { is_current(each, each.booked, changes) } {
+      every at, own in arrangements {
+        result[at].micros()
+          == micros_left(own.booked, arrangements.map(each => each.booked), changes)
+      }
+    }
+  }
+
+  absences = times_away(arrangements)
+  arrangements.map(own => if own.booked.kind is :stay {
+    time_outside(own.period, absences)
+  } else {
+    own.period.length()
+  })
 }

@@ -1,12 +1,13 @@
 // `assess` takes a dossier, and says what the traveler is owed.
 import json { Json }
 import time
-import ./absence {
-  micros_left, pays_for_no_time_away, time_left, times_away, worth_leaves_out_time_away,
-}
+import ./absence { micros_left, pays_for_no_time_away, times_left, worth_leaves_out_time_away }
 import ./access { Name, Need }
-import ./appraisal { Appraisal, appraise_offers, lowest_cost }
-import ./arrangement { cents_worth, increase_on, increases_count_once, period_now, supply_now }
+import ./appraisal {
+  Appraisal, appraise_offers, follows_from_services, is_known_to_suit, is_ranked, loses_no_need,
+  lowest_cost,
+}
+import ./arrangement { cents_worth, increase_on, period_now, supply_now }
 import ./booking { Service }
 import ./changes { Change, total_increase }
 import ./dossier { Dossier, has_no_mistake }
@@ -16,7 +17,7 @@ import ./money { Amount }
 import ./options { Options, adds_up, contract_fee }
 import ./outcome {
   Ground, Outcome, gives_some_ground, is_lost_with, loss_gives, outcomes_of, supply_gives,
-  times_give,
+  times_give, totals_are_limited,
 }
 import ./ruling { Ruling, class_of, overlooks_nothing, running_total }
 import ./terms { is_fee_for }
@@ -363,6 +364,53 @@ pub fn assess(dossier: Dossier) -> Assessment {
           + result.services.sum(outcome => outcome.price_increase)
   }
 
+  // Each offer is judged once, and the best come first.
+  claim if succeeds {
+    result.offers.size == dossier.offers.size
+      and is_ranked(result.offers)
+      and every offer in dossier.offers {
+        any appraisal in result.offers { appraisal.id == offer.id }
+      }
+  }
+
+  // It's open if it works and hasn't expired, and then costs what its services do, less goodwill.
+  claim if succeeds {
+    every appraisal in result.offers {
+      any offer in dossier.offers {
+        appraisal.id == offer.id
+          and follows_from_services(appraisal, offer, dossier, result.services)
+      }
+    }
+  }
+
+  // No offer is put to me if its substitute isn't known to meet each of my needs.
+  claim if succeeds {
+    every appraisal in result.offers {
+      any offer in dossier.offers {
+        appraisal.id == offer.id
+          and if appraisal.verdict is :open { is_known_to_suit(offer, services) }
+      }
+    }
+  }
+
+  // Nor if it would lose a need that I still have.
+  claim if succeeds {
+    every appraisal in result.offers {
+      if appraisal.verdict is :open { loses_no_need(result.services, appraisal.services) }
+    }
+  }
+
+  // Just the open offers are priced. Their money adds up, and canceling never costs more.
+  claim if succeeds {
+    every appraisal in result.offers {
+      (appraisal.travel is not none) == (appraisal.verdict is :open)
+        and if appraisal.travel is some(travel) {
+          adds_up(travel.settlement, dossier.booking.paid)
+            and result.options.cancel.settlement.cost <= travel.settlement.cost
+        }
+    }
+  }
+
   dossier.check()
 
   booking = dossier.booking
@@ -372,7 +420,7 @@ pub fn assess(dossier: Dossier) -> Assessment {
   outcomes = outcomes_of(current, terms)
 
   prove every at in 0..services.size {
-    time_left(current.arrangements[at], times_away(current.arrangements)).micros()
+    times_left(current.arrangements)[at].micros()
       == micros_left(services[at], services, dossier.changes)
   }
 
@@ -394,17 +442,7 @@ pub fn assess(dossier: Dossier) -> Assessment {
     worth_leaves_out_time_away(services[at], services, dossier.changes)
   }
 
-  // The options' totals are at most the dossier's, which were checked, so they can't overflow.
-  proof increases_count_once(services, dossier.changes)
-  prove every at in 0..services.size {
-    outcomes[at].price_reduction <= services[at].price
-      and outcomes[at].price_increase.units <= increase_on(services[at], dossier.changes)
-  }
-
-  prove outcomes.sum(each => each.price_reduction) <= services.sum(each => each.price)
-  prove outcomes.sum(each => each.price_increase.units)
-    <= services.sum(each => increase_on(each, dossier.changes))
-  prove outcomes.sum(each => each.price_increase) <= dossier.changes.sum(each => each.increase())
+  proof totals_are_limited(outcomes, services, dossier.changes)
 
   original_price = booking.original_price()
   total = total_increase(dossier.changes)
@@ -425,13 +463,17 @@ pub fn assess(dossier: Dossier) -> Assessment {
   fee_percent = if is_free { none } else { some(terms.fee_percent(days_left)) }
 
   offers = appraise_offers(dossier, outcomes)
-
-  Assessment {
-    original_price,
-    changes: rulings,
-    options: Options(outcomes, original_price, booking.paid, fee_percent, lowest_cost(offers)),
-    services: outcomes,
-    increases,
-    offers,
+  options = Options(outcomes, original_price, booking.paid, fee_percent, lowest_cost(offers))
+  prove if options.travel is some(travel) {
+    every at, service in services {
+      service.price.units - outcomes[at].price_reduction.units + outcomes[at].price_increase.units
+        <= if travel.without.has(service.id) {
+          0
+        } else {
+          service.price.units + increase_on(service, dossier.changes)
+        }
+    }
   }
+
+  Assessment { original_price, changes: rulings, options, services: outcomes, increases, offers }
 }

@@ -126,4 +126,10 @@ internal fn Booking.service(self, id: Str) -> read Service? {
   @services.first_where(service => service.id == id)
 }
 
-internal fn Booking.original_price(self) -> Amount { @services.sum(service => service.price) }
+internal fn Booking.original_price(self) -> Amount {
+  proved require @services.sum(service => service.price.units) <= Int.max_value()
+
+  claim never panics
+
+  @services.sum(service => service.price)
+}

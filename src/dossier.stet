@@ -101,6 +101,8 @@ spec fn departs_with_services(booking: Booking) -> Bool {
 
 // The offer has changes, and only substitutes or moves booked services, each at most once.
 pub spec fn is_well_formed(offer: Offer, services: [Service]) -> Bool {
+  opaque
+
   offer.changes.size > 0 and every at, change in offer.changes {
     is_booked(change.service, services)
       and change.what is :substitution(_) | :new_times(_)
@@ -111,7 +113,7 @@ pub spec fn is_well_formed(offer: Offer, services: [Service]) -> Bool {
   }
 }
 
-spec fn has_sound_offers(offers: [Offer], services: [Service]) -> Bool {
+pub spec fn has_sound_offers(offers: [Offer], services: [Service]) -> Bool {
   every at, offer in offers {
     is_well_formed(offer, services) and every earlier in 0..at { offers[earlier].id != offer.id }
   }
@@ -206,7 +208,13 @@ fn Dossier.check_offers(self) {
   claim succeeds == has_sound_offers(@offers, @booking.services)
 
   var ids = Set<Text>()
-  for offer in @offers {
+  for at, offer in @offers {
+    invariant every id: Text {
+      ids.has(id) == any earlier in @offers[..at] { earlier.id == id }
+    }
+
+    invariant has_sound_offers(@offers[..at], @booking.services)
+
     if ids.has(offer.id) { fail Mistake.repeated_offer(offer.id) }
     ids.add(offer.id)
     check_offer(@booking, offer)

@@ -42,18 +42,59 @@ internal fn Travel.new(outcomes: [Outcome], original_price: Amount, paid: Amount
   }
 }
 
+// The trip leaves out just the lost services. It costs the price less their outcomes' reductions,
+// plus their increases, less the goodwill, down to nothing. Goodwill that's used is a reduction.
+pub spec fn is_price_of(
+  travel: Travel,
+  outcomes: [Outcome],
+  original_price: Int,
+  goodwill: Amount,
+  paid: Amount,
+) -> Bool {
+  opaque
+
+  reduction = outcomes.sum(outcome => outcome.price_reduction.units)
+  increase = outcomes.sum(outcome => outcome.price_increase.units)
+  cost = travel.settlement.cost.units
+  cost == max(original_price - reduction + increase - goodwill.units, 0)
+    and travel.price_increase.units == increase
+    and cost == original_price - travel.price_reduction.units + increase
+    and adds_up(travel.settlement, paid)
+    and travel.without.size == outcomes.count(outcome => outcome.status is not :usable)
+    and every id: Name {
+      travel.without.has(id)
+        == outcomes.any(outcome => outcome.service == id and outcome.status is not :usable)
+    }
+}
+
 // Goodwill can bring the cost down to nothing, and any more of it goes unused.
-internal fn Travel.less_goodwill(self, goodwill: Amount, paid: Amount) -> Travel {
-  used = min(goodwill, @settlement.cost)
+internal fn Travel.with_goodwill(
+  outcomes: [Outcome],
+  original_price: Amount,
+  goodwill: Amount,
+  paid: Amount,
+) -> Travel {
+  proved require outcomes.sum(outcome => outcome.price_reduction) <= original_price
+  proved require original_price.units + outcomes.sum(outcome => outcome.price_increase.units)
+    <= Int.max_value()
+
+  claim never panics
+  claim is_price_of(result, outcomes, original_price.units, goodwill, paid)
+  claim adds_up(result.settlement, paid)
+
+  travel = Travel(outcomes, original_price, paid)
+  used = min(goodwill, travel.settlement.cost)
   Travel {
-    ..self,
-    price_reduction: @price_reduction + used,
-    settlement: settle(@settlement.cost - used, paid),
+    ..travel,
+    price_reduction: travel.price_reduction + used,
+    settlement: settle(travel.settlement.cost - used, paid),
   }
 }
 
 // No fee is due on what's no longer supplied, or on increases that the traveler never accepted.
 pub fn contract_fee(outcomes: [Outcome], original_price: Amount, percent: Percent) -> Amount {
+  require outcomes.sum(outcome => outcome.price_reduction) <= original_price
+
   share(original_price - outcomes.sum(outcome => outcome.price_reduction), percent)
 }
 

@@ -1,8 +1,11 @@
 // What the changes come to for one service: the needs lost, the rights gained and the money.
-import ./absence { time_left, times_away }
+import ./absence { times_left }
 import ./access { Name, Need, is_known_to_meet }
-import ./arrangement { Arrangement, Supply, cents_worth }
-import ./booking { Period, Service }
+import ./arrangement {
+  Arrangement, Supply, cents_worth, increase_on, increases_count_once, supply_now,
+}
+import ./booking { Period, Service, has_unique_ids }
+import ./changes { Change }
 import ./holiday { Holiday, Status }
 import ./money { Amount, excess, share }
 import ./terms { Terms }
@@ -69,6 +72,33 @@ pub spec fn is_lost_with(need: Need, booked: Service, supply: Supply) -> Bool {
       or every each in booked.needs { is_known_to_meet(each, substitute.survey) }
     :as_booked | :withdrawn => true
   }
+}
+
+// There's an outcome for each service, which names just the needs that are lost with it.
+pub spec fn names_lost_needs(outcomes: [Outcome], services: [Service], changes: [Change]) -> Bool {
+  outcomes.size == services.size and every at, service in services {
+    every need: Need {
+      outcomes[at].lost_needs.has(need)
+        == (outcomes[at].status is not :usable
+          and is_lost_with(need, service, supply_now(service, changes)))
+    }
+  }
+}
+
+// A trip's totals are at most the dossier's, which were checked, so they can't overflow.
+pub proof fn totals_are_limited(outcomes: [Outcome], services: [Service], changes: [Change]) {
+  require has_unique_ids(services) and outcomes.size == services.size
+  require every at in 0..services.size {
+    outcomes[at].price_reduction <= services[at].price
+      and outcomes[at].price_increase.units <= increase_on(services[at], changes)
+  }
+
+  claim outcomes.sum(each => each.price_reduction) <= services.sum(each => each.price)
+  claim outcomes.sum(each => each.price_increase) <= changes.sum(each => each.increase())
+
+  increases_count_once(services, changes)
+  prove outcomes.sum(each => each.price_increase.units)
+    <= services.sum(each => increase_on(each, changes))
 }
 
 // Returns the grounds that losing this service would give.
@@ -191,10 +221,10 @@ internal fn Outcome.new(
 }
 
 // Returns each service's outcome, in the booking's order.
-pub fn outcomes_of(holiday: Holiday, terms: Terms) -> List<Outcome> {
-  absences = times_away(holiday.arrangements)
-  List.filled_by(holiday.arrangements.size, at => {
-    own = holiday.arrangements[at]
-    Outcome(own, holiday.statuses[at], time_left(own, absences), terms)
-  })
+pub inline fn outcomes_of(holiday: Holiday, terms: Terms) -> List<Outcome> {
+  left = times_left(holiday.arrangements)
+  List.filled_by(
+    left.size,
+    at => Outcome(holiday.arrangements[at], holiday.statuses[at], left[at], terms),
+  )
 }

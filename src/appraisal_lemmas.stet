@@ -1,0 +1,84 @@
+// Why an offer's changes stand once they're notified, and why one that works does no harm.
+part of appraisal
+
+// `changes` are the dossier's, followed by the offer's as if notified on the day of the assessment.
+pub spec fn is_notified(changes: [Change], offer: Offer, dossier: Dossier) -> Bool {
+  first = dossier.changes.size
+  changes.size == first + offer.changes.size
+    and identical(changes[..first], dossier.changes)
+    and every at in first..changes.size {
+      changes[at].service == offer.changes[at - first].service
+        and identical(changes[at].what, offer.changes[at - first].what)
+        and changes[at].notified == dossier.assessed_on
+    }
+}
+
+proof fn offer_adds_no_increase(offer: Offer, dossier: Dossier, changes: [Change]) {
+  require is_notified(changes, offer, dossier) and is_well_formed(offer, dossier.booking.services)
+
+  claim changes.sum(change => change.increase().units)
+    == dossier.changes.sum(change => change.increase().units)
+
+  prove every change in changes[dossier.changes.size..] { change.increase().units == 0 }
+  prove changes[dossier.changes.size..].sum(change => change.increase().units) == 0
+}
+
+proof fn offer_has_last_word(offer: Offer, dossier: Dossier, changes: [Change]) {
+  require is_notified(changes, offer, dossier) and is_well_formed(offer, dossier.booking.services)
+  require dossier.changes.all(change => change.notified <= dossier.assessed_on)
+
+  claim every at in 0..offer.changes.size { is_last_word(changes, dossier.changes.size + at) }
+}
+
+proof fn other_supplies_stand(offer: Offer, dossier: Dossier, changes: [Change]) {
+  require is_notified(changes, offer, dossier)
+
+  claim every service in dossier.booking.services {
+    if every change in offer.changes { change.service != service.id } {
+      identical(supply_now(service, changes), supply_now(service, dossier.changes))
+    }
+  }
+}
+
+proof fn working_offer_suits(
+  offer: Offer,
+  dossier: Dossier,
+  changes: [Change],
+  standing: [Outcome],
+  after: [Outcome],
+) {
+  spec services = dossier.booking.services
+
+  require is_notified(changes, offer, dossier) and is_well_formed(offer, services)
+  require dossier.changes.all(change => change.notified <= dossier.assessed_on)
+  require after.size == services.size and every at, service in services {
+    if is_taken_away(service, changes) { after[at].status is not :usable }
+  }
+
+  claim if keeps_enough(offer, services, standing, after) { is_known_to_suit(offer, services) }
+
+  offer_has_last_word(offer, dossier, changes)
+  prove if keeps_enough(offer, services, standing, after) {
+    every at in 0..offer.changes.size {
+      every service in services { not takes_away(changes[dossier.changes.size + at], service) }
+    }
+  }
+}
+
+proof fn working_offer_loses_no_need(
+  offer: Offer,
+  dossier: Dossier,
+  changes: [Change],
+  standing: [Outcome],
+  after: [Outcome],
+) {
+  spec services = dossier.booking.services
+
+  require is_notified(changes, offer, dossier)
+  require names_lost_needs(standing, services, dossier.changes)
+    and names_lost_needs(after, services, changes)
+
+  claim if keeps_enough(offer, services, standing, after) { loses_no_need(standing, after) }
+
+  other_supplies_stand(offer, dossier, changes)
+}
