@@ -10,7 +10,7 @@ import ./holiday { Holiday, Status, is_taken_away, position_of, takes_away }
 import ./offer { Offer }
 import ./money { Amount }
 import ./options { Travel, adds_up, is_price_of }
-import ./outcome { Outcome, names_lost_needs, outcomes_of, totals_are_limited }
+import ./outcome { Outcome, are_outcomes_of, names_lost_needs, outcomes_of, totals_are_limited }
 import ./ruling { NeedCheck, check_needs }
 
 // Only an open offer can be taken.
@@ -24,6 +24,18 @@ pub data Appraisal {
   need_checks: List<NeedCheck>,  // For each of the offer's own substitutes, as they were entered.
   services: List<Outcome>,       // As they'd be with the offer.
   travel: Travel?,               // Only an open offer is priced.
+}
+
+// `changes` are the dossier's, followed by the offer's as if notified on the day of the assessment.
+pub spec fn is_notified(changes: [Change], offer: Offer, dossier: Dossier) -> Bool {
+  first = dossier.changes.size
+  changes.size == first + offer.changes.size
+    and identical(changes[..first], dossier.changes)
+    and every at in first..changes.size {
+      changes[at].service == offer.changes[at - first].service
+        and identical(changes[at].what, offer.changes[at - first].what)
+        and changes[at].notified == dossier.assessed_on
+    }
 }
 
 // The offer's last day has passed.
@@ -170,6 +182,12 @@ internal fn Appraisal.new(offer: Offer, dossier: Dossier, standing: [Outcome]) -
 
   claim never panics
   claim result.id == offer.id and follows_from_services(result, offer, dossier, standing)
+  claim every notices: List<Change> {
+    if is_notified(notices, offer, dossier) {
+      are_outcomes_of(result.services, dossier.booking.services, notices, dossier.terms)
+    }
+  }
+
   claim (result.travel is not none) == (result.verdict is :open)
   claim if result.travel is some(travel) { adds_up(travel.settlement, dossier.booking.paid) }
   claim if result.verdict is :open { is_known_to_suit(offer, dossier.booking.services) }
@@ -280,6 +298,16 @@ pub fn appraise_offers(dossier: Dossier, standing: [Outcome]) -> List<Appraisal>
         adds_up(travel.settlement, dossier.booking.paid)
           and loses_no_need(standing, appraisal.services)
       }
+  }
+
+  claim every appraisal in result {
+    every offer in dossier.offers {
+      every notices: List<Change> {
+        if appraisal.id == offer.id and is_notified(notices, offer, dossier) {
+          are_outcomes_of(appraisal.services, dossier.booking.services, notices, dossier.terms)
+        }
+      }
+    }
   }
 
   claim is_ranked(result)

@@ -1,18 +1,6 @@
 // Why an offer's changes stand once they're notified, and why one that works does no harm.
 part of appraisal
 
-// `changes` are the dossier's, followed by the offer's as if notified on the day of the assessment.
-pub spec fn is_notified(changes: [Change], offer: Offer, dossier: Dossier) -> Bool {
-  first = dossier.changes.size
-  changes.size == first + offer.changes.size
-    and identical(changes[..first], dossier.changes)
-    and every at in first..changes.size {
-      changes[at].service == offer.changes[at - first].service
-        and identical(changes[at].what, offer.changes[at - first].what)
-        and changes[at].notified == dossier.assessed_on
-    }
-}
-
 proof fn offer_adds_no_increase(offer: Offer, dossier: Dossier, changes: [Change]) {
   require is_notified(changes, offer, dossier) and is_well_formed(offer, dossier.booking.services)
 

@@ -4,8 +4,8 @@ import time
 import ./absence { micros_left, pays_for_no_time_away, times_left, worth_leaves_out_time_away }
 import ./access { Name, Need }
 import ./appraisal {
-  Appraisal, appraise_offers, follows_from_services, is_known_to_suit, is_ranked, loses_no_need,
-  lowest_cost,
+  Appraisal, appraise_offers, follows_from_services, is_known_to_suit, is_notified, is_ranked,
+  loses_no_need, lowest_cost,
 }
 import ./arrangement { cents_worth, increase_on, period_now, supply_now }
 import ./booking { Service }
@@ -14,10 +14,11 @@ import ./dossier { Dossier, has_no_mistake }
 import ./holiday { Holiday, blames_itself, has_true_reason, is_taken_away, is_undisturbed, misses }
 import ./knock_on { relies_on }
 import ./money { Amount }
+import ./offer { Offer }
 import ./options { Options, adds_up, contract_fee }
 import ./outcome {
-  Ground, Outcome, gives_some_ground, is_lost_with, loss_gives, outcomes_of, supply_gives,
-  times_give, totals_are_limited,
+  Ground, Outcome, are_outcomes_of, gives_some_ground, is_lost_with, loss_gives, outcomes_of,
+  supply_gives, times_give, totals_are_limited,
 }
 import ./ruling { Ruling, class_of, overlooks_nothing, running_total }
 import ./terms { is_fee_for }
@@ -373,6 +374,23 @@ pub fn assess(dossier: Dossier) -> Assessment {
       }
   }
 
+  // An offer's services come from the same rules as the holiday's, with its changes notified last.
+  claim if succeeds {
+    are_outcomes_of(result.services, services, dossier.changes, dossier.terms)
+  }
+
+  claim if succeeds {
+    every appraisal in result.offers {
+      every offer in dossier.offers {
+        every notices: List<Change> {
+          if appraisal.id == offer.id and is_notified(notices, offer, dossier) {
+            are_outcomes_of(appraisal.services, services, notices, dossier.terms)
+          }
+        }
+      }
+    }
+  }
+
   // It's open if it works and hasn't expired, and then costs what its services do, less goodwill.
   claim if succeeds {
     every appraisal in result.offers {
@@ -476,4 +494,40 @@ pub fn assess(dossier: Dossier) -> Assessment {
   }
 
   Assessment { original_price, changes: rulings, options, services: outcomes, increases, offers }
+}
+
+// An offer's services are just what they'd be if its changes had been notified.
+pub proof fn offer_is_judged_as_if_notified(dossier: Dossier, offer: Offer, notified: Dossier) {
+  require any each in dossier.offers { identical(each, offer) }
+  require identical(notified.booking, dossier.booking) and identical(notified.terms, dossier.terms)
+  require is_notified(notified.changes, offer, dossier)
+
+  claim if assess(dossier) returns offered and assess(notified) returns taken {
+    every appraisal in offered.offers {
+      if appraisal.id == offer.id { identical(appraisal.services, taken.services) }
+    }
+  }
+
+  if assess(dossier) returns offered and assess(notified) returns taken {
+    prove are_outcomes_of(taken.services, dossier.booking.services, notified.changes, dossier.terms)
+    prove every appraisal in offered.offers {
+      if appraisal.id == offer.id {
+        are_outcomes_of(
+          appraisal.services, dossier.booking.services, notified.changes, dossier.terms,
+        )
+      }
+    }
+  }
+}
+
+// Being made offers never takes away my right to cancel, or makes traveling or canceling cost more.
+pub proof fn offers_do_no_harm(dossier: Dossier, without_offers: Dossier) {
+  require identical(without_offers, Dossier { ..dossier, offers: [] })
+
+  claim if assess(dossier) returns offered and assess(without_offers) returns plain {
+    identical(offered.services, plain.services)
+      and offered.options.cancel.is_free == plain.options.cancel.is_free
+      and offered.options.cancel.settlement.cost <= plain.options.cancel.settlement.cost
+      and offered.options.travel?.settlement.cost == plain.options.travel?.settlement.cost
+  }
 }

@@ -5,7 +5,8 @@ import ./arrangement {
   Arrangement, Supply, cents_worth, increase_on, increases_count_once, supply_now,
 }
 import ./booking { Period, Service, has_unique_ids }
-import ./changes { Change }
+import ./changes { Change, increases_fit }
+import ./dossier { was_connected }
 import ./holiday { Holiday, Status }
 import ./money { Amount, excess, share }
 import ./terms { Terms }
@@ -227,4 +228,19 @@ pub inline fn outcomes_of(holiday: Holiday, terms: Terms) -> List<Outcome> {
     left.size,
     at => Outcome(holiday.arrangements[at], holiday.statuses[at], left[at], terms),
   )
+}
+
+// The outcomes are those that all the rules give to these services, after these changes.
+pub spec fn are_outcomes_of(
+  outcomes: [Outcome],
+  services: [Service],
+  changes: [Change],
+  terms: Terms,
+) -> Bool {
+  opaque
+
+  has_unique_ids(services)
+    and services.all(service => was_connected(service, services))
+    and increases_fit(changes)
+    and identical(outcomes, outcomes_of(Holiday(services, changes), terms))
 }
