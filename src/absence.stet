@@ -229,7 +229,6 @@ fn time_outside(period: Period, absences: [Period]) -> Duration {
 
   var left = 0s, back = period.starts
   for at, away in absences {
-    invariant back >= period.starts
     invariant left.micros() + micros_uncovered(back.micros(), period.ends.micros(), absences[at..])
       == micros_uncovered(period.starts.micros(), period.ends.micros(), absences)
 

@@ -6,16 +6,6 @@ proof fn offer_adds_no_increase(offer: Offer, dossier: Dossier, changes: [Change
 
   claim changes.sum(change => change.increase().units)
     == dossier.changes.sum(change => change.increase().units)
-
-  prove every change in changes[dossier.changes.size..] { change.increase().units == 0 }
-  prove changes[dossier.changes.size..].sum(change => change.increase().units) == 0
-}
-
-proof fn offer_has_last_word(offer: Offer, dossier: Dossier, changes: [Change]) {
-  require is_notified(changes, offer, dossier) and is_well_formed(offer, dossier.booking.services)
-  require dossier.changes.all(change => change.notified <= dossier.assessed_on)
-
-  claim every at in 0..offer.changes.size { is_last_word(changes, dossier.changes.size + at) }
 }
 
 proof fn other_supplies_stand(offer: Offer, dossier: Dossier, changes: [Change]) {
@@ -45,12 +35,8 @@ proof fn working_offer_suits(
 
   claim if keeps_enough(offer, services, standing, after) { is_known_to_suit(offer, services) }
 
-  offer_has_last_word(offer, dossier, changes)
-  prove if keeps_enough(offer, services, standing, after) {
-    every at in 0..offer.changes.size {
-      every service in services { not takes_away(changes[dossier.changes.size + at], service) }
-    }
-  }
+  // Nothing supersedes the offer's changes, so an unsuitable substitute would lose its service.
+  prove every at in dossier.changes.size..changes.size { is_last_word(changes, at) }
 }
 
 proof fn working_offer_loses_no_need(

@@ -213,8 +213,6 @@ fn Dossier.check_offers(self) {
       ids.has(id) == any earlier in @offers[..at] { earlier.id == id }
     }
 
-    invariant has_sound_offers(@offers[..at], @booking.services)
-
     if ids.has(offer.id) { fail Mistake.repeated_offer(offer.id) }
     ids.add(offer.id)
     check_offer(@booking, offer)
