@@ -1,5 +1,5 @@
 #!/usr/bin/env python3
-"""Assesses a chain of services far longer than any real holiday, with two changes to each."""
+"""Assesses dossiers with far more services, changes and offers than any real holiday has."""
 import json
 import os
 import subprocess
@@ -46,14 +46,18 @@ dossier = {
 }
 
 
-def assess():
+def run(*options):
     printed = subprocess.run(
-        [os.environ["PROGRAM"], "--json"],
+        [os.environ["PROGRAM"], *options],
         input=json.dumps(dossier).encode(),
         stdout=subprocess.PIPE,
         check=True,
     )
-    return json.loads(printed.stdout)
+    return printed.stdout
+
+
+def assess():
+    return json.loads(run("--json"))
 
 
 assessment = assess()
@@ -80,3 +84,34 @@ dossier["changes"] = [
 assessment = assess()
 assert assessment["options"]["travel"]["price_reduction"] == 50 * len(stays)
 assert not assessment["options"]["cancel"]["is_free"]
+
+
+def offer(number):
+    """Every third offer is unknown for the hoist, and every later one has more goodwill."""
+    survey = {"facilities": {"hoist": None if number % 3 == 0 else True}}
+    substitute = {"worth": 100, "places": ["here"], "survey": survey}
+    change = {"service": "s0", "what": {"substitution": substitute}}
+    return {"id": f"o{number}", "changes": [change], "goodwill": number / 100}
+
+
+def check_offers(offer_count):
+    dossier["offers"] = [offer(number) for number in range(offer_count)]
+    opened = [number for number in reversed(range(offer_count)) if number % 3]
+    assessment = assess()
+    assert [(each["id"], each["verdict"]) for each in assessment["offers"]] == [
+        (f"o{number}", "open") for number in opened
+    ] + [(f"o{number}", "unverified") for number in range(0, offer_count, 3)]
+
+    cost = assessment["options"]["travel"]["settlement"]["cost"]
+    fee = assessment["options"]["cancel"]["settlement"]["cost"]
+    assert round(100 * fee) == 100 * cost - opened[0]
+
+    report = run().decode()
+    assert report.count("  Take offer ") == len(opened)
+    assert report.count("Ask about hoist for s0") == offer_count - len(opened)
+
+
+# That holiday is given a few offers, and then just its first two services are given very many.
+check_offers(6)
+del services[2:], services[1]["depends_on"], dossier["changes"][1:]
+check_offers(10000)
