@@ -3,7 +3,7 @@
 A library, with a small command, that decides what travelers are owed when a booked holiday's
 suppliers change. It judges each substitute against the access needs that were confirmed in
 writing, follows each change to the services that depend on it, totals the price increases, and
-prices the traveler's options.
+prices the traveler's options. It also compares any offers that could save the holiday.
 
 ## Running it
 
@@ -52,6 +52,7 @@ have up to two decimal places, and times have an offset from UTC. An unknown fie
 | `terms` | The kinds that are `main_services`, `max_shift_minutes`, `max_downgrade_percent`, `max_price_increase_percent`, `cancellation_fee_percent` and any `late_cancellation_fees`. |
 | `changes` | Each has a `service`, the date it was `notified`, and `what` it is: `"withdrawal"`, `{"price_increase": 45}`, `{"new_times": {…}}` or `{"substitution": {…}}`. |
 | A substitution | What it's `worth`, its `places`, and a `survey` such as `{"measurements": {"door_width_mm": 900}, "facilities": {"step_free": true}}`. What's left out or `null` is unknown. |
+| `offers` | Optional. Each has an `id`, its `changes`, and any `open_until` date and `goodwill` amount. Each change has a `service` and `what`, which is a substitution or new times. |
 
 ## How it decides
 
@@ -88,6 +89,58 @@ substitute stands, whichever was notified first, though it counts toward the lim
 **cancel**, for free after an `access_lost` or `significant` change, and otherwise for the
 contract's fee. [NOTES.md](NOTES.md) has the finer rules and the open questions.
 
+## Offers
+
+An offer is a replacement that the traveler hasn't accepted. In
+[examples/offers.json](examples/offers.json), the hotel is withdrawn and there are six, such as:
+
+```json
+"offers": [
+  {
+    "id": "annex", "open_until": "2027-05-08", "goodwill": 50,
+    "changes": [
+      {"service": "hotel", "what": {"substitution": {
+        "worth": 1000, "places": ["Hotel Mar"],
+        "survey": {"measurements": {"door_width_mm": 900, "shower_step_mm": 10}}
+      }}}
+    ]
+  }
+]
+```
+
+[Its report](examples/offers.txt) gives each open offer just before canceling, and ends with the
+offers that can't be taken, and why.
+
+      Take offer annex
+         Replaces hotel with one worth 1,000.00, at Hotel Mar
+            Maya needs door_width_mm of at least 850 (letter of 4 January): met, at 900
+            Maya needs shower_step_mm of at most 15 (e-mail of 6 January): met, at 10
+         Restores: transfer, hotel, boat
+         Open until 2027-05-08.
+         Goodwill: 50.00, which is part of the price reduction.
+         Price reduction: 200.00. Increases: 0.00. New price: 1,800.00.
+         Still to pay: 300.00.
+
+Each offer is judged alone, by all the rules above, as if its changes were notified on `assessed_on`
+and listed last. It **works** if every service that it changes is then usable, and it loses no usable
+service that has a confirmed need. Its `verdict` is the first of these that applies.
+
+| An offer is | If |
+|-|-|
+| `expired` | `assessed_on` is after `open_until` |
+| `open` | it works |
+| `unverified` | it would work if its own substitutes met each need that they're unknown for |
+| `unsuitable` | none of those apply |
+
+An open offer costs what traveling would with its changes, less its goodwill, down to nothing. Open
+offers come first: fewest lost needs, then fewest lost services, then cheapest, then as entered. The
+others follow as entered. A cancellation fee is never more than the cheapest open offer costs, and
+offers change nothing else in the assessment.
+
+Each of the assessment's `offers` has its `id` and `verdict`, the services that it `restores` and
+`loses`, the `need_checks` of its own substitutes, the `services` as they'd be with it and, only if
+it's open, `travel`. In Stet, the assessment's `offer_lowering_fee()` names any that lowers the fee.
+
 ## Where the rules guess
 
 - **The 180 minutes** take no account of how long this traveler can wait. Without
@@ -107,7 +160,8 @@ contract's fee. [NOTES.md](NOTES.md) has the finer rules and the open questions.
 ## What's proved, and what's tested
 
 These are proved of `assess`, for every dossier, as long as memory and time don't run out. The
-claims are at the top of that function, in [src/assessment.stet](src/assessment.stet).
+claims are at the top of that function, in [src/assessment.stet](src/assessment.stet), and two that
+compare assessments are below it.
 
 **Refusals**
 - It always ends, without a panic. It refuses a dossier with one of the mistakes that NOTES.md
@@ -144,24 +198,42 @@ claims are at the top of that function, in [src/assessment.stet](src/assessment.
   increases are added, unless it's a substitute or a stay with no time left.
 - With all that's charged for it, a substitute costs no more than was booked, or than it's worth.
 - Before increases, a stay costs no larger a share of its price than any one journey leaves of its
-  booked length. That isn't so of several journeys together.
+  booked length.
 - Traveling is offered if any service is usable, and leaves out those that aren't.
-- A fee is at the contract's rate for the day, on the original price less the reductions.
+- A fee is at the contract's rate for the day, on the original price less the reductions, or is what
+  the cheapest open offer costs, if that's less.
 - Each option's refund or balance squares its cost with what was paid, and canceling never costs
   more than traveling.
+
+**Offers**
+- Each is judged once, and its `services` are just what they'd be if its changes had been notified.
+  It's `expired` or `open` just when the table says, and names the services that it restores and
+  loses.
+- An open offer loses no need that the traveler still has, and each of its substitutes is known to
+  meet every need of the service that it replaces.
+- Just the open offers are priced, as above. The money adds up for each, and canceling never costs
+  more than any of them.
+- Open offers come first, in order of lost needs, lost services and cost.
+- If a dossier is answered, its services, its right to cancel and its cost of traveling are the same
+  as without its offers, and canceling costs no more.
 
 The proofs stop there. These are only tested:
 
 - Which change is blamed for a missed connection or a time away, and that a change's `loses` is
   complete. So a delay that loses a step-free transfer is proved to allow free cancellation, but
   it's only tested that the delay is the change that's called `access_lost`.
+- Whether an offer that doesn't work is `unverified` or `unsuitable`, its `need_checks`, the order of
+  its `restores` and `loses`, that offers which tie or can't be taken stay as entered, and which one
+  is named for lowering the fee.
 - Which mistake a refusal names, and its words.
 - The command: reading the JSON, the report, the JSON that it prints, and its exit codes.
 
-Losses, rights, costs, classes and blame are also compared with a plain model, on generated terms
-and holidays of four services. The limits on single values, such as that a period ends after it
-starts, are checked at run time, when a dossier is read or built. Nothing can check that a dossier
+Losses, rights, costs, classes, blame and offers are also compared with a plain model, on generated
+terms and holidays of four services. The limits on single values, such as that a period ends after
+it starts, are checked at run time, when a dossier is read or built. Nothing can check that a dossier
 is true to the booking, so a need or a dependency that isn't entered isn't protected.
 
 Time grows with the square of a dossier's size. One with 2,000 services and 4,000 changes takes
-about a fifth of a second.
+about a fifth of a second. Each offer has the services judged again, or twice if it has an unknown,
+so 200 offers on 2,000 services take about five seconds. On two services, 10,000 take under a tenth
+of a second.
