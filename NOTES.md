@@ -1,9 +1,11 @@
 # Notes
 
 ## Open questions
-1. **Should an offer be open if it leaves no time in a stay that has a confirmed need?** An offer can
-   move two journeys so that they use up a stay between them. The owner has settled that such a stay
-   is `usable`, with nothing charged. So no need counts as lost, and the offer can be `open`.
+1. **Should the right to cancel over price increases lapse?** The ticket on `days_to_answer` lets "a
+   right to cancel without a fee" lapse, and names no exception. But rules 1 and 3 below must always
+   hold, and it names neither. So after a lost access need, or increases over the limit, canceling
+   stays free and there's no `answer_by`. Rule 1 says outright that no term takes its right away.
+   Rule 3 doesn't, so the owner may want to give it a time limit.
 
 ## Rules that must always hold
 1. If I lose an access need that was confirmed in writing, I can cancel without a fee, and I get
@@ -21,10 +23,17 @@
 8. Being made an offer never takes away my right to cancel, or makes traveling or canceling cost
    more.
 9. The money adds up for each open offer, and canceling never costs more than any of them.
+10. Up to and including my last day to answer, I can cancel just as I could with no time limit.
+11. If my contract sets no time to answer, no right of mine lapses.
 
 ## Other rules
 - A right to cancel ends with the change that gave it, since the holiday is judged as it now stands.
   A traveler who has already canceled should be assessed on the changes known that day.
+- The last day to answer is `days_to_answer` after the latest notice's date. A minor or superseded
+  notice counts, even one that comes after the right had lapsed, which brings it back. An offer
+  doesn't count.
+- If one reason to cancel never lapses, there's no last day, and the report gives every reason.
+- A last day that would be after 9999-12-31 is left out, since no assessment can be later than it.
 - An unknown measurement is a lost need until it's supplied. Only those that a confirmed need asks
   about count.
 - A party doesn't split. A service that fails one traveler's need is lost for the whole booking, and
@@ -75,6 +84,7 @@
 - It's refused, naming the offer, if one repeats another's id, has no changes, names a service that
   isn't booked, has a withdrawal or an increase, or gives one service two substitutions or two new
   times. That goes for an expired offer too. An offer may have the same id as a service.
+- An offer whose journeys use up a stay can be `open`, even if the stay has a confirmed need.
 - An offer can still be taken on its `open_until` day.
 - An offer is `unverified` if it would work with each unknown need met, even if no one measurement
   could meet them all.
