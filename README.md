@@ -54,6 +54,11 @@ have up to two decimal places, and times have an offset from UTC. An unknown fie
 | A substitution | What it's `worth`, its `places`, and a `survey` such as `{"measurements": {"door_width_mm": 900}, "facilities": {"step_free": true}}`. What's left out or `null` is unknown. |
 | `offers` | Optional. Each has an `id`, its `changes`, and any `open_until` date and `goodwill` amount. Each change has a `service` and `what`, which is a substitution or new times. |
 
+Enter each journey as `after` the one before it, with a `gap_minutes` of at least 1. Otherwise an
+offer can be `open` though its journey onward leaves no later than the one before it arrives, and the
+two use up the stay between them. As with any dependency, losing one journey then loses the later
+ones too. A late journey in the middle of a stay can still help to use it up while they're in order.
+
 ## How it decides
 
 A service is **lost** if it's withdrawn, its substitute isn't known to meet each of its needs, it

@@ -149,7 +149,7 @@ test "a stay that's over before the traveler arrives is lost" {
   expect statuses(late)[2] == :disconnected("flight")
 }
 
-fn example_with_flight_home() -> Dossier {
+pub fn example_with_flight_home() -> Dossier {
   var dossier = example()
   dossier.booking.services.push(Service {
     id: "home",
@@ -173,7 +173,7 @@ test "an early flight home reduces the stay, on top of a late arrival" {
   expect both.options.travel?.settlement.cost == 1625.91
 }
 
-fn with_ferry(take dossier: Dossier) -> Dossier {
+pub fn with_ferry(take dossier: Dossier) -> Dossier {
   dossier.booking.services.push(Service {
     id: "ferry",
     kind: :travel,

@@ -1,10 +1,10 @@
 // Assesses examples/algarve.json with offers. Dates are in June 2027, and times at +01:00.
 import holiday_altered {
-  Amount, Assessment, Cancellation, Change, Dossier, Measure, Name, Offer, OfferedChange, Service,
-  Settlement, Substitute, Survey, Travel, Verdict, assess,
+  Amount, Assessment, Cancellation, Change, Dependency, Dossier, Measure, Minutes, Name, Offer,
+  OfferedChange, Service, Settlement, Substitute, Survey, Travel, Verdict, assess,
 }
 import time
-import ./algarve { example, june, notice }
+import ./algarve { example, example_with_flight_home, june, notice, with_ferry }
 
 fn date(text: Str) -> time.Date { time.Date.read(text) else panic("not a date") }
 
@@ -250,4 +250,36 @@ test "the cheapest open offer lowers the fee, even if it isn't the best" {
   expect costs(assessment) == [1850, 1600, 1600]
   expect assessment.options.cancel.settlement.cost == 1600
   expect assessment.offer_lowering_fee() == "sol-van"
+}
+
+fn after_flight(gap_minutes: Minutes) -> Dependency {
+  Dependency { service: "flight", timing: :after, gap_minutes, same_place: true }
+}
+
+// The flight out lands on the 16th at 11:00, and the van meets it.
+fn late_arrival_and(onward: OfferedChange) -> Offer {
+  offer("late", [
+    move("flight", "16T08:00", "16T11:00"),
+    move("transfer", "16T13:00", "16T14:00"),
+    onward,
+  ])
+}
+
+test "an offer that uses up a stay is open, unless the flight home has to leave after the flight out" {
+  (depends_on, verdict): (List<Dependency>, Verdict) =
+    each(([], :open), ([after_flight(0)], :open), ([after_flight(1)], :unsuitable))
+  var dossier = Dossier { ..example_with_flight_home(), changes: [] }
+  dossier.booking.services[4].depends_on = depends_on
+  dossier.offers = [late_arrival_and(move("home", "16T11:00", "16T14:00"))]
+  appraised = assess(dossier).offers[0]
+  expect appraised.verdict == verdict
+  expect appraised.services[2].status is :usable and appraised.services[2].price_reduction == 1150
+}
+
+test "a journey in the middle of a stay can help to use it up, and still be in order" {
+  var dossier = Dossier { ..with_ferry(example()), changes: [] }
+  dossier.booking.services[4].depends_on = [after_flight(1)]
+  dossier.offers = [late_arrival_and(move("ferry", "19T08:00", "19T10:00"))]
+  appraised = assess(dossier).offers[0]
+  expect appraised.verdict is :open and appraised.services[2].price_reduction == 1150
 }
