@@ -78,3 +78,4 @@ pub type Hundredths = money.Hundredths
 pub type Percent = money.Percent
 pub type Minutes = terms.Minutes
 pub type Days = terms.Days
+pub type DaysToAnswer = terms.DaysToAnswer

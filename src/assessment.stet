@@ -10,6 +10,7 @@ import ./appraisal {
 import ./arrangement { cents_worth, increase_on, period_now, supply_now }
 import ./booking { Service }
 import ./changes { Change, total_increase }
+import ./deadline { last_day_to_answer }
 import ./dossier { Dossier, has_no_mistake }
 import ./holiday { Holiday, blames_itself, has_true_reason, is_taken_away, is_undisturbed, misses }
 import ./knock_on { relies_on }
@@ -470,18 +471,31 @@ pub fn assess(dossier: Dossier) -> Assessment {
   rulings =
     List.filled_by(dossier.changes.size, at => Ruling(dossier.changes, at, current, terms, limit))
 
-  is_free = increases.is_over_limit or outcomes.any(outcome => not outcome.grounds.is_empty())
+  has_right = increases.is_over_limit or outcomes.any(outcome => not outcome.grounds.is_empty())
   prove every at in 0..services.size {
     if gives_some_ground(current.arrangements[at], current.statuses[at], terms) {
-      outcomes[at].grounds.size > 0 and is_free
+      outcomes[at].grounds.size > 0 and has_right
     }
   }
+
+  // No term takes away the right that a lost need gives, or increases over the limit.
+  is_lasting =
+    increases.is_over_limit or outcomes.any(outcome => outcome.grounds.has(:access_need_lost))
+  answer_by = if has_right and not is_lasting {
+    last_day_to_answer(dossier.changes, terms)
+  } else {
+    none
+  }
+
+  has_lapsed = answer_by is some(last_day) and dossier.assessed_on > last_day
+  is_free = has_right and not has_lapsed
 
   days_left = time.days_between(dossier.assessed_on, booking.departure)
   fee_percent = if is_free { none } else { some(terms.fee_percent(days_left)) }
 
   offers = appraise_offers(dossier, outcomes)
-  options = Options(outcomes, original_price, booking.paid, fee_percent, lowest_cost(offers))
+  options =
+    Options(outcomes, original_price, booking.paid, fee_percent, lowest_cost(offers), answer_by)
   prove if options.travel is some(travel) {
     every at, service in services {
       service.price.units - outcomes[at].price_reduction.units + outcomes[at].price_increase.units

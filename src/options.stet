@@ -1,4 +1,5 @@
 // What the traveler may choose, and the money that each choice moves.
+import time
 import ./access { Name }
 import ./money { Amount, Percent, excess, share }
 import ./outcome { Outcome }
@@ -14,7 +15,12 @@ pub data Travel {
 }
 
 // The settlement's cost is the fee. An open offer can bring it below the contract's `fee_percent`.
-pub data Cancellation { is_free: Bool, fee_percent: Percent, settlement: Settlement }
+pub data Cancellation {
+  is_free: Bool,
+  fee_percent: Percent,
+  settlement: Settlement,
+  answer_by: time.Date? = none,  // The last day of a right to cancel that will lapse, or has.
+}
 
 // There's no way to travel if every service is lost.
 pub data Options { travel: Travel?, cancel: Cancellation }
@@ -106,10 +112,12 @@ internal fn Options.new(
   paid: Amount,
   fee_percent: Percent?,
   cheapest_offer: Amount? = none,
+  answer_by: time.Date? = none,
 ) -> Options {
   require outcomes.sum(outcome => outcome.price_reduction) <= original_price
 
   claim result.cancel.is_free == (fee_percent is none)
+  claim result.cancel.answer_by == answer_by
   claim if result.cancel.is_free {
     result.cancel.settlement == Settlement { cost: 0, refund: paid, still_to_pay: 0 }
   }
@@ -146,6 +154,7 @@ internal fn Options.new(
     is_free: fee_percent is none,
     fee_percent: percent,
     settlement: settle(min(fee, cheapest_offer else fee), paid),
+    answer_by,
   }
 
   can_travel = outcomes.any(outcome => outcome.status is :usable)

@@ -5,6 +5,7 @@ import ./money { Amount, Percent, share }
 
 pub type Minutes = Int where it >= 0
 pub type Days = Int where it >= 0
+pub type DaysToAnswer = Int where 1 <= it <= 365
 
 // A shorter stay is worth less, but a shorter flight isn't.
 pub table Kind | is_sold_by_time: Bool {
@@ -24,6 +25,7 @@ pub data Terms {
   max_price_increase_percent: Percent,
   cancellation_fee_percent: Percent,  // This applies until one of the late fees does.
   late_cancellation_fees: List<LateFee> = [],
+  days_to_answer: DaysToAnswer? = none,  // With none, a right to cancel never lapses.
 }
 
 pub Terms is Json

@@ -6,9 +6,9 @@ import holiday_altered {
 import time
 import ./algarve { example, example_with_flight_home, june, notice, with_ferry }
 
-fn date(text: Str) -> time.Date { time.Date.read(text) else panic("not a date") }
+pub fn date(text: Str) -> time.Date { time.Date.read(text) else panic("not a date") }
 
-fn room(
+pub fn room(
   worth: Amount,
   hotel: Name = "Hotel Mar",
   door: Measure? = 900,

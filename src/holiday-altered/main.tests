@@ -190,3 +190,29 @@ test "an offer's JSON has its fields by these names, and a price only if it's op
   (at, verdict) = each((3, "unsuitable"), (4, "unverified"), (5, "expired"))
   expect names_in(offers.item(at)) == fields and offers.item(at).at("verdict").text() == verdict
 }
+
+// Gives the example this time to answer, and no notices but one of a room that's much cheaper.
+fn example_answering(days: Str, assessed_on: Str) -> Text {
+  example()
+      .cut_text(`"changes": [`).0
+      .replace("2027-05-01", assessed_on)
+      .replace(`"terms": {`, `"terms": {"days_to_answer": ` + days + ",")
+    + `"changes": [{"service": "hotel", "notified": "2027-04-10", "what": {"substitution": {`
+    + `"worth": 900, "places": ["Hotel Mar"], `
+    + `"survey": {"measurements": {"door_width_mm": 900, "shower_step_mm": 10}}}}}]}`
+}
+
+test "the cancellation's JSON has the last day, whether or not it has passed" {
+  (days, last_day) = each(("1", "2027-04-11"), ("14", "2027-04-24"), ("365", "2028-04-09"))
+  printed = json.parse(answer(example_answering(days, "2027-04-24"), as_json: true))
+  expect printed.at("options").at("cancel").at("answer_by").text() == last_day
+}
+
+test "a time to answer is refused unless it's a whole number from 1 to 365" with scenarios {
+  dossier = example_answering(each("0", "366", "1.5", "-14"), "2027-06-01")
+  with_tool(() => {
+    printed = run_command("", input: dossier)
+    expect printed.exit_code == 1 and printed.stdout == ""
+    expect printed.stderr.contains("days_to_answer")
+  })
+}
