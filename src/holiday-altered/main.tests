@@ -208,6 +208,30 @@ test "the cancellation's JSON has the last day, whether or not it has passed" {
   expect printed.at("options").at("cancel").at("answer_by").text() == last_day
 }
 
+test "the report gives the last day, and once it has passed, no reasons to cancel" {
+  in_time = answer(example_answering("14", "2027-04-24"), as_json: false)
+  expect in_time.lines().last_items(4) == [
+    "  Cancel without a fee",
+    "     Answer by 2027-04-24.",
+    "     Because a main service is downgraded by more than the contract allows: hotel",
+    "     Refund: 1,500.00.",
+  ]
+
+  late = answer(example_answering("14", "2027-04-25"), as_json: false)
+  expect not late.contains("Because")
+    and late.lines().last_items(3) == [
+      "  Cancel for a fee of 875.00 (50%)",
+      "     The time to cancel without a fee ended on 2027-04-24.",
+      "     Refund: 625.00.",
+    ]
+}
+
+test "a time to answer doesn't show in either output when an access need is lost" {
+  limited = example().replace(`"terms": {`, `"terms": {"days_to_answer": 1,`)
+  expect answer(limited, as_json: false).bytes == example_report
+  expect answer(limited, as_json: true).bytes == example_assessment
+}
+
 test "a time to answer is refused unless it's a whole number from 1 to 365" with scenarios {
   dossier = example_answering(each("0", "366", "1.5", "-14"), "2027-06-01")
   with_tool(() => {

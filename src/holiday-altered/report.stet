@@ -204,6 +204,21 @@ fn closed_offer_lines(offer: Offer, appraised: Appraisal, booking: Booking) -> L
   ["  {offer.id}: {appraised.verdict.name}"] + offered_lines(offer, appraised, booking) + reasons
 }
 
+fn because_lines(assessed: Assessment) -> List<Text> {
+  var lines = List<Text>()
+  for service in assessed.services {
+    for ground in service.grounds {
+      lines.push("     Because {ground_text(ground)}: {service.service}")
+    }
+  }
+
+  if assessed.increases.is_over_limit {
+    lines.push("     Because the increases are over the limit")
+  }
+
+  lines
+}
+
 fn cancel_lines(cancel: Cancellation, assessed: Assessment) -> List<Text> {
   percent = cancel.fee_percent.text().without_trailing_zeros()
   var lines: List<Text> = [
@@ -214,14 +229,11 @@ fn cancel_lines(cancel: Cancellation, assessed: Assessment) -> List<Text> {
     },
   ]
 
-  for service in assessed.services {
-    for ground in service.grounds {
-      lines.push("     Because {ground_text(ground)}: {service.service}")
-    }
-  }
-
-  if assessed.increases.is_over_limit {
-    lines.push("     Because the increases are over the limit")
+  if cancel.is_free {
+    if cancel.answer_by is some(last_day) { lines.push("     Answer by {last_day}.") }
+    lines += because_lines(assessed)
+  } else if cancel.answer_by is some(last_day) {
+    lines.push("     The time to cancel without a fee ended on {last_day}.")
   }
 
   if assessed.offer_lowering_fee() is some(offer) {

@@ -202,6 +202,28 @@ test "an offer is named under the fee only if it lowers it" {
   expect lines_from("Cancel", entered) == expected
 }
 
+test "the report says that the time has ended, and then that an offer lowers the fee" {
+  var entered = dossier_with([change("hotel", room(900, worth: 850), "2027-04-10")])
+  entered.assessed_on = date("2027-06-01")
+  entered.terms.days_to_answer = 14
+  entered.offers = [
+    Offer { ..offer_of("annex", [("hotel", room(900, worth: 950))]), goodwill: 150 },
+  ]
+  expect lines_from("Cancel", entered) == [
+    "Cancel for a fee of 1,700.00 (100%)",
+    "The time to cancel without a fee ended on 2027-04-24.",
+    "The fee is lowered to what offer annex would cost.",
+    "Still to pay: 200.00.",
+  ]
+}
+
+test "with no right to cancel, the report has no last day" {
+  changes: List<Change> = each([change("flight", :price_increase(45), "2027-04-20")], [])
+  var entered = dossier_with(changes)
+  entered.terms.days_to_answer = 14
+  expect lines_from("Cancel", entered) == ["Cancel for a fee of 1,000.00 (50%)", "Refund: 500.00."]
+}
+
 test "an unverified offer asks once about each feature of each of its own substitutes" {
   var entered =
     dossier_with([change("dinner", :substitution(Substitute { worth: 50, places: ["Marina"] }))])
