@@ -12,7 +12,7 @@ import ./money { Hundredths, Money }
 import ./offer { Offer, OfferedChange }
 import ./ruling { Severity }
 import ./samples { change, date, need }
-import ./terms { Kind, LateFee, Minutes, Terms }
+import ./terms { DaysToAnswer, Kind, LateFee, Minutes, Terms }
 
 type Id = Int where 0 <= it <= 3
 type Cents = Int where 0 <= it <= 1000
@@ -49,6 +49,7 @@ data Contract {
   increase: Rate,
   fee: Rate,
   bands: List<(BandDays, Rate)>,
+  days_to_spare: Shift?,  // From the assessment to the last day to answer a notice of day 2.
 }
 
 data Swap { worth: Cents, towns: Towns?, door: Millimeters?, step: Millimeters?, hoist: Bool? }
@@ -187,8 +188,10 @@ fn World.change(self, notice: Notice) -> Change {
 fn World.dossier(self) -> Dossier {
   first = @parts.min_by(part => part.start) else panic("there are four")
   departure = time.date(@period(first.state()).starts)
+  assessed_on = departure.plus_days(-@days_left) else panic("it's in the same year")
+  since_day_2 = time.days_between(date("2027-01-02"), assessed_on)
   Dossier {
-    assessed_on: departure.plus_days(-@days_left) else panic("it's in the same year"),
+    assessed_on,
     booking: Booking {
       reference: "model",
       currency: "GBP",
@@ -206,6 +209,7 @@ fn World.dossier(self) -> Dossier {
         within_days: days,
         percent: Hundredths.units(rate),
       }),
+      days_to_answer: @contract.days_to_spare.map(days => DaysToAnswer(since_day_2 + days)),
     },
     changes: @notices.map(notice => @change(notice)),
   }
@@ -353,19 +357,21 @@ fn World.is_over_limit(self, rises: Int) -> Bool {
   10_000 * rises > @contract.increase * @parts.sum(part => part.cents)
 }
 
-data Answer { lost: List<Bool>, is_free: Bool, travel_cost: Int?, fee: Int }
+data Answer { lost: List<Bool>, is_free: Bool, days_to_spare: Int?, travel_cost: Int?, fee: Int }
 
 fn World.answer(self) -> Answer {
   lost = @lost()
-  var is_free = @is_over_limit(@notices.sum(notice => notice.rise())), kept = 0, charged = 0
+  var is_free_for_good = @is_over_limit(@notices.sum(notice => notice.rise()))
+  var is_free_for_now = false, kept = 0, charged = 0
   for id, state in @states() {
     part = @parts[id]
     if lost[id] {
-      if @contract.main.has(part.kind) or not part.needs.is_empty() { is_free = true }
+      if not part.needs.is_empty() { is_free_for_good = true }
+      if @contract.main.has(part.kind) { is_free_for_now = true }
       continue
     }
 
-    if @contract.is_breached(part, state) { is_free = true }
+    if @contract.is_breached(part, state) { is_free_for_now = true }
 
     whole = part.extra + 1
     left = if part.kind is :stay | :excursion {
@@ -380,20 +386,31 @@ fn World.answer(self) -> Answer {
     }
   }
 
+  var days_to_spare: Int? = none
+  if is_free_for_now and not is_free_for_good and @contract.days_to_spare is some(days) {
+    for notice in @notices.sorted_by(each => each.day) { days_to_spare = days + notice.day - 2 }
+  }
+
+  is_free = is_free_for_good or (is_free_for_now and (days_to_spare else 0) >= 0)
   rate = @contract.bands.sorted().first_where(band => @days_left <= band.0)?.1 else @contract.fee
   Answer {
     lost,
     is_free,
+    days_to_spare,
     travel_cost: if lost.has(false) { kept + charged } else { none },
     fee: if is_free { 0 } else { kept * rate / 10_000 },
   }
 }
 
 fn expect_answer(world: World) {
-  assessment = assess(world.dossier())
+  dossier = world.dossier()
+  assessment = assess(dossier)
   expect world.answer() == Answer {
     lost: assessment.services.map(outcome => outcome.status is not :usable),
     is_free: assessment.options.cancel.is_free,
+    days_to_spare: assessment.options.cancel.answer_by.map(
+      day => time.days_between(dossier.assessed_on, day)
+    ),
     travel_cost: assessment.options.travel.map(travel => travel.settlement.cost.units),
     fee: assessment.options.cancel.settlement.cost.units,
   }
@@ -401,10 +418,10 @@ fn expect_answer(world: World) {
 
 test "an assessment agrees with the model" (world: World) { expect_answer(world) }
 
-test "every loss and every free cancellation is traced to a change" (world: World) {
+test "every loss and every right to cancel is traced to a change" (world: World) {
   assessment = assess(world.dossier())
   rulings = assessment.changes
-  expect assessment.options.cancel.is_free
+  expect (assessment.options.cancel.is_free or assessment.options.cancel.answer_by is not none)
     == rulings.any(ruling => ruling.severity is :significant | :access_lost)
   expect assessment.services.any(outcome => not outcome.lost_needs.is_empty())
     == rulings.any(ruling => ruling.severity is :access_lost)
@@ -729,4 +746,29 @@ test "offers are judged, priced and ranked as in the model" (world: World, pitch
   intact.contract.bands.clear()
   intact.contract.fee = 10_000
   expect_reviews(intact, pitches)
+}
+
+// Most worlds give a right that lasts, so it's tried again with no needs and no increases.
+test "a right lapses as in the model, and nothing else changes" (
+  drawn: World,
+  days_to_spare: Shift,
+  pitches: [Pitch; 2],
+) {
+  var lapsing = World { ..drawn, notices: drawn.notices.filter(notice => notice.rise() == 0) }
+  for edit part in lapsing.parts { part.needs = Set() }
+  lapsing.contract.main = Kind.all
+
+  for tried in [drawn, lapsing] {
+    var limited = copy tried, unlimited = copy tried
+    limited.contract.days_to_spare = days_to_spare
+    unlimited.contract.days_to_spare = none
+    expect_answer(limited)
+    expect_reviews(limited, pitches)
+
+    before = assess(unlimited.offering(pitches))
+    var rest = assess(limited.offering(pitches))
+    rest.options.cancel.answer_by = none
+    if (limited.answer().days_to_spare else 0) < 0 { rest.options.cancel = before.options.cancel }
+    expect rest == before
+  }
 }
