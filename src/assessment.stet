@@ -10,7 +10,7 @@ import ./appraisal {
 import ./arrangement { cents_worth, increase_on, period_now, supply_now }
 import ./booking { Service }
 import ./changes { Change, total_increase }
-import ./deadline { last_day_to_answer }
+import ./deadline { has_last_day, is_last_day, is_too_late, last_day_to_answer }
 import ./dossier { Dossier, has_no_mistake }
 import ./holiday { Holiday, blames_itself, has_true_reason, is_taken_away, is_undisturbed, misses }
 import ./knock_on { relies_on }
@@ -22,7 +22,7 @@ import ./outcome {
   supply_gives, times_give, totals_are_limited,
 }
 import ./ruling { Ruling, class_of, overlooks_nothing, running_total }
-import ./terms { is_fee_for }
+import ./terms { Terms, is_fee_for }
 
 // Every increase that was notified counts here, even one on a service that was lost since.
 pub data Increases { total: Amount, limit: Amount, is_over_limit: Bool }
@@ -47,6 +47,12 @@ pub fn Assessment.offer_lowering_fee(self) -> Name? {
 
 spec fn is_lost(assessment: Assessment, at: Int) -> Bool {
   0 <= at < assessment.services.size and assessment.services[at].status is not :usable
+}
+
+// An access need is lost or the increases pass the limit, so there's a right that never lapses.
+spec fn has_lasting_right(assessment: Assessment) -> Bool {
+  assessment.increases.is_over_limit
+    or assessment.services.any(each => each.grounds.has(:access_need_lost))
 }
 
 // The service, as the standing notices leave it, gives this ground for canceling without a fee.
@@ -86,6 +92,7 @@ spec fn is_capped_fee(fee: Int, due: Int, offers: [Appraisal]) -> Bool {
 // Fails with a `dossier.Mistake` if the dossier can't be judged.
 pub fn assess(dossier: Dossier) -> Assessment {
   spec services = dossier.booking.services
+  spec is_late = is_too_late(dossier.assessed_on, dossier.changes, dossier.terms)
 
   // Every dossier gets an answer or a refusal.
   claim never panics
@@ -190,7 +197,8 @@ pub fn assess(dossier: Dossier) -> Assessment {
     }
   }
 
-  // Canceling is free if there's a ground or the increases pass the limit, and never otherwise.
+  // Canceling is free if a need is lost, the increases pass the limit, or there's another ground
+  // and it isn't too late. It's never free otherwise.
   claim if succeeds {
     result.increases.is_over_limit
       == (dossier.changes.sum(change => change.increase()).units * 10_000
@@ -200,7 +208,26 @@ pub fn assess(dossier: Dossier) -> Assessment {
 
   claim if succeeds {
     result.options.cancel.is_free
-      == (result.increases.is_over_limit or result.services.any(each => each.grounds.size > 0))
+      == (has_lasting_right(result)
+        or (result.services.any(each => each.grounds.size > 0) and not is_late))
+  }
+
+  // A last day is given just for a right that will lapse or has, and runs from the latest notice.
+  claim if succeeds {
+    (result.options.cancel.answer_by is not none)
+      == (result.services.any(each => each.grounds.size > 0)
+        and not has_lasting_right(result)
+        and has_last_day(dossier.changes, dossier.terms))
+  }
+
+  claim if succeeds and result.options.cancel.answer_by is some(day) {
+    is_last_day(day, dossier.changes, dossier.terms)
+  }
+
+  // I'm never charged on or before the day that I'm given, or told to answer by one that has
+  // passed.
+  claim if succeeds and result.options.cancel.answer_by is some(day) {
+    result.options.cancel.is_free == (dossier.assessed_on <= day)
   }
 
   // A ruling never passes a standing substitute that fails a need, or is unknown for one.
@@ -240,10 +267,19 @@ pub fn assess(dossier: Dossier) -> Assessment {
     }
   }
 
-  // Nobody is told that a change lets them cancel, and then charged a fee.
+  // Nobody is told that a change lets them cancel, and then charged a fee, unless they're shown
+  // that their time ran out. That's never so after a lost need.
   claim if succeeds {
     every ruling in result.changes {
-      if ruling.severity is :significant | :access_lost { result.options.cancel.is_free }
+      if ruling.severity is :significant | :access_lost {
+        result.options.cancel.is_free or (is_late and result.options.cancel.answer_by is not none)
+      }
+    }
+  }
+
+  claim if succeeds {
+    every ruling in result.changes {
+      if ruling.severity is :access_lost { result.options.cancel.is_free }
     }
   }
 
@@ -541,7 +577,68 @@ pub proof fn offers_do_no_harm(dossier: Dossier, without_offers: Dossier) {
   claim if assess(dossier) returns offered and assess(without_offers) returns plain {
     identical(offered.services, plain.services)
       and offered.options.cancel.is_free == plain.options.cancel.is_free
+      and offered.options.cancel.answer_by == plain.options.cancel.answer_by
       and offered.options.cancel.settlement.cost <= plain.options.cancel.settlement.cost
       and offered.options.travel?.settlement.cost == plain.options.travel?.settlement.cost
+  }
+}
+
+// Up to and including my last day, canceling is free just when it would be with no time to answer.
+// On any day, traveling costs the same.
+pub proof fn time_to_answer_does_no_harm(dossier: Dossier, unlimited: Dossier) {
+  require identical(unlimited, Dossier {
+    ..dossier,
+    terms: Terms { ..dossier.terms, days_to_answer: none },
+  })
+
+  spec services = dossier.booking.services
+
+  claim if assess(dossier) returns limited and assess(unlimited) returns plain {
+    if not is_too_late(dossier.assessed_on, dossier.changes, dossier.terms) {
+      limited.options.cancel.is_free == plain.options.cancel.is_free
+    }
+  }
+
+  claim if assess(dossier) returns limited and assess(unlimited) returns plain {
+    limited.options.travel?.settlement.cost == plain.options.travel?.settlement.cost
+  }
+
+  if assess(dossier) returns limited and assess(unlimited) returns plain {
+    prove is_undisturbed(
+      limited.services.map(each => each.status is :usable),
+      services,
+      dossier.changes,
+    )
+    prove is_undisturbed(
+      plain.services.map(each => each.status is :usable),
+      services,
+      dossier.changes,
+    )
+    prove every at in 0..services.size { is_lost(limited, at) == is_lost(plain, at) }
+    prove every at in 0..services.size {
+      every ground: Ground {
+        limited.services[at].grounds.has(ground) == plain.services[at].grounds.has(ground)
+      }
+    }
+
+    prove every at in 0..services.size {
+      if limited.services[at].grounds.size > 0 {
+        plain.services[at].grounds.has(limited.services[at].grounds[0])
+      }
+    }
+
+    prove every at in 0..services.size {
+      if plain.services[at].grounds.size > 0 {
+        limited.services[at].grounds.has(plain.services[at].grounds[0])
+      }
+    }
+
+    prove limited.services.any(each => each.grounds.size > 0)
+      == plain.services.any(each => each.grounds.size > 0)
+    prove has_lasting_right(limited) == has_lasting_right(plain)
+    prove every at in 0..services.size {
+      limited.services[at].price_reduction == plain.services[at].price_reduction
+        and limited.services[at].price_increase == plain.services[at].price_increase
+    }
   }
 }
