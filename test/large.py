@@ -85,6 +85,14 @@ assessment = assess()
 assert assessment["options"]["travel"]["price_reduction"] == 50 * len(stays)
 assert not assessment["options"]["cancel"]["is_free"]
 
+# Those delays now give a right to cancel, whose last day is set by one notice in the middle.
+dossier["terms"].update(main_services=["travel"], days_to_answer=14)
+for notified, last_day, is_free in ("04-17", "05-01", True), ("04-16", "04-30", False):
+    dossier["changes"][len(journeys) // 2]["notified"] = f"2027-{notified}"
+    cancel = assess()["options"]["cancel"]
+    assert (cancel["answer_by"], cancel["is_free"]) == (f"2027-{last_day}", is_free)
+    assert run().decode().count("     Because ") == (len(journeys) if is_free else 0)
+
 
 def offer(number):
     """Every third offer is unknown for the hoist, and every later one has more goodwill."""
