@@ -49,7 +49,7 @@ have up to two decimal places, and times have an offset from UTC. An unknown fie
 | A service | `id`, `kind` (`travel`, `stay`, `transfer` or `excursion`), `price`, `places`, `period`, and any `needs` and `depends_on`. |
 | A need | `traveler`, `feature`, the document that it's `confirmed_in`, and what it `must_be`: `{"at_least": 850}`, `{"at_most": 15}` or `"provided"`. Put the unit in the feature's name. |
 | A dependency | The other `service`, whether this one is `after`, `before` or `during` it or at `any_time` (`timing`), any `gap_minutes` to spare, any `max_wait_minutes` (for `after` or `before`), and whether they need a place in common (`same_place`). |
-| `terms` | The kinds that are `main_services`, `max_shift_minutes`, `max_downgrade_percent`, `max_price_increase_percent`, `cancellation_fee_percent` and any `late_cancellation_fees`. |
+| `terms` | The kinds that are `main_services`, `max_shift_minutes`, `max_downgrade_percent`, `max_price_increase_percent`, `cancellation_fee_percent`, any `late_cancellation_fees`, and any `days_to_answer`, a whole number from 1 to 365. |
 | `changes` | Each has a `service`, the date it was `notified`, and `what` it is: `"withdrawal"`, `{"price_increase": 45}`, `{"new_times": {…}}` or `{"substitution": {…}}`. |
 | A substitution | What it's `worth`, its `places`, and a `survey` such as `{"measurements": {"door_width_mm": 900}, "facilities": {"step_free": true}}`. What's left out or `null` is unknown. |
 | `offers` | Optional. Each has an `id`, its `changes`, and any `open_until` date and `goodwill` amount. Each change has a `service` and `what`, which is a substitution or new times. |
@@ -91,8 +91,33 @@ withdrawn journey does neither, and no dependency has to be entered.
 The traveler may **travel** without the lost services, which aren't paid for, and with a reduction
 for any cheaper substitute or shortened stay or excursion. No increase is charged on a service whose
 substitute stands, whichever was notified first, though it counts toward the limit. Or they may
-**cancel**, for free after an `access_lost` or `significant` change, and otherwise for the
-contract's fee. [NOTES.md](NOTES.md) has the finer rules and the open questions.
+**cancel**, for free after an `access_lost` or `significant` change unless that right has lapsed,
+and otherwise for the contract's fee. [NOTES.md](NOTES.md) has the finer rules and the open
+questions.
+
+## The time to answer
+
+If the terms have `days_to_answer`, the **last day** is that many days after the latest `notified`
+date. Any notice starts the time again, however small, and an offer doesn't. After that day the right
+to cancel without a fee has **lapsed**, and canceling costs the usual fee for `assessed_on`. Classes,
+grounds, the cost of traveling and the offers stay as they are.
+
+**Two rights never lapse:** the one after a confirmed access need is lost, and the one after
+increases that together pass the limit. With either, there's no last day.
+
+For any other right, the cancellation has the last day as `answer_by`, and the report gives it. With
+14 days to answer a notice of 10 April, that's this up to 24 April:
+
+      Cancel without a fee
+         Answer by 2027-04-24.
+         Because a main service is downgraded by more than the contract allows: hotel
+         Refund: 1,500.00.
+
+And this on the day after:
+
+      Cancel for a fee of 875.00 (50%)
+         The time to cancel without a fee ended on 2027-04-24.
+         Refund: 625.00.
 
 ## Offers
 
@@ -165,7 +190,7 @@ it's open, `travel`. In Stet, the assessment's `offer_lowering_fee()` names any 
 ## What's proved, and what's tested
 
 These are proved of `assess`, for every dossier, as long as memory and time don't run out. The
-claims are at the top of that function, in [src/assessment.stet](src/assessment.stet), and two that
+claims are at the top of that function, in [src/assessment.stet](src/assessment.stet), and three that
 compare assessments are below it.
 
 **Refusals**
@@ -186,7 +211,12 @@ compare assessments are below it.
 - Losing a service with a confirmed need allows free cancellation, whatever the terms. So do
   increases that together pass the contract's share of the original price, charged or not.
 - So does a main service that's lost or moved, or shifted or downgraded by more than the terms
-  allow. Nothing else does.
+  allow, up to and including any last day to answer. Nothing else does.
+- `answer_by` is given just when that's the only kind of right and the terms set a time, unless it
+  would be after the year 9999. It's `days_to_answer` after the latest notice. Canceling is free up
+  to and including that day, and not after it.
+- Up to and including the last day, canceling is free just when it would be with no
+  `days_to_answer`. On any day, traveling costs the same.
 - A free cancellation refunds all that was paid, and leaves nothing to pay.
 
 **Each change**
@@ -195,7 +225,8 @@ compare assessments are below it.
 - A substitute that stands is checked against each need, and a check only says `met` if the survey
   shows it. If one fails or is unknown, the change is `access_lost`.
 - A change is only said to lose services that are lost. Given those, its class is as in the table
-  above. After an `access_lost` or `significant` change, canceling is free.
+  above. After an `access_lost` change, canceling is free. After a `significant` one, it's free
+  unless the time to answer has run out, and then `answer_by` is given.
 
 **Money**
 - A lost service's whole price is taken off, and no increase on it is charged. Any other costs
@@ -219,8 +250,8 @@ compare assessments are below it.
 - Just the open offers are priced, as above. The money adds up for each, and canceling never costs
   more than any of them.
 - Open offers come first, in order of lost needs, lost services and cost.
-- If a dossier is answered, its services, its right to cancel and its cost of traveling are the same
-  as without its offers, and canceling costs no more.
+- If a dossier is answered, its services, its right to cancel, its `answer_by` and its cost of
+  traveling are the same as without its offers, and canceling costs no more.
 
 The proofs stop there. These are only tested:
 
@@ -230,13 +261,14 @@ The proofs stop there. These are only tested:
 - Whether an offer that doesn't work is `unverified` or `unsuitable`, its `need_checks`, the order of
   its `restores` and `loses`, that offers which tie or can't be taken stay as entered, and which one
   is named for lowering the fee.
+- That `days_to_answer` changes nothing else in an assessment, down to its last field.
 - Which mistake a refusal names, and its words.
 - The command: reading the JSON, the report, the JSON that it prints, and its exit codes.
 
-Losses, rights, costs, classes, blame and offers are also compared with a plain model, on generated
-terms and holidays of four services. The limits on single values, such as that a period ends after
-it starts, are checked at run time, when a dossier is read or built. Nothing can check that a dossier
-is true to the booking, so a need or a dependency that isn't entered isn't protected.
+Losses, rights, last days, costs, classes, blame and offers are also compared with a plain model, on
+generated terms and holidays of four services. The limits on single values, such as that a period
+ends after it starts, are checked at run time, when a dossier is read or built. Nothing can check
+that a dossier is true to the booking, so a need or a dependency that isn't entered isn't protected.
 
 Time grows with the square of a dossier's size. One with 2,000 services and 4,000 changes takes
 about a fifth of a second. Each offer has the services judged again, or twice if it has an unknown,
