@@ -193,6 +193,15 @@ These are proved of `assess`, for every dossier, as long as memory and time don'
 claims are at the top of that function, in [src/assessment.stet](src/assessment.stet), and three that
 compare assessments are below it.
 
+Here, "lost" and "time away" mean just what [How it decides](#how-it-decides) says. It isn't proved
+that a traveler can really use whatever is called usable, or can't use what's called lost:
+- A transfer or a journey that runs during a time away stays usable, and is charged for.
+- A stay that's moved or cut short keeps its needs, even for nights when the traveler has no room,
+  unless that loses it by those rules. An offer that does this can be `open`.
+- Moving a whole holiday to other dates counts as time away. That reduces the stay, and can lose it.
+
+[REVIEWS.md](REVIEWS.md) has examples.
+
 **Refusals**
 - It always ends, without a panic. It refuses a dossier with one of the mistakes that NOTES.md
   lists, and answers any other.
@@ -210,13 +219,13 @@ compare assessments are below it.
 **The right to cancel**
 - Losing a service with a confirmed need allows free cancellation, whatever the terms. So do
   increases that together pass the contract's share of the original price, charged or not.
-- So does a main service that's lost or moved, or shifted or downgraded by more than the terms
-  allow, up to and including any last day to answer. Nothing else does.
-- `answer_by` is given just when that's the only kind of right and the terms set a time, unless it
-  would be after the year 9999. It's `days_to_answer` after the latest notice. Canceling is free up
-  to and including that day, and not after it.
-- Up to and including the last day, canceling is free just when it would be with no
-  `days_to_answer`. On any day, traveling costs the same.
+- A main service that's lost or moved, or shifted or downgraded by more than the terms allow, also
+  allows it, but that right can lapse. Nothing else makes canceling free.
+- `answer_by` is given just when the terms have `days_to_answer` and the traveler's only right is one
+  that can lapse. It's that many days after the latest notice, and is left out if that's after the
+  year 9999. Canceling is free up to and including that day, and not after it.
+- Having `days_to_answer` takes away no right until the last day has passed, and never changes what
+  traveling costs.
 - A free cancellation refunds all that was paid, and leaves nothing to pay.
 
 **Each change**
@@ -224,34 +233,35 @@ compare assessments are below it.
   service.
 - A substitute that stands is checked against each need, and a check only says `met` if the survey
   shows it. If one fails or is unknown, the change is `access_lost`.
-- A change is only said to lose services that are lost. Given those, its class is as in the table
-  above. After an `access_lost` change, canceling is free. After a `significant` one, it's free
-  unless the time to answer has run out, and then `answer_by` is given.
+- Every service in a change's `loses` is lost. The change's class follows the table of classes, taking
+  that list as what it loses.
+- After an `access_lost` change, canceling is free. After a `significant` one, it's free unless the
+  time to answer has run out, and then `answer_by` is given.
 
 **Money**
 - A lost service's whole price is taken off, and no increase on it is charged. Any other costs
   what it's now worth, up to its booked price, with a stay shortened by time away as above. Its own
   increases are added, unless it's a substitute or a stay with no time left.
-- With all that's charged for it, a substitute costs no more than was booked, or than it's worth.
-- Before increases, a stay costs no larger a share of its price than any one journey leaves of its
-  booked length.
+- A substitute never costs more than the booked price, or more than it's worth, even with increases.
+- If a journey leaves the traveler only part of the hours that were booked for a stay, they pay at
+  most that part of its price, before increases. Hours added by the stay's new times count as left.
 - Traveling is offered if any service is usable, and leaves out those that aren't.
 - A fee is at the contract's rate for the day, on the original price less the reductions, or is what
   the cheapest open offer costs, if that's less.
-- Each option's refund or balance squares its cost with what was paid, and canceling never costs
-  more than traveling.
+- For each option, what was paid, less the refund, plus what's still to pay, is its cost. Canceling
+  never costs more than traveling.
 
 **Offers**
 - Each is judged once, and its `services` are just what they'd be if its changes had been notified.
-  It's `expired` or `open` just when the table says, and names the services that it restores and
-  loses.
+  It's `expired` or `open` just when the table of verdicts says, and names the services that it
+  restores and loses.
 - An open offer loses no need that the traveler still has, and each of its substitutes is known to
   meet every need of the service that it replaces.
-- Just the open offers are priced, as above. The money adds up for each, and canceling never costs
-  more than any of them.
+- Each open offer costs what traveling would with it, less its goodwill, down to nothing. No other
+  offer is priced. The money adds up for each, and canceling never costs more than any of them.
 - Open offers come first, in order of lost needs, lost services and cost.
-- If a dossier is answered, its services, its right to cancel, its `answer_by` and its cost of
-  traveling are the same as without its offers, and canceling costs no more.
+- Being made offers doesn't change the assessment's `services`, the right to cancel, `answer_by` or
+  the cost of traveling, and never makes canceling cost more.
 
 The proofs stop there. These are only tested:
 
