@@ -22,8 +22,8 @@ canceling costs a fee.**
   use or for time that a changed journey keeps her from. The program gives just this answer if the
   van's kind is `excursion`.
 - What it did: the van is `usable`, and both changes are `minor`. Traveling costs 2,014.93, and
-  canceling costs 1,007.46, though it takes those same hours off the hotel. It's the same if the
-  van's kind is `travel`, and for a van on the 13th with the flight three days late.
+  canceling costs 1,007.46, though it takes those same hours off the hotel. The van also stays
+  usable if its kind is `travel`, or if it's on the 13th and the flight is three days late.
 
 **2. Moving a whole holiday to other dates takes away a stay that the traveler has in full.**
 - Input: add `home`, and move all five services by the same number of days.
@@ -64,7 +64,7 @@ These follow from gaps that README.md or NOTES.md names. Each could hurt a user.
   question in NOTES.md.
 
 ### What was tried, and found sound
-- About 130 odd dossiers: repeated keys, numbers at their limits or too exact, forms of dates and
+- About 110 odd dossiers: repeated keys, numbers at their limits or too exact, forms of dates and
   times, control characters in names, other encodings, a file cut short or given twice, and the
   program's own output. Also wrong arguments, a full disk, and the library from another project.
 - 5,000 random holidays of up to nine services, with three offers each. None panicked. Every loss and
