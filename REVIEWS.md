@@ -73,3 +73,78 @@ These follow from gaps that README.md or NOTES.md names. Each could hurt a user.
   cancellation.
 - Size: 50 services with 1,000 offers took 0.2 s, 10,000 services with 20,000 changes 9 s, and 2,000
   services with 4,000 changes and 200 offers 26 s.
+
+## 9 January 2027, a second review, of 38f9826
+
+Two more bugs. The code is as it was for the review above, so its two are still open. Inputs are
+written as there, with the same `home` unless other times are given.
+
+### Bugs
+
+**1. If check-in is before the booked landing, an accessible room that the traveler never reaches is
+usable and charged, and canceling costs a fee.**
+- Input: book an evening flight and one night, with no boat. The flight is on the 12th from 19:00 to
+  22:00, the transfer from 23:30 to 00:30, and the hotel from the 12th at 14:00 to the 13th at 10:00.
+  The flight then moves to the 13th, 07:00 to 10:00, and the transfer to the 13th, 11:30 to 12:30.
+- Right answer: Maya lands at check-out, so the hotel is lost with both of its needs, and the flight's
+  change is `access_lost`. Traveling costs 600.00, and canceling is free and refunds 1,500.00, by
+  rules 1 and 5 in NOTES.md. As an offer, the same move is `unsuitable`, by rule 7. The program gives
+  just these answers if check-in is entered as 22:00, which makes no difference to her.
+- What it did: the hotel is `usable` and costs 460.00, and both changes are `minor`. Traveling costs
+  1,160.00, and canceling costs 580.00. As an offer, the move is `open`, and shows no lost need.
+- The same goes for a week's stay. With the example's hotel and boat, and that flight and transfer
+  seven days late, the hotel costs 56.09, no need is lost, and the right to cancel can lapse.
+- It also goes for a flight home that's booked to leave before check-out. Add a step-free stay for
+  200.00 at Faro, from the 19th at 20:00 to the 20th at 10:00, and `home` on the 20th from 07:00 to
+  10:00. If `home` moves to the 19th, 19:00 to 22:00, that's `minor`, the stay costs 42.85, and
+  canceling costs 1,221.42.
+- Entering the hotel as `after` the evening flight is refused, since they don't connect as booked.
+  The program keeps to the letter of README.md's rule for time away, so mending this changes that rule.
+
+**2. A notice that's called `superseded` still decides an offer, and the report doesn't say so.**
+- Input: on 1 April the hotel gets new times, from the 12th at 14:00 to the 15th at 10:00. On 28 April
+  it's withdrawn. An offer, `twin`, has a room worth 1,150.00 at Hotel Mar, with a door of 900 and a
+  step of 10, and no new times.
+- Right answer: README.md says that a `superseded` notice has been replaced. If so, `twin` is for the
+  booked week and costs 2,000.00, as it does without that notice. If the owner wants the old times to
+  pass to the substitute, as NOTES.md can be read, the report has to say that the room ends on the 15th.
+- What it did: the report says "hotel, new times: superseded", and then "Take offer twin", with both
+  needs met and "Restores: transfer, hotel, boat". It prices the room up to the 15th only, for a total
+  of 1,326.82. That date is nowhere in the report. So either Maya takes it and has no room for four
+  nights, or the price is 673.18 too low.
+- It can also rule out a good offer. The transfer moves to the 12th, 18:00 to 19:00, and is later
+  withdrawn. An offer of a step-free van at Faro and Hotel Mar is `unsuitable`, as it "no longer
+  connects with flight". Without the superseded notice, it's `open`.
+
+### For the owner to decide
+
+These follow from rules or gaps that README.md or NOTES.md names, and aren't in the list above.
+- **Nights after the flight home make up for lost ones.** Add `home`, and move the flight and the
+  transfer three days later. That takes 483.85 off the hotel. If the hotel then extends the stay to
+  the 22nd, nothing is taken off, though Maya still leaves on the 19th.
+- **Extra days count as time away.** `home` and the hotel's end move to the 21st, and a step-free boat
+  to the 20th. Maya is there for it, but the boat is lost, and that's `access_lost`. So the second bug
+  of the review above doesn't need the whole holiday to move.
+- **Another airport out loses the flight home.** Enter `home` as `after` the flight, as README.md
+  advises, with `same_place`. A substitute flight from Heathrow to Faro then loses `home`, which
+  hasn't changed, and the traveler is offered the holiday without it, at 400.00 off.
+- **A van needn't pick up where it was booked to.** A step-free taxi for 80.00, at Home and Gatwick
+  and `before` the flight, is replaced by one at Victoria and Gatwick. That's `minor`, and canceling
+  costs 1,040.00.
+- **The 180 minutes depend on which service has the dependency.** `home` is `after` a step-free van
+  to the airport, for 100.00, which moves from the 19th to the 13th. That's `minor`, and canceling
+  costs 1,250.00.
+- **A shorter substitute can be reduced twice.** A room worth 500.00, offered with new times that end
+  on the 15th at 10:00, costs 207.31. README.md doesn't say to give its `worth` for the booked length.
+
+### What was tried, and found sound
+- 4,000 random holidays of one to seven nights, with flights from early morning to late evening, and
+  up to three offers. None panicked. The report agreed with the JSON on prices, balances, the right to
+  cancel, last days, and the offers' verdicts and need checks. It gave a reason for each offer that
+  can't be taken. Other UTC offsets and another order of notices changed no answer. But in 28, a hotel
+  at its booked times was usable though none of it fell between landing and leaving, as in bug 1.
+- About 50 odd dossiers: two alterations or requirements in one object, `null`, strings and lists for
+  numbers and facilities, and Unicode line breaks and direction marks in names. Also a dossier through
+  a link, a broken link and a slow pipe.
+- Size: 2,000 needs with 200 offers, 300 services that each depend on all those before, and 2,000
+  shared places each took under a second.
