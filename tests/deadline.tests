@@ -138,10 +138,32 @@ test "the right after a lost access need never lapses, even beside one that woul
   expect cancellation(each("2027-04-11", "2027-06-01", "9999-12-31"), changes) == free_until(none)
 }
 
+// Without Maya's need on the transfer, losing the flight loses no need.
+fn example_with_plain_transfer() -> Dossier {
+  var dossier = example()
+  dossier.booking.services[1].needs.clear()
+  dossier
+}
+
+test "nor does the right after a main service is lost, even beside one that would" {
+  withdrawn = Change { service: "flight", notified: date("2027-04-10"), what: :withdrawal }
+  changes: List<Change> = each([withdrawn], [withdrawn, cheaper_room()])
+  day = each("2027-04-10", "2027-06-01", "9999-12-31")
+  assessment = assess(entered(day, changes, base: example_with_plain_transfer()))
+  expect assessment.changes[0].severity is :significant
+  expect assessment.options.cancel == free_until(none)
+}
+
 test "nor does the right after increases that pass the limit" {
   over: List<Change> = [surcharge(80), surcharge(80.01)]
   expect cancellation("2027-06-01", each(over, over + [cheaper_room()])) == free_until(none)
   expect not cancellation("2027-06-01", [surcharge(160), cheaper_room()]).is_free
+}
+
+test "the right after a downgrade alone does lapse" {
+  late = assess(entered("2027-06-01", [cheaper_room()], base: example_with_plain_transfer()))
+  expect late.options.cancel.answer_by == date("2027-04-24")
+  expect late.options.cancel.settlement.cost == 1750
 }
 
 test "a last day that's past the end of the calendar is left out, and the right stands" {
