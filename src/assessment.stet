@@ -178,6 +178,15 @@ pub fn assess(dossier: Dossier) -> Assessment {
     }
   }
 
+  // So does losing a main service, however it's lost, and with no day to answer by.
+  claim if succeeds {
+    every at in 0..services.size {
+      if is_lost(result, at) and dossier.terms.main_services.has(services[at].kind) {
+        result.options.cancel.is_free and result.options.cancel.answer_by is none
+      }
+    }
+  }
+
   // So do increases that together pass the contract's share of the original price.
   claim if succeeds {
     if dossier.changes.sum(change => change.increase()).units * 10_000
