@@ -1,18 +1,15 @@
 # Notes
 
 ## Open questions
-1. **Should the right to cancel over price increases lapse?** The ticket on `days_to_answer` lets "a
-   right to cancel without a fee" lapse, and names no exception. But rules 1 and 3 below must always
-   hold, and it names neither. So after a lost access need, or increases over the limit, canceling
-   stays free and there's no `answer_by`. Rule 1 says outright that no term takes its right away.
-   Rule 3 doesn't, so the owner may want to give it a time limit.
+None.
 
 ## Rules that must always hold
 1. If I lose an access need that was confirmed in writing, I can cancel without a fee, and I get
    back all that I've paid. No term of the contract takes that away.
 2. A substitute is never called suitable for me unless it's known to meet each of my needs.
 3. Every price increase counts, however small, and whether it's charged or not. If together they
-   pass the contract's share of the price that I first agreed to, I can cancel without a fee.
+   pass the contract's share of the price that I first agreed to, I can cancel without a fee, on any
+   day.
 4. When I lose a service, everything that depends on it is counted as lost too.
 5. I never pay for a service that I can't use, for time that a changed journey keeps me from, or
    extra for a substitute.
@@ -25,6 +22,7 @@
 9. The money adds up for each open offer, and canceling never costs more than any of them.
 10. Up to and including my last day to answer, I can cancel just as I could with no time limit.
 11. If my contract sets no time to answer, no right of mine lapses.
+12. If a main service is lost, in any way, I can cancel without a fee, on any day.
 
 ## Other rules
 - A right to cancel ends with the change that gave it, since the holiday is judged as it now stands.

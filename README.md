@@ -102,11 +102,11 @@ date. Any notice starts the time again, however small, and an offer doesn't. Aft
 to cancel without a fee has **lapsed**, and canceling costs the usual fee for `assessed_on`. Classes,
 grounds, the cost of traveling and the offers stay as they are.
 
-**Two rights never lapse:** the one after a confirmed access need is lost, and the one after
-increases that together pass the limit. With either, there's no last day.
+**Three rights never lapse:** those after a confirmed access need is lost, after a main service is
+lost, and after increases that together pass the limit. With any of them, there's no last day.
 
-For any other right, the cancellation has the last day as `answer_by`, and the report gives it. With
-14 days to answer a notice of 10 April, that's this up to 24 April:
+After a move, a shift or a downgrade alone, the cancellation has the last day as `answer_by`, and the
+report gives it. With 14 days to answer a notice of 10 April, that's this up to 24 April:
 
       Cancel without a fee
          Answer by 2027-04-24.
@@ -217,9 +217,10 @@ that a traveler can really use whatever is called usable, or can't use what's ca
   else all of a lost service's needs.
 
 **The right to cancel**
-- Losing a service with a confirmed need allows free cancellation, whatever the terms. So do
-  increases that together pass the contract's share of the original price, charged or not.
-- A main service that's lost or moved, or shifted or downgraded by more than the terms allow, also
+- Losing a service with a confirmed need allows free cancellation, on any day and whatever the terms.
+  So does losing a main service, and so do increases that together pass the contract's share of the
+  original price, charged or not.
+- A main service that's moved, or shifted or downgraded by more than the terms allow, also
   allows it, but that right can lapse. Nothing else makes canceling free.
 - `answer_by` is given just when the terms have `days_to_answer` and the traveler's only right is one
   that can lapse. It's that many days after the latest notice, and is left out if that's after the

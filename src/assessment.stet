@@ -49,10 +49,12 @@ spec fn is_lost(assessment: Assessment, at: Int) -> Bool {
   0 <= at < assessment.services.size and assessment.services[at].status is not :usable
 }
 
-// An access need is lost or the increases pass the limit, so there's a right that never lapses.
+// An access need or a main service is lost, or the increases pass the limit, so there's a right
+// that never lapses.
 spec fn has_lasting_right(assessment: Assessment) -> Bool {
   assessment.increases.is_over_limit
     or assessment.services.any(each => each.grounds.has(:access_need_lost))
+    or assessment.services.any(each => each.grounds.has(:main_service_lost))
 }
 
 // The service, as the standing notices leave it, gives this ground for canceling without a fee.
@@ -206,8 +208,8 @@ pub fn assess(dossier: Dossier) -> Assessment {
     }
   }
 
-  // Canceling is free if a need is lost, the increases pass the limit, or there's another ground
-  // and it isn't too late. It's never free otherwise.
+  // Canceling is free if a need or a main service is lost, the increases pass the limit, or there's
+  // another ground and it isn't too late. It's never free otherwise.
   claim if succeeds {
     result.increases.is_over_limit
       == (dossier.changes.sum(change => change.increase()).units * 10_000
@@ -523,9 +525,11 @@ pub fn assess(dossier: Dossier) -> Assessment {
     }
   }
 
-  // No term takes away the right that a lost need gives, or increases over the limit.
-  is_lasting =
-    increases.is_over_limit or outcomes.any(outcome => outcome.grounds.has(:access_need_lost))
+  // No term takes away the right that a lost need or main service gives, or increases over the
+  // limit.
+  is_lasting = increases.is_over_limit
+    or outcomes.any(outcome => outcome.grounds.has(:access_need_lost))
+    or outcomes.any(outcome => outcome.grounds.has(:main_service_lost))
   answer_by = if has_right and not is_lasting {
     last_day_to_answer(dossier.changes, terms)
   } else {

@@ -366,8 +366,7 @@ fn World.answer(self) -> Answer {
   for id, state in @states() {
     part = @parts[id]
     if lost[id] {
-      if not part.needs.is_empty() { is_free_for_good = true }
-      if @contract.main.has(part.kind) { is_free_for_now = true }
+      if not part.needs.is_empty() or @contract.main.has(part.kind) { is_free_for_good = true }
       continue
     }
 
@@ -748,7 +747,8 @@ test "offers are judged, priced and ranked as in the model" (world: World, pitch
   expect_reviews(intact, pitches)
 }
 
-// Most worlds give a right that lasts, so it's tried again with no needs and no increases.
+// Most worlds give a right that lasts, so it's tried again with no needs and no increases, and then
+// with nothing that could lose a main service.
 test "a right lapses as in the model, and nothing else changes" (
   drawn: World,
   days_to_spare: Shift,
@@ -758,7 +758,15 @@ test "a right lapses as in the model, and nothing else changes" (
   for edit part in lapsing.parts { part.needs = Set() }
   lapsing.contract.main = Kind.all
 
-  for tried in [drawn, lapsing] {
+  var intact = World {
+    ..lapsing,
+    links: [],
+    notices: lapsing.notices.filter(each => each.says is not :drop),
+  }
+
+  for edit part in intact.parts { part.kind = :stay }
+
+  for tried in [drawn, lapsing, intact] {
     var limited = copy tried, unlimited = copy tried
     limited.contract.days_to_spare = days_to_spare
     unlimited.contract.days_to_spare = none

@@ -14,8 +14,8 @@ import ./outcome {
 }
 import ./terms { Terms }
 
-// The last two allow cancellation without a fee, though the time to answer can end a `significant`
-// change's right.
+// The last two allow cancellation without a fee, though the time to answer can end the right after
+// a `significant` move, shift or downgrade.
 pub type Severity = superseded | minor | significant | access_lost
 
 pub data NeedCheck { need: Need, fit: Fit, measured: Measure? }

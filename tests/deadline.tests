@@ -71,15 +71,15 @@ test "a notice brings back a right that had lapsed" {
 }
 
 test "a superseded notice starts the time again too" {
-  withdrawn = Change { service: "home", notified: date("2027-04-10"), what: :withdrawal }
+  withdrawn = Change { service: "boat", notified: date("2027-04-10"), what: :withdrawal }
   moot = Change {
     ..withdrawn,
     notified: date("2027-04-20"),
-    what: :new_times(june("20T14:00", "20T17:00")),
+    what: :new_times(june("15T10:00", "15T16:00")),
   }
 
-  assessment = assess(entered("2027-05-04", [withdrawn, moot], base: example_with_flight_home()))
-  expect assessment.changes.map(ruling => ruling.severity) == [:significant, :superseded]
+  assessment = assess(entered("2027-05-04", [cheaper_room(), withdrawn, moot]))
+  expect assessment.changes.map(ruling => ruling.severity) == [:significant, :minor, :superseded]
   expect assessment.options.cancel == free_until("2027-05-04")
 }
 
