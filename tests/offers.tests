@@ -151,6 +151,46 @@ test "an offer replaces a notice, even one from the day of the assessment" {
   expect assessed([offer("twin", [room(1150)])], changes).offers[0].verdict is :open
 }
 
+fn notified(day: Str, change: OfferedChange) -> Change {
+  Change { service: change.service, notified: date(day), what: change.what }
+}
+
+fn withdrawal(service: Str) -> OfferedChange { OfferedChange { service, what: :withdrawal } }
+
+fn three_nights() -> OfferedChange { move("hotel", "12T14:00", "15T10:00") }
+
+fn cut_short_and_withdrawn() -> List<Change> {
+  [notified("2027-04-01", three_nights()), notified("2027-04-20", withdrawal("hotel"))]
+}
+
+test "a room that's offered after a withdrawal is for the booked week" {
+  expect costs(assessed([offer("twin", [room(1150)])], cut_short_and_withdrawn())) == [2000]
+}
+
+test "so is one that's notified, and the old times stay superseded" {
+  assessment = assessed([], cut_short_and_withdrawn() + [notified("2027-04-28", room(1150))])
+  expect assessment.changes.map(ruling => ruling.severity) == [:superseded, :superseded, :minor]
+  expect assessment.options.travel?.settlement.cost == 2000
+  expect assessment.options.cancel.settlement.cost == 1000
+}
+
+test "a withdrawn transfer's new times don't rule out an offer of another" {
+  survey = Survey { facilities: Map.of_pairs([("step_free", some(true))]) }
+  substitute = Substitute { worth: 100, places: ["Faro", "Hotel Mar"], survey }
+  van = offer("van", [OfferedChange { service: "transfer", what: :substitution(substitute) }])
+  changes: List<Change> = [
+    notified("2027-04-01", move("transfer", "12T18:00", "12T19:00")),
+    notified("2027-04-28", withdrawal("transfer")),
+  ]
+  expect costs(assessed([van], changes)) == [2000]
+}
+
+test "an offered room has any new times that no withdrawal follows" {
+  earlier: List<Change> = each([], [notified("2027-04-01", withdrawal("hotel"))])
+  changes = earlier + [notified(each("2027-04-01", "2027-04-28"), three_nights())]
+  expect costs(assessed([offer("twin", [room(1150)])], changes)) == [1326.82]
+}
+
 fn costs(assessment: Assessment) -> List<Amount?> {
   assessment.offers.map(each => each.travel?.settlement.cost)
 }

@@ -185,6 +185,31 @@ test "an offer's new times, its last day and the goodwill that's used are shown"
   ]
 }
 
+// Returns the line that follows "Replaces", for an offer of another room and these other changes.
+fn line_after_room(changes: [Change], others: [(Str, Alteration)] = []) -> Text {
+  var entered = dossier_with(changes)
+  entered.offers = [offer_of("twin", [("hotel", room(each(900, 780)))] + others)]
+  lines_from("Replaces hotel", entered)[1]
+}
+
+fn three_nights() -> Change { change("hotel", :new_times(hours(13, 81))) }
+
+test "an offered substitute that takes its times from a notice shows them" {
+  changes: List<Change> = each([three_nights()], [change("hotel", :withdrawal), three_nights()])
+  expect line_after_room(changes) == "Runs from 2027-06-12 13:00 UTC, until 2027-06-15 09:00 UTC"
+}
+
+test "one that has the booked times, or the offer's own, doesn't" {
+  changes: List<Change> = each(
+    [],
+    [three_nights(), change("hotel", :withdrawal)],
+    [change("boat", :new_times(hours(59, 65)))],
+  )
+  expect line_after_room(changes).starts_with("Maya needs")
+  expect line_after_room([three_nights()], [("hotel", :new_times(hours(14, 100)))])
+    .starts_with("Maya needs")
+}
+
 test "an offer is named under the fee only if it lowers it" {
   (goodwill, expected): (Amount, List<Text>) = each(
     (1000, ["Cancel for a fee of 1,000.00 (50%)", "Refund: 500.00."]),
