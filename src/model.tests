@@ -747,6 +747,27 @@ test "offers are judged, priced and ranked as in the model" (world: World, pitch
   expect_reviews(intact, pitches)
 }
 
+// Every service is retimed on day 1, and one is withdrawn at the end of that day. It may then be
+// replaced by a notice or an offer.
+test "what was said of a service before its withdrawal decides nothing" (
+  drawn: World,
+  shifts: [(Shift, Shift); 4],
+  to: Id,
+  worth: Cents,
+) {
+  world = drawn.retimed(shifts).notified([Notice { to, day: 1, says: :drop }])
+  var forgotten = copy world
+  forgotten.notices.retain(
+    notice => notice.to != to or notice.day > 1 or notice.says is :drop | :rise(_)
+  )
+
+  swap = Swap { worth, towns: none, door: 85, step: 85, hoist: true }
+  pitch = Pitch { first: Step { to, does: :swap(swap) }, others: [], days_open: none, goodwill: 0 }
+  replacements: List<Notice> = each([], pitch.notices())
+  expect Assessment { ..assess(world.notified(replacements).offering([pitch])), changes: [] }
+    == Assessment { ..assess(forgotten.notified(replacements).offering([pitch])), changes: [] }
+}
+
 // Most worlds give a right that lasts, so it's tried again with no needs and no increases, and then
 // with nothing that could lose a main service.
 test "a right lapses as in the model, and nothing else changes" (

@@ -210,6 +210,35 @@ test "one that has the booked times, or the offer's own, doesn't" {
     .starts_with("Maya needs")
 }
 
+type Day = Int where 1 <= it <= 3
+type CheckOut = Int where 110 <= it <= 114
+type Word = withdrawn | replaced | ends(CheckOut)
+
+fn Word.alteration(self) -> Alteration {
+  match self {
+    :withdrawn => :withdrawal
+    :replaced => room(900)
+    :ends(hour) => :new_times(hours(14, hour))
+  }
+}
+
+// The hotel was booked until hour 114, at 11.00 an hour.
+test "an offered room is priced for the booked times, or for those that the report shows" (
+  notices: List<(Day, Word)>,
+  offered_end: CheckOut?,
+) {
+  var entered =
+    dossier_with(notices.map(((day, word)) => change("hotel", word.alteration(), "2027-03-0{day}")))
+  var changes: List<(Str, Alteration)> = [("hotel", room(900))]
+  if offered_end is some(hour) { changes.push(("hotel", :new_times(hours(14, hour)))) }
+  entered.offers = [offer_of("twin", changes)]
+
+  priced = hours(14, 114 - assess(entered).offers[0].services[2].price_reduction.units / 1100)
+  shown =
+    lines_from("Take offer", entered).filter_map(line => line.cut_text(", until ").1.map(Text))
+  expect shown == [moment_text(priced.ends)] or (shown == [] and priced == hours(14, 114))
+}
+
 test "an offer is named under the fee only if it lowers it" {
   (goodwill, expected): (Amount, List<Text>) = each(
     (1000, ["Cancel for a fee of 1,000.00 (50%)", "Refund: 500.00."]),
