@@ -42,9 +42,12 @@ None.
   the report's third line says so.
 - Of a service's substitutions and withdrawals, the one with the latest date stands, and so do its
   latest new times. On one date, the one that's listed later stands. Increases all add up.
-- A substitute keeps the service's current times, and inherits no measurements. Enter a room that
-  has itself been altered as a substitution.
-- New times don't bring back a withdrawn service, and are shown as superseded.
+- A withdrawal supersedes all earlier new times for its service, for good. A later substitute,
+  notified or offered, has the booked times, unless new ones were given after the withdrawal.
+- A substitute otherwise keeps the service's current times, and inherits no measurements. Enter a
+  room that has itself been altered as a substitution.
+- New times don't bring back a withdrawn service, and are shown as superseded while it's withdrawn.
+  A substitute still takes them, if they came after the withdrawal.
 - A shift is the larger move of the start or the end from the booked times, earlier or later.
 - A service has moved if a place that was booked isn't among its substitute's places.
 - Ids, places and features are compared exactly as they're spelled. A misspelling in a substitute
@@ -90,4 +93,5 @@ None.
   need count as two.
 - An offer's `services` are priced without its goodwill. Their `grounds` are those that its changes
   would give as notices, and are no right to cancel now.
-- The report gives an offer's new times in UTC.
+- The report gives an offer's times in UTC. It has "Runs from" for an offer that can't be taken too, and
+  even if the notice only repeats the booked times.

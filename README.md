@@ -151,6 +151,10 @@ offers that can't be taken, and why.
          Price reduction: 200.00. Increases: 0.00. New price: 1,800.00.
          Still to pay: 300.00.
 
+A substitute has the times of any notice that no withdrawal follows, unless the offer gives its own.
+The report then shows them after "Replaces", as in `Runs from 2027-06-12 13:00 UTC, until 2027-06-15
+09:00 UTC`. In Stet, the offer's `inherited_times` returns them.
+
 Each offer is judged alone, by all the rules above, as if its changes were notified on `assessed_on`
 and listed last. It **works** if every service that it changes is then usable, and it loses no usable
 service that has a confirmed need. Its `verdict` is the first of these that applies.
@@ -231,7 +235,7 @@ that a traveler can really use whatever is called usable, or can't use what's ca
 
 **Each change**
 - A notice is `superseded` just when a later one replaces it, or it gives new times to a withdrawn
-  service.
+  service. A withdrawal replaces earlier new times, and a later substitute doesn't get them back.
 - A substitute that stands is checked against each need, and a check only says `met` if the survey
   shows it. If one fails or is unknown, the change is `access_lost`.
 - Every service in a change's `loses` is lost. The change's class follows the table of classes, taking

@@ -1,6 +1,8 @@
 // A service as it stands after its supplier's changes.
 import ./booking { Period, Places, Service, Slot, has_unique_ids, is_booked }
-import ./changes { Change, Substitute, find_last_word, increases_fit, is_last_word, last_word }
+import ./changes {
+  Change, Substitute, find_last_word, increases_fit, is_last_word, last_word, notified_times,
+}
 import ./money { Amount }
 
 pub type Supply = as_booked | substituted(Substitute) | withdrawn
@@ -88,9 +90,7 @@ fn supply_of(service: Service, changes: [Change]) -> Supply {
 fn period_of(service: Service, changes: [Change]) -> Period {
   claim result == period_now(service, changes)
 
-  at = find_last_word(changes, service.id, :times) else return service.period
-  :new_times(period) = changes[at].what else panic("only new times are about times")
-  period
+  notified_times(changes, service.id) else service.period
 }
 
 pub fn Arrangement.new(booked: Service, changes: [Change]) -> Arrangement {

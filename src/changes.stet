@@ -32,8 +32,9 @@ internal fn Change.topic(self) -> Topic {
   }
 }
 
+// A withdrawal ends a service's times along with its supply.
 internal fn Change.is_about(self, service: Str, topic: Topic) -> Bool {
-  @service == service and @topic() == topic
+  @service == service and (@topic() == topic or (topic == :times and @what is :withdrawal))
 }
 
 internal fn Change.increase(self) -> Amount {
@@ -43,18 +44,20 @@ internal fn Change.increase(self) -> Amount {
 }
 
 // No notice on the same subject has a later date, or the same date and a later place in the list.
+// For new times, no withdrawal has either.
 pub spec fn is_last_word(changes: [Change], at: Int) -> Bool {
   require 0 <= at < changes.size
 
   every other in 0..changes.size {
     if changes[other].service == changes[at].service
-        and changes[other].topic() == changes[at].topic() {
+        and (changes[other].topic() == changes[at].topic()
+          or (changes[other].what is :withdrawal and changes[at].what is :new_times(_))) {
       (changes[other].notified.day_number(), other) <= (changes[at].notified.day_number(), at)
     }
   }
 }
 
-// What the latest notice about a service's supply or its times says, if there's been one.
+// What the notice that stands about a service's supply or its times says, if one does.
 pub spec fn last_word(changes: [Change], service: Str, topic: Topic) -> Alteration? {
   at = try range_list(0, changes.size).first_where(
     each => changes[each].service == service
@@ -64,11 +67,16 @@ pub spec fn last_word(changes: [Change], service: Str, topic: Topic) -> Alterati
   changes[at].what
 }
 
-// Returns the position of the latest notice about a service's supply or its times.
+// Returns the position of the notice that stands about a service's supply or its times.
 pub fn find_last_word(changes: [Change], service: Str, topic: Topic) -> Size? {
-  claim (result is none) == not changes.any(change => change.is_about(service, topic))
-  claim if result is some(at) {
-    at < changes.size and changes[at].is_about(service, topic) and is_last_word(changes, at)
+  claim if topic != :times {
+    (result is none) == not changes.any(change => change.is_about(service, topic))
+  }
+
+  claim if result is some(at) { at < changes.size }
+  claim every at, change in changes {
+    (result == at)
+      == (change.service == service and change.topic() == topic and is_last_word(changes, at))
   }
 
   claim match result {
@@ -78,6 +86,15 @@ pub fn find_last_word(changes: [Change], service: Str, topic: Topic) -> Size? {
 
   var latest: Size? = none
   for at, change in changes {
+    invariant if latest is some(best) { best < at and changes[best].is_about(service, topic) }
+    invariant every other in 0..at {
+      if changes[other].is_about(service, topic) {
+        latest is some(best)
+          and (changes[other].notified.day_number(), other)
+            <= (changes[best].notified.day_number(), best)
+      }
+    }
+
     if not change.is_about(service, topic) { continue }
     if latest is some(best) and changes[best].notified.day_number() > change.notified.day_number() {
       continue
@@ -87,7 +104,14 @@ pub fn find_last_word(changes: [Change], service: Str, topic: Topic) -> Size? {
   }
 
   prove if latest is some(at) { range_list(0, changes.size)[at] == at }
-  latest
+  if changes[try latest].topic() == topic { latest } else { none }
+}
+
+// Returns the times that a notice gives the service, unless it has none or was withdrawn since.
+pub fn notified_times(changes: [Change], service: Str) -> Period? {
+  at = try find_last_word(changes, service, :times)
+  :new_times(period) = changes[at].what else panic("only new times have that topic")
+  period
 }
 
 // The increases can be added up without overflow, as those of a checked dossier can.

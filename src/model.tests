@@ -77,7 +77,7 @@ fn Part.state(self) -> State {
 fn State.after(self, says: Says, part: Part) -> State {
   match says {
     :swap(swap) => State { ..self, swap, towns: swap.towns else part.towns, is_dropped: false }
-    :drop => State { ..self, swap: none, towns: part.towns, is_dropped: true }
+    :drop => State { ..part.state(), is_dropped: true }
     :move(by, end_by) => {
       start = part.start + by
       State { ..self, start, end: max(part.state().end + end_by, start + 1) }
@@ -437,8 +437,9 @@ fn World.standing(self, id: Id, is_retiming: Bool) -> Int? {
   var found: Int? = none
   for day in 1..=3 {
     for at, notice in @notices {
-      if notice.says is :rise(_) or notice.is_retiming() != is_retiming { continue }
-      if notice.to == id and notice.day == day { found = at }
+      if notice.says is :rise(_) or notice.to != id or notice.day != day { continue }
+      if notice.says is :drop { found = none }
+      if notice.is_retiming() == is_retiming { found = at }
     }
   }
 

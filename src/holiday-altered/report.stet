@@ -1,8 +1,8 @@
 // Writes an assessment for a person to read.
 import printf
 import holiday_altered {
-  Amount, Appraisal, Assessment, Booking, Cancellation, Change, Dossier, Ground, Increases, Measure,
-  Need, NeedCheck, Offer, Outcome, Ruling, Settlement, Severity, Status, Travel,
+  Amount, Appraisal, Assessment, Cancellation, Change, Dossier, Ground, Increases, Measure, Need,
+  NeedCheck, Offer, Outcome, Period, Ruling, Settlement, Severity, Status, Travel,
 }
 
 table severity_text(severity: Severity) -> Str {
@@ -27,6 +27,10 @@ fn measure_text(measure: Measure) -> Text { measure.text().without_trailing_zero
 // A time's own offset isn't kept. Its seconds are left out if it has none.
 fn moment_text(moment: Moment) -> Text {
   "{moment}".replace("T", " ").trim_suffix("Z").trim_suffix(":00.000") + " UTC"
+}
+
+fn period_text(period: Period) -> Text {
+  "{moment_text(period.starts)}, until {moment_text(period.ends)}"
 }
 
 fn need_text(need: Need) -> Text {
@@ -107,8 +111,8 @@ fn travel_lines(travel: Travel) -> List<Text> {
   ["  Travel{without}"] + price_lines(travel)
 }
 
-// Says what the offer changes, with each substitute's need checks below it.
-fn offered_lines(offer: Offer, appraised: Appraisal, booking: Booking) -> List<Text> {
+// Says what the offer changes, with each substitute's notified times and need checks below it.
+fn offered_lines(offer: Offer, appraised: Appraisal, entered: Dossier) -> List<Text> {
   var lines = List<Text>(), checks = appraised.need_checks[..]
   for change in offer.changes {
     match change.what {
@@ -117,14 +121,16 @@ fn offered_lines(offer: Offer, appraised: Appraisal, booking: Booking) -> List<T
           "     Replaces {change.service} with one worth {money_text(substitute.worth)}, "
             + "at {substitute.places.join(", ")}"
         )
-        booked = booking.services.first_where(service => service.id == change.service)
+        if offer.inherited_times(change.service, entered.changes) is some(period) {
+          lines.push("        Runs from {period_text(period)}")
+        }
+
+        booked = entered.booking.services.first_where(service => service.id == change.service)
           else panic("an offer only changes booked services")
         for checked in checks[..booked.needs.size] { lines.push("        {check_text(checked)}") }
         checks = checks[booked.needs.size..]
       }
-      :new_times(period) => lines.push(
-        "     Moves {change.service} to {moment_text(period.starts)}, until {moment_text(period.ends)}"
-      )
+      :new_times(period) => lines.push("     Moves {change.service} to {period_text(period)}")
       :withdrawal | :price_increase(_) => panic("an offer with one of these is refused")
     }
   }
@@ -141,9 +147,9 @@ fn open_offer_lines(
   offer: Offer,
   appraised: Appraisal,
   travel: Travel,
-  booking: Booking,
+  entered: Dossier,
 ) -> List<Text> {
-  var lines = ["  Take offer {offer.id}"] + offered_lines(offer, appraised, booking)
+  var lines = ["  Take offer {offer.id}"] + offered_lines(offer, appraised, entered)
   if not appraised.restores.is_empty() {
     lines.push("     Restores: {appraised.restores.join(", ")}")
   }
@@ -193,7 +199,7 @@ fn obstacle_lines(offer: Offer, appraised: Appraisal) -> List<Text> {
   lines
 }
 
-fn closed_offer_lines(offer: Offer, appraised: Appraisal, booking: Booking) -> List<Text> {
+fn closed_offer_lines(offer: Offer, appraised: Appraisal, entered: Dossier) -> List<Text> {
   reasons: List<Text> = match appraised.verdict {
     :expired => ["     It was only open until {offer.open_until else panic("it has expired")}."]
     :unverified => question_lines(offer, appraised)
@@ -201,7 +207,7 @@ fn closed_offer_lines(offer: Offer, appraised: Appraisal, booking: Booking) -> L
     :open => panic("an open offer is priced")
   }
 
-  ["  {offer.id}: {appraised.verdict.name}"] + offered_lines(offer, appraised, booking) + reasons
+  ["  {offer.id}: {appraised.verdict.name}"] + offered_lines(offer, appraised, entered) + reasons
 }
 
 fn because_lines(assessed: Assessment) -> List<Text> {
@@ -269,9 +275,9 @@ pub fn describe(entered: Dossier, assessed: Assessment) -> Text {
   var closed = List<Text>()
   for appraised in assessed.offers {
     if appraised.travel is some(travel) {
-      lines += open_offer_lines(offers[appraised.id], appraised, travel, booking)
+      lines += open_offer_lines(offers[appraised.id], appraised, travel, entered)
     } else {
-      closed += closed_offer_lines(offers[appraised.id], appraised, booking)
+      closed += closed_offer_lines(offers[appraised.id], appraised, entered)
     }
   }
 
