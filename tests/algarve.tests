@@ -25,20 +25,20 @@ pub fn notice(service: Str, take what: Alteration) -> Change {
   Change { service, notified: time.Date.of(2027, 4, 28) else panic("not a date"), what }
 }
 
-fn moved(service: Str, starts: Str, ends: Str) -> Change {
+pub fn moved(service: Str, starts: Str, ends: Str) -> Change {
   notice(service, :new_times(june(starts, ends)))
 }
 
-fn assessed(take changes: List<Change>, dossier: Dossier = example()) -> Assessment {
+pub fn assessed(take changes: List<Change>, dossier: Dossier = example()) -> Assessment {
   assess(Dossier { ..dossier, changes })
 }
 
-fn severities(assessment: Assessment) -> List<Severity> {
+pub fn severities(assessment: Assessment) -> List<Severity> {
   assessment.changes.map(ruling => ruling.severity)
 }
 
 // In order, these are the flight, the transfer, the hotel, the boat trip and any that's added.
-fn statuses(assessment: Assessment) -> List<Status> {
+pub fn statuses(assessment: Assessment) -> List<Status> {
   assessment.services.map(outcome => outcome.status)
 }
 
