@@ -655,3 +655,26 @@ pub proof fn time_to_answer_does_no_harm(dossier: Dossier, unlimited: Dossier) {
     }
   }
 }
+
+// If every service moves by the same time, and nothing else changes, I lose nothing and the price
+// is the same.
+pub proof fn moving_everything_does_no_harm(dossier: Dossier, micros: Int) {
+  spec services = dossier.booking.services
+
+  require dossier.changes.all(change => change.what is :new_times(_))
+  require every service in services {
+    now = period_now(service, dossier.changes)
+    now.starts.micros() == service.period.starts.micros() + micros
+      and now.ends.micros() == service.period.ends.micros() + micros
+  }
+
+  claim if assess(dossier) returns moved {
+    every outcome in moved.services {
+      outcome.status is :usable and outcome.price_reduction == 0 and outcome.price_increase == 0
+    }
+  }
+
+  claim if assess(dossier) returns moved {
+    moved.options.travel?.settlement.cost == moved.original_price
+  }
+}

@@ -573,6 +573,19 @@ test "time away is priced and blamed as in the model" (
   }
 }
 
+test "a holiday that moves as a whole is kept, at its price, as a notice or an offer" (
+  drawn: World,
+  by: Shift,
+) {
+  booked = World { ..drawn, notices: [] }
+  moved = booked.retimed([(by, by); 4]).dossier()
+  changes = moved.changes.map(each => OfferedChange { service: each.service, what: each.what })
+  offered = assess(Dossier { ..booked.dossier(), offers: [Offer { id: "move", changes }] })
+  expect offered.options.travel?.settlement.cost == offered.original_price
+  expect assess(moved).options.travel == offered.options.travel
+  expect offered.offers[0].travel == offered.options.travel
+}
+
 // A pitch is the model's offer. It's open for `days_open` more days, or with none for good.
 data Pitch { first: Step, others: List<Step>, days_open: Shift?, goodwill: Cents }
 data Step { to: Id, does: Does }
