@@ -23,6 +23,8 @@ None.
 10. Up to and including my last day to answer, I can cancel just as I could with no time limit.
 11. If my contract sets no time to answer, no right of mine lapses.
 12. If a main service is lost, in any way, I can cancel without a fee, on any day.
+13. If every service moves by the same time, and nothing else changes, I lose nothing and the price
+    is the same.
 
 ## Other rules
 - A right to cancel ends with the change that gave it, since the holiday is judged as it now stands.

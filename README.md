@@ -75,7 +75,15 @@ Two services **no longer connect** if:
 
 A journey (kind `travel`) that now ends later keeps the traveler **away** from its booked end until
 its new one. One that now starts earlier keeps them away from its new start until its booked one. A
-withdrawn journey does neither, and no dependency has to be entered.
+withdrawn journey does neither, and no dependency has to be entered. Time away is worked out for each
+service, so moving a whole holiday takes nothing from it:
+- A late end counts only against a service that was booked to end after that journey's booked end. If
+  both ends of the service have moved later, the time away begins later by the smaller move.
+- An early start counts only against a service that was booked to start before that journey's booked
+  start. If both ends of the service have moved earlier, the time away stops earlier by the smaller
+  move.
+
+Time away loses or shortens a service:
 - An excursion that overlaps such a time is lost, and so is a stay that lies wholly within one. Just
   touching isn't overlapping. It's `disconnected` from that journey, like any missed connection.
 - Any other stay is shortened by every hour that any journey keeps the traveler away, each counted
@@ -186,6 +194,9 @@ it's open, `travel`. In Stet, the assessment's `offer_lowering_fee()` names any 
 - **Time away** takes a late end for an arrival and an early start for a departure, wherever the
   journey goes. A late transfer or a withdrawn flight takes nothing from a stay, and nor does the
   way from the airport.
+- **A service that moves** is taken to move with the journeys around it. If a stay moves a day later,
+  any journey can be up to a day late and take nothing from it, even a ferry in mid-stay that's late
+  for its own reasons. If just one end of the stay moves, no time away is excused.
 - **An increase on a substitute** is taken to be its cost, so it's waived even if it had another
   cause, such as a tax, or the traveler asked for the upgrade.
 - **The departure** may be a day either side of the earliest service's date in UTC, to allow for time
@@ -194,15 +205,14 @@ it's open, `travel`. In Stet, the assessment's `offer_lowering_fee()` names any 
 ## What's proved, and what's tested
 
 These are proved of `assess`, for every dossier, as long as memory and time don't run out. The
-claims are at the top of that function, in [src/assessment.stet](src/assessment.stet), and three that
-compare assessments are below it.
+claims are at the top of that function, in [src/assessment.stet](src/assessment.stet), and those about
+particular dossiers, or that compare assessments, are below it.
 
 Here, "lost" and "time away" mean just what [How it decides](#how-it-decides) says. It isn't proved
 that a traveler can really use whatever is called usable, or can't use what's called lost:
 - A transfer or a journey that runs during a time away stays usable, and is charged for.
 - A stay that's moved or cut short keeps its needs, even for nights when the traveler has no room,
   unless that loses it by those rules. An offer that does this can be `open`.
-- Moving a whole holiday to other dates counts as time away. That reduces the stay, and can lose it.
 
 [REVIEWS.md](REVIEWS.md) has examples.
 
@@ -219,6 +229,8 @@ that a traveler can really use whatever is called usable, or can't use what's ca
   leads to a service that was withdrawn, is unsuitable, missed a connection or fell in a time away.
 - The needs that are named as lost are those that an unsuitable substitute isn't known to meet, or
   else all of a lost service's needs.
+- If every service moves by the same time, and there's no other notice, nothing is lost or reduced,
+  and traveling costs the original price.
 
 **The right to cancel**
 - Losing a service with a confirmed need allows free cancellation, on any day and whatever the terms.

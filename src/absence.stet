@@ -5,32 +5,51 @@ import ./booking { Period, Service }
 import ./changes { Change }
 import ./terms { Kind }
 
-// How much of the period lies between two moments. It's nothing if `until` isn't after `from`.
-spec fn micros_between(period: Period, from: Moment, until: Moment) -> Int {
-  max(min(period.ends.micros(), until.micros()) - max(period.starts.micros(), from.micros()), 0)
+// A service's times as they were booked, and as they're being judged.
+pub data Times { booked: Period, now: Period }
+
+// How much of the period lies between two times. It's nothing if `until` isn't after `from`.
+spec fn micros_between(period: Period, from: Int, until: Int) -> Int {
+  max(min(period.ends.micros(), until) - max(period.starts.micros(), from), 0)
 }
 
 spec fn is_running(journey: Service, changes: [Change]) -> Bool {
   journey.kind is :travel and supply_now(journey, changes) is not :withdrawn
 }
 
-spec fn taken_by_late_end(period: Period, journey: Service, changes: [Change]) -> Int {
-  if not is_running(journey, changes) { return 0 }
-  micros_between(period, journey.period.ends, period_now(journey, changes).ends)
+// If both ends of `to` are later than those of `from`, this is the smaller move.
+spec fn micros_later(from: Period, to: Period) -> Int {
+  max(min(to.starts.micros() - from.starts.micros(), to.ends.micros() - from.ends.micros()), 0)
 }
 
-spec fn taken_by_early_start(period: Period, journey: Service, changes: [Change]) -> Int {
-  if not is_running(journey, changes) { return 0 }
-  micros_between(period, period_now(journey, changes).starts, journey.period.starts)
+// For this service, the journey's late end keeps the traveler away from this time until it ends.
+spec fn late_from(service: Service, journey: Service, changes: [Change]) -> Int {
+  if service.period.ends <= journey.period.ends {
+    return period_now(journey, changes).ends.micros()
+  }
+
+  journey.period.ends.micros() + micros_later(service.period, period_now(service, changes))
+}
+
+// And its early start keeps them away from when it starts until this time.
+spec fn early_until(service: Service, journey: Service, changes: [Change]) -> Int {
+  if service.period.starts >= journey.period.starts {
+    return period_now(journey, changes).starts.micros()
+  }
+
+  journey.period.starts.micros() - micros_later(period_now(service, changes), service.period)
 }
 
 // How much of the service's current times this one journey leaves the traveler.
 spec fn micros_left_by(journey: Service, service: Service, changes: [Change]) -> Int {
   period = period_now(service, changes)
-  period.ends.micros()
-    - period.starts.micros()
-    - taken_by_late_end(period, journey, changes)
-    - taken_by_early_start(period, journey, changes)
+  length = period.ends.micros() - period.starts.micros()
+  if not is_running(journey, changes) { return length }
+
+  now = period_now(journey, changes)
+  length
+    - micros_between(period, late_from(service, journey, changes), now.ends.micros())
+    - micros_between(period, now.starts.micros(), early_until(service, journey, changes))
 }
 
 // The journey keeps the traveler from some of an excursion, or from all of a stay.
@@ -46,24 +65,31 @@ pub spec fn is_kept_from(service: Service, journey: Service, changes: [Change]) 
   }
 }
 
-// Some journey keeps the traveler away for the microsecond that starts at `micro`.
-spec fn is_away(micro: Int, services: [Service], changes: [Change]) -> Bool {
+// Some journey keeps the traveler from the stay for the microsecond that starts at `micro`.
+spec fn is_away(micro: Int, stay: Service, services: [Service], changes: [Change]) -> Bool {
   any journey in services {
     now = period_now(journey, changes)
     is_running(journey, changes)
-      and (journey.period.ends.micros() <= micro < now.ends.micros()
-        or now.starts.micros() <= micro < journey.period.starts.micros())
+      and (late_from(stay, journey, changes) <= micro < now.ends.micros()
+        or now.starts.micros() <= micro < early_until(stay, journey, changes))
   }
 }
 
-spec fn micros_present(from: Int, until: Int, services: [Service], changes: [Change]) -> Int {
-  range_list(from, until).count(micro => not is_away(micro, services, changes))
+spec fn micros_present(
+  from: Int,
+  until: Int,
+  stay: Service,
+  services: [Service],
+  changes: [Change],
+) -> Int {
+  range_list(from, until).count(micro => not is_away(micro, stay, services, changes))
 }
 
 // All the journeys together leave no more of a period than any one of them does.
 proof fn presence_is_limited(
   from: Int,
   until: Int,
+  stay: Service,
   journey: Service,
   services: [Service],
   changes: [Change],
@@ -74,14 +100,14 @@ proof fn presence_is_limited(
   decreases until - from
 
   spec now = period_now(journey, changes)
-  claim micros_present(from, until, services, changes)
+  claim micros_present(from, until, stay, services, changes)
     <= until
       - from
-      - max(min(until, now.ends.micros()) - max(from, journey.period.ends.micros()), 0)
-      - max(min(until, journey.period.starts.micros()) - max(from, now.starts.micros()), 0)
+      - max(min(until, now.ends.micros()) - max(from, late_from(stay, journey, changes)), 0)
+      - max(min(until, early_until(stay, journey, changes)) - max(from, now.starts.micros()), 0)
 
   if from < until {
-    presence_is_limited(from, until - 1, journey, services, changes)
+    presence_is_limited(from, until - 1, stay, journey, services, changes)
   }
 }
 
@@ -99,14 +125,21 @@ pub spec fn micros_left(service: Service, services: [Service], changes: [Change]
 
   prove every journey in services {
     if is_running(journey, changes) {
-      micros_present(period.starts.micros(), period.ends.micros(), services, changes)
+      micros_present(period.starts.micros(), period.ends.micros(), service, services, changes)
         <= micros_left_by(journey, service, changes)
     }
   } by {
-    presence_is_limited(period.starts.micros(), period.ends.micros(), journey, services, changes)
+    presence_is_limited(
+      period.starts.micros(),
+      period.ends.micros(),
+      service,
+      journey,
+      services,
+      changes,
+    )
   }
 
-  micros_present(period.starts.micros(), period.ends.micros(), services, changes)
+  micros_present(period.starts.micros(), period.ends.micros(), service, services, changes)
 }
 
 // As a share of the stay's price, `cents` is no more than any journey leaves of its booked length.
@@ -131,22 +164,32 @@ pub proof fn worth_leaves_out_time_away(stay: Service, services: [Service], chan
   claim pays_for_no_time_away(0, stay, services, changes)
 }
 
-// Returns the time from the journey's booked end to its new one, if it now ends later.
-fn late_end(journey: Arrangement) -> Period? {
-  if not journey.is_running_journey() or journey.period.ends <= journey.booked.period.ends {
-    return none
-  }
-
-  Period { starts: journey.booked.period.ends, ends: journey.period.ends }
+pub fn times_of(arrangement: Arrangement) -> Times {
+  Times { booked: arrangement.booked.period, now: arrangement.period }
 }
 
-// Returns the time from the journey's new start to its booked one, if it now starts earlier.
-fn early_start(journey: Arrangement) -> Period? {
-  if not journey.is_running_journey() or journey.period.starts >= journey.booked.period.starts {
-    return none
-  }
+// Returns the smaller move if both ends of `to` are later than those of `from`, and otherwise 0.
+fn later_by(from: Period, to: Period) -> Duration {
+  max(min(to.starts - from.starts, to.ends - from.ends), 0s)
+}
 
-  Period { starts: journey.period.starts, ends: journey.booked.period.starts }
+// Returns the time for which the journey's late end keeps the traveler from a service. As far as
+// that service has moved later too, it isn't missed.
+fn late_end(journey: Times, own: Times) -> Period? {
+  if own.booked.ends <= journey.booked.ends { return none }
+
+  moved_by = later_by(own.booked, own.now)
+  if journey.now.ends - journey.booked.ends <= moved_by { return none }
+  Period { starts: journey.booked.ends + moved_by, ends: journey.now.ends }
+}
+
+// Returns the same for an early start, and a service that may have moved earlier.
+fn early_start(journey: Times, own: Times) -> Period? {
+  if own.booked.starts >= journey.booked.starts { return none }
+
+  moved_by = later_by(own.now, own.booked)
+  if journey.booked.starts - journey.now.starts <= moved_by { return none }
+  Period { starts: journey.now.starts, ends: journey.booked.starts - moved_by }
 }
 
 fn overlap(period: Period, away: Period?) -> Duration {
@@ -154,14 +197,12 @@ fn overlap(period: Period, away: Period?) -> Duration {
   max(min(period.ends, ends) - max(period.starts, starts), 0s)
 }
 
-// Says whether the journey would lose a service of this kind at these times.
-pub fn rules_out(journey: Arrangement, kind: Kind, period: Period) -> Bool {
-  if not journey.is_running_journey() { return false }
-
-  taken = max(overlap(period, late_end(journey)), overlap(period, early_start(journey)))
+// Says whether a journey at these times would lose a service of this kind at its `own`.
+pub fn rules_out(journey: Times, kind: Kind, own: Times) -> Bool {
+  taken = max(overlap(own.now, late_end(journey, own)), overlap(own.now, early_start(journey, own)))
   match kind {
     :excursion => taken > 0s
-    :stay => taken == period.length()
+    :stay => taken == own.now.length()
     :travel | :transfer => false
   }
 }
@@ -174,7 +215,9 @@ pub fn keeps_from(journey: Arrangement, own: Arrangement) -> Bool {
     }
   }
 
-  rules_out(journey, own.booked.kind, own.period) and own.supply is not :withdrawn
+  journey.is_running_journey()
+    and own.supply is not :withdrawn
+    and rules_out(times_of(journey), own.booked.kind, times_of(own))
 }
 
 spec fn covers(absences: [Period], micro: Int) -> Bool {
@@ -204,21 +247,26 @@ proof fn pass_first_absence(from: Int, until: Int, absences: [Period]) {
   if from < until { pass_first_absence(from, until - 1, absences) }
 }
 
-// Lists the times away in the order that they start. They may overlap.
-fn times_away(arrangements: [Arrangement]) -> List<Period> {
+// Lists the times away from a stay in the order that they start. They may overlap.
+fn times_away(stay: Arrangement, arrangements: [Arrangement]) -> List<Period> {
   claim never panics
   claim is_in_order(result)
   claim every changes: List<Change> {
-    if every each in arrangements { is_current(each, each.booked, changes) } {
+    if is_current(stay, stay.booked, changes)
+        and every each in arrangements { is_current(each, each.booked, changes) } {
       every micro: Int {
-        covers(result, micro) == is_away(micro, arrangements.map(each => each.booked), changes)
+        covers(result, micro)
+          == is_away(micro, stay.booked, arrangements.map(each => each.booked), changes)
       }
     }
   }
 
-  (arrangements.filter_map(late_end) + arrangements.filter_map(early_start)).sorted_by(
-    away => away.starts
-  )
+  own = times_of(stay)
+  journeys =
+    arrangements.filter_map(each => if each.is_running_journey() { times_of(each) } else { none })
+  late = journeys.filter_map(journey => late_end(journey, own))
+  early = journeys.filter_map(journey => early_start(journey, own))
+  (late + early).sorted_by(away => away.starts)
 }
 
 fn time_outside(period: Period, absences: [Period]) -> Duration {
@@ -253,9 +301,8 @@ pub fn times_left(arrangements: [Arrangement]) -> List<Duration> {
     }
   }
 
-  absences = times_away(arrangements)
   arrangements.map(own => if own.booked.kind is :stay {
-    time_outside(own.period, absences)
+    time_outside(own.period, times_away(own, arrangements))
   } else {
     own.period.length()
   })

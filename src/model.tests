@@ -259,13 +259,18 @@ fn World.is_left_waiting(self, tie: Tie, own: State, other: State) -> Bool {
 
 fn State.ticks(self) -> List<Int> { List.filled_by(@end - @start, n => @start + n) }
 
-// Counts the ticks of `own` that a journey takes by its late end, and by its early start.
-fn World.ticks_away(self, own: State, journey: Id, states: [State]) -> (Int, Int) {
+// Lists the ticks of a service that a journey takes by its late end, and by its early start.
+fn World.ticks_away(self, id: Id, journey: Id, states: [State]) -> (List<Int>, List<Int>) {
   (booked, now) = (@parts[journey].state(), states[journey])
-  if @parts[journey].kind is not :travel or now.is_dropped { return (0, 0) }
+  if @parts[journey].kind is not :travel or now.is_dropped { return ([], []) }
 
-  late = own.ticks().count(tick => booked.end <= tick < now.end)
-  early = own.ticks().count(tick => now.start <= tick < booked.start)
+  (was, own) = (@parts[id].state(), states[id])
+  moves = [own.start - was.start, own.end - was.end]
+  smaller = min(moves[0].abs(), moves[1].abs())
+  from = booked.end + if moves.all(by => by > 0) { smaller } else { 0 }
+  until = booked.start - if moves.all(by => by < 0) { smaller } else { 0 }
+  late = own.ticks().filter(tick => was.end > booked.end and from <= tick < now.end)
+  early = own.ticks().filter(tick => was.start < booked.start and now.start <= tick < until)
   (late, early)
 }
 
@@ -299,10 +304,10 @@ fn World.is_broken(self, bond: Bond, states: [State]) -> Bool {
       or @is_apart(tie, own, other)
   }
 
-  (late, early) = @ticks_away(own, to, states)
+  (late, early) = @ticks_away(from, to, states)
   match @parts[from].kind {
-    :excursion => late > 0 or early > 0
-    :stay => max(late, early) == own.ticks().size
+    :excursion => late.size > 0 or early.size > 0
+    :stay => max(late.size, early.size) == own.ticks().size
     :travel | :transfer => false
   }
 }
@@ -310,9 +315,8 @@ fn World.is_broken(self, bond: Bond, states: [State]) -> Bool {
 fn World.ticks_left(self, id: Id, states: [State]) -> Int {
   var left = states[id].ticks()
   for journey in 0..=3 {
-    left.retain(tick => {
-      @ticks_away(State { ..states[id], start: tick, end: tick + 1 }, journey, states) == (0, 0)
-    })
+    (late, early) = @ticks_away(id, journey, states)
+    left.retain(tick => not late.has(tick) and not early.has(tick))
   }
 
   left.size

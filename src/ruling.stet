@@ -1,5 +1,5 @@
 // Classifies each change by all that it leads to, and not only by what it does to its own service.
-import ./absence { keeps_from, rules_out }
+import ./absence { Times, keeps_from, rules_out, times_of }
 import ./access { Fit, Measure, Name, Need, Survey, is_known, is_known_to_meet }
 import ./arrangement { Arrangement, is_current, supply_now }
 import ./booking { Dependency, Service, Slot }
@@ -197,7 +197,10 @@ fn losses(current: Holiday, changed_at: Size, topic: Topic) -> List<read Arrange
   is_moved_away = topic == :times
     and arrangements.any(
       journey => keeps_from(journey, changed)
-        and not rules_out(journey, changed.booked.kind, changed.booked.period)
+        and not rules_out(times_of(journey), changed.booked.kind, Times {
+          booked: changed.booked.period,
+          now: changed.booked.period,
+        })
     )
 
   var has_failed = arrangements.map(each => topic == :times and keeps_from(changed, each))
