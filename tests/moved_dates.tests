@@ -1,6 +1,7 @@
 // Assesses examples/algarve.json with its dates moved. Dates are in June 2027, and times at +01:00.
 import holiday_altered {
-  Amount, Appraisal, Assessment, Change, Dossier, Offer, OfferedChange, Period, assess,
+  Amount, Appraisal, Assessment, Change, Dependency, Dossier, Offer, OfferedChange, Period, Service,
+  Settlement,
 }
 import ./algarve {
   assessed, example, example_with_flight_home, june, moved, notice, severities, statuses,
@@ -83,4 +84,79 @@ test "a stay that moves later loses just the hours by which the flight moves far
   )
   changes = [moved("flight", "13T00:00", "13T03:00"), moved("hotel", starts, ends)]
   expect assessed(changes, one_night()).services[2].price_reduction == off
+}
+
+fn is_free_for_good(assessment: Assessment) -> Bool {
+  cancel = assessment.options.cancel
+  cancel.is_free
+    and cancel.answer_by is none
+    and cancel.settlement == Settlement { cost: 0, refund: 1500, still_to_pay: 0 }
+}
+
+// Adds a step-free van from the hotel, on the afternoon that Maya arrives.
+fn with_van(take dossier: Dossier) -> Dossier {
+  dossier.booking.services.push(Service {
+    id: "van",
+    kind: :transfer,
+    price: 50,
+    places: ["Hotel Mar", "Old Town"],
+    period: june("12T17:00", "12T18:00"),
+    needs: dossier.booking.services[1].needs,
+    depends_on: [Dependency { service: "hotel", timing: :during, same_place: true }],
+  })
+
+  dossier
+}
+
+fn eight_hours_late() -> List<Change> {
+  [moved("flight", "12T16:00", "12T19:00"), moved("transfer", "12T21:00", "12T22:00")]
+}
+
+test "a transfer or a journey that runs before the traveler has landed is lost" {
+  var dossier = with_van(example())
+  dossier.booking.services[4].kind = each(:transfer, :travel)
+  dossier.terms.days_to_answer = each(none, 1)
+  late = assessed(eight_hours_late(), dossier)
+  expect statuses(late) == [:usable, :usable, :usable, :usable, :disconnected("flight")]
+  expect severities(late) == [:access_lost, :minor] and late.changes[0].loses == ["van"]
+  expect travel_cost(late) == 1964.93 and is_free_for_good(late)
+}
+
+test "a van that waits for the landing is kept" {
+  late = assessed(eight_hours_late() + [moved("van", "12T19:00", "12T20:00")], with_van(example()))
+  expect severities(late) == [:minor, :minor, :minor]
+  expect late.options.cancel.settlement.cost == 1007.46
+}
+
+fn example_with_loose_van() -> Dossier {
+  var dossier = with_van(example_with_flight_home())
+  dossier.booking.services[5].depends_on.clear()
+  dossier
+}
+
+test "a transfer or an excursion that's moved onto a journey is lost" {
+  var dossier = example_with_loose_van()
+  dossier.booking.services[5].kind = each(:transfer, :excursion)
+  clash = assessed([moved("van", "19T14:30", "19T15:30")], dossier)
+  expect severities(clash) == [:access_lost] and statuses(clash)[5] == :disconnected("home")
+  expect travel_cost(clash) == 2400 and is_free_for_good(clash)
+}
+
+test "a harmless change to that journey isn't blamed" {
+  changes = [moved("van", "19T14:30", "19T15:30"), moved("home", "19T15:00", "19T18:00")]
+  expect severities(assessed(changes, example_with_loose_van())) == [:access_lost, :minor]
+}
+
+test "it's kept if it just touches the journey, overlapped it as booked, or that's withdrawn" {
+  onto_home = moved("van", "19T14:30", "19T15:30")
+  changes: List<Change> = each(
+    [moved("van", "19T13:00", "19T14:00")],
+    [moved("van", "19T17:00", "19T18:00")],
+    [onto_home, notice("home", :withdrawal)],
+  )
+  var dossier = example_with_loose_van()
+  expect statuses(assessed(changes, dossier))[5] is :usable
+
+  dossier.booking.services[5].period = june("19T13:30", "19T14:30")
+  expect statuses(assessed([onto_home], dossier))[5] is :usable
 }
