@@ -8,7 +8,7 @@ import ./appraisal {
   loses_no_need, lowest_cost,
 }
 import ./arrangement { cents_worth, increase_on, period_now, supply_now }
-import ./booking { Service }
+import ./booking { Period, Service }
 import ./changes { Change, total_increase }
 import ./deadline { has_last_day, is_last_day, is_too_late, last_day_to_answer }
 import ./dossier { Dossier, has_no_mistake }
@@ -676,5 +676,40 @@ pub proof fn moving_everything_does_no_harm(dossier: Dossier, micros: Int) {
 
   claim if assess(dossier) returns moved {
     moved.options.travel?.settlement.cost == moved.original_price
+  }
+}
+
+spec fn are_apart(one: Period, other: Period) -> Bool {
+  one.ends <= other.starts or other.ends <= one.starts
+}
+
+// The service at `at` isn't a stay, and the journey at `journey_at` isn't withdrawn.
+pub proof fn nothing_runs_without_me(dossier: Dossier, at: Size, journey_at: Size) {
+  spec services = dossier.booking.services
+
+  require at < services.size and services[at].kind is not :stay
+  require journey_at < services.size and services[journey_at].kind is :travel
+  require supply_now(services[journey_at], dossier.changes) is not :withdrawn
+
+  spec booked = services[at].period
+  spec now = period_now(services[at], dossier.changes)
+  spec booked_journey = services[journey_at].period
+  spec journey = period_now(services[journey_at], dossier.changes)
+
+  // What was booked for after I arrive, and isn't brought forward, is lost if it starts before I
+  // do.
+  claim if assess(dossier) returns assessed {
+    if booked_journey.ends <= booked.starts <= now.starts < journey.ends { is_lost(assessed, at) }
+  }
+
+  // What was booked for before I leave, and isn't put back, is lost if it ends after I do.
+  claim if assess(dossier) returns assessed {
+    if journey.starts < now.ends <= booked.ends <= booked_journey.starts { is_lost(assessed, at) }
+  }
+
+  // However they move, I'm never newly expected on a journey and a transfer or an excursion at
+  // once.
+  claim if assess(dossier) returns assessed and services[at].kind is not :travel {
+    if are_apart(booked, booked_journey) and not are_apart(now, journey) { is_lost(assessed, at) }
   }
 }
