@@ -63,7 +63,8 @@ None.
 - A stay loses every hour that any changed journey keeps the traveler from, and each hour only once.
   One that several times away use up between them is `usable`, and gives no right to cancel. Nothing
   is charged for it, not even its increases. If any of it is left, they're charged in full.
-- A journey that's lost but not withdrawn still keeps the traveler away by its new times.
+- A journey that's lost but not withdrawn still keeps the traveler from other services, so two
+  journeys can lose each other.
 - A service that misses several others is said to be disconnected from the first of its
   dependencies that it misses, or else from the first such journey in the booking.
 - The fee is a share of the original price less the reductions, without the increases. If it's more
@@ -75,7 +76,7 @@ None.
 - Fractions of a cent are rounded in the traveler's favor.
 - Traveling isn't offered if every service is lost.
 - If both ends of a broken connection have changed, both changes are blamed, unless one is harmless
-  alone and the other isn't.
+  alone and the other isn't. The same goes for a service and a journey that keeps the traveler from it.
 - Services may depend on each other in a circle.
 - A service that depends on several lost ones is said to be lost along with just one of them.
 - A dossier is refused if it repeats an id, names a service that isn't booked, has a service that

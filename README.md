@@ -55,15 +55,15 @@ have up to two decimal places, and times have an offset from UTC. An unknown fie
 | `offers` | Optional. Each has an `id`, its `changes`, and any `open_until` date and `goodwill` amount. Each change has a `service` and `what`, which is a substitution or new times. |
 
 Enter each journey as `after` the one before it, with a `gap_minutes` of at least 1. Otherwise an
-offer can be `open` though its journey onward leaves no later than the one before it arrives, and the
+offer can be `open` though its journey onward leaves just as the one before it arrives, and the
 two use up the stay between them. As with any dependency, losing one journey then loses the later
 ones too. A late journey in the middle of a stay can still help to use it up while they're in order.
 
 ## How it decides
 
 A service is **lost** if it's withdrawn, its substitute isn't known to meet each of its needs, it
-no longer connects with a service that it depends on, a changed journey keeps the traveler from it,
-or it depends on one that's lost.
+no longer connects with a service that it depends on, a journey keeps the traveler from it, or
+it depends on one that's lost.
 
 Two services **no longer connect** if:
 - There's less time to spare than `gap_minutes`.
@@ -83,11 +83,15 @@ service, so moving a whole holiday takes nothing from it:
   start. If both ends of the service have moved earlier, the time away stops earlier by the smaller
   move.
 
-Time away loses or shortens a service:
-- An excursion that overlaps such a time is lost, and so is a stay that lies wholly within one. Just
-  touching isn't overlapping. It's `disconnected` from that journey, like any missed connection.
-- Any other stay is shortened by every hour that any journey keeps the traveler away, each counted
-  once. That alone gives no right to cancel, even if nothing is left.
+A journey that isn't withdrawn **keeps the traveler from** these, whichever of the two has moved. Each
+is `disconnected` from that journey, and is followed and blamed like any missed connection. Just
+touching isn't overlapping.
+- An excursion, a transfer or another journey that overlaps a time away.
+- An excursion or a transfer that overlaps the journey itself, and didn't as booked.
+- A stay that lies wholly within a time away.
+
+Any other stay is shortened by every hour that any journey keeps the traveler away, each counted once.
+That alone gives no right to cancel, even if nothing is left.
 
 | A change is | If |
 |-|-|
@@ -194,6 +198,10 @@ it's open, `travel`. In Stet, the assessment's `offer_lowering_fee()` names any 
 - **Time away** takes a late end for an arrival and an early start for a departure, wherever the
   journey goes. A late transfer or a withdrawn flight takes nothing from a stay, and nor does the
   way from the airport.
+- **Everyone is taken to be on every journey.** If a party flies on two planes, a delay to the one that
+  lands first can lose the other. A transfer or an excursion that overlapped a journey as booked may
+  overlap it by any amount. One that's moved to before the flight out or after the flight home is
+  only lost by a dependency or a time away, and so is a journey that's moved onto another.
 - **A service that moves** is taken to move with the journeys around it. If a stay moves a day later,
   any journey can be up to a day late and take nothing from it, even a ferry in mid-stay that's late
   for its own reasons. If just one end of the stay moves, no time away is excused.
@@ -210,7 +218,6 @@ particular dossiers, or that compare assessments, are below it.
 
 Here, "lost" and "time away" mean just what [How it decides](#how-it-decides) says. It isn't proved
 that a traveler can really use whatever is called usable, or can't use what's called lost:
-- A transfer or a journey that runs during a time away stays usable, and is charged for.
 - A stay that's moved or cut short keeps its needs, even for nights when the traveler has no room,
   unless that loses it by those rules. An offer that does this can be `open`.
 
@@ -223,10 +230,14 @@ that a traveler can really use whatever is called usable, or can't use what's ca
 **Losses**
 - A service is lost if the latest notice about its supply withdraws it, or offers a substitute that
   fails a confirmed need or is unknown for one. So is a service that misses a connection, by too
-  little time, too long a wait or too few places in common. So is an excursion that overlaps a time
-  away, a stay that lies within one, and everything that depends on a lost service.
+  little time, too long a wait or too few places in common. So is one that a journey keeps the
+  traveler from, and everything that depends on a lost service.
+- Whatever was booked for after a journey, other than a stay, is lost if it now starts before the
+  journey ends, unless it was brought forward itself. The same goes the other way round, for what was
+  booked before a journey and wasn't put back.
 - Nothing else is lost, and the reason that's given for a loss is true. Following the reasons always
-  leads to a service that was withdrawn, is unsuitable, missed a connection or fell in a time away.
+  leads to a service that was withdrawn, is unsuitable, missed a connection or was ruled out
+  by a journey.
 - The needs that are named as lost are those that an unsuitable substitute isn't known to meet, or
   else all of a lost service's needs.
 - If every service moves by the same time, and there's no other notice, nothing is lost or reduced,

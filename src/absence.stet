@@ -52,16 +52,28 @@ spec fn micros_left_by(journey: Service, service: Service, changes: [Change]) ->
     - micros_between(period, now.starts.micros(), early_until(service, journey, changes))
 }
 
-// The journey keeps the traveler from some of an excursion, or from all of a stay.
+spec fn share_time(one: Period, other: Period) -> Bool {
+  micros_between(one, other.starts.micros(), other.ends.micros()) > 0
+}
+
+// The service overlaps the journey itself, and didn't as they were booked.
+spec fn clashes(service: Service, journey: Service, changes: [Change]) -> Bool {
+  is_running(journey, changes)
+    and share_time(period_now(service, changes), period_now(journey, changes))
+    and not share_time(service.period, journey.period)
+}
+
+// The journey keeps the traveler from all of a stay, or from some of any other service.
 pub spec fn is_kept_from(service: Service, journey: Service, changes: [Change]) -> Bool {
   opaque
 
   period = period_now(service, changes)
   left = micros_left_by(journey, service, changes)
+  is_cut = left < period.ends.micros() - period.starts.micros()
   match service.kind {
-    :excursion => left < period.ends.micros() - period.starts.micros()
     :stay => left == 0
-    :travel | :transfer => false
+    :travel => is_cut
+    :transfer | :excursion => is_cut or clashes(service, journey, changes)
   }
 }
 
@@ -168,6 +180,8 @@ pub fn times_of(arrangement: Arrangement) -> Times {
   Times { booked: arrangement.booked.period, now: arrangement.period }
 }
 
+pub fn Times.unmoved(self) -> Times { Times { booked: @booked, now: @booked } }
+
 // Returns the smaller move if both ends of `to` are later than those of `from`, and otherwise 0.
 fn later_by(from: Period, to: Period) -> Duration {
   max(min(to.starts - from.starts, to.ends - from.ends), 0s)
@@ -197,13 +211,15 @@ fn overlap(period: Period, away: Period?) -> Duration {
   max(min(period.ends, ends) - max(period.starts, starts), 0s)
 }
 
-// Says whether a journey at these times would lose a service of this kind at its `own`.
+// Says whether a journey at these times would lose a service of this kind at its `own`. A journey
+// never loses itself, since it wasn't booked to end after its own end, or start before its start.
 pub fn rules_out(journey: Times, kind: Kind, own: Times) -> Bool {
   taken = max(overlap(own.now, late_end(journey, own)), overlap(own.now, early_start(journey, own)))
   match kind {
-    :excursion => taken > 0s
     :stay => taken == own.now.length()
-    :travel | :transfer => false
+    :travel => taken > 0s
+    :transfer | :excursion => taken > 0s
+      or (overlap(own.now, journey.now) > 0s and overlap(own.booked, journey.booked) == 0s)
   }
 }
 

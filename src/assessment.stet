@@ -110,7 +110,7 @@ pub fn assess(dossier: Dossier) -> Assessment {
     }
   }
 
-  // So is one that misses a connection, or that a changed journey keeps the traveler from.
+  // So is one that misses a connection, or that a journey keeps the traveler from.
   claim if succeeds {
     every other in 0..services.size {
       every at in 0..services.size {

@@ -11,7 +11,7 @@ pub type Status =
   | usable
   | withdrawn
   | unsuitable          // Its substitute isn't known to meet every confirmed need.
-  | disconnected(Name)  // It no longer meets this service, or this journey keeps the traveler away.
+  | disconnected(Name)  // It no longer meets this service, or this journey rules it out.
   | cut_off(Name)       // It depends on this service, whose loss took it too.
 
 // Each list is in the order of the booking's services.

@@ -259,6 +259,8 @@ fn World.is_left_waiting(self, tie: Tie, own: State, other: State) -> Bool {
 
 fn State.ticks(self) -> List<Int> { List.filled_by(@end - @start, n => @start + n) }
 
+fn State.overlaps(self, other: State) -> Bool { @ticks().any(tick => other.ticks().has(tick)) }
+
 // Lists the ticks of a service that a journey takes by its late end, and by its early start.
 fn World.ticks_away(self, id: Id, journey: Id, states: [State]) -> (List<Int>, List<Int>) {
   (booked, now) = (@parts[journey].state(), states[journey])
@@ -288,7 +290,7 @@ fn World.bonds(self) -> List<Bond> {
   var bonds = @ties().map(tie => Bond.tie(tie))
   for from in 0..=3 {
     for to in 0..=3 {
-      if @parts[to].kind is :travel { bonds.push(:journey(from, to)) }
+      if to != from and @parts[to].kind is :travel { bonds.push(:journey(from, to)) }
     }
   }
 
@@ -305,10 +307,11 @@ fn World.is_broken(self, bond: Bond, states: [State]) -> Bool {
   }
 
   (late, early) = @ticks_away(from, to, states)
-  match @parts[from].kind {
-    :excursion => late.size > 0 or early.size > 0
+  is_new_overlap = own.overlaps(other) and not @parts[from].state().overlaps(@parts[to].state())
+  not other.is_dropped and match @parts[from].kind {
     :stay => max(late.size, early.size) == own.ticks().size
-    :travel | :transfer => false
+    :travel => late.size > 0 or early.size > 0
+    :transfer | :excursion => late.size > 0 or early.size > 0 or is_new_overlap
   }
 }
 
@@ -566,7 +569,7 @@ test "time away is priced and blamed as in the model" (
   times: [(Slack, Slack); 4],
 ) {
   var world = drawn.retimed(shifts)
-  for id, kind in [Kind.travel, :travel, :stay, :excursion] {
+  for id, kind in [Kind.travel, :travel, :stay, each(:excursion, :transfer)] {
     world.parts[id] = Part { ..world.parts[id], kind, start: times[id].0 * 2, extra: times[id].1 }
   }
 

@@ -1,5 +1,5 @@
 // Classifies each change by all that it leads to, and not only by what it does to its own service.
-import ./absence { Times, keeps_from, rules_out, times_of }
+import ./absence { keeps_from, rules_out, times_of }
 import ./access { Fit, Measure, Name, Need, Survey, is_known, is_known_to_meet }
 import ./arrangement { Arrangement, is_current, supply_now }
 import ./booking { Dependency, Service, Slot }
@@ -141,8 +141,17 @@ fn holds(connection: Connection, topic: Topic, own: Slot, other: Slot) -> Bool {
   }
 }
 
-// Says whether the change to the service `changed` broke the connection from `own` to `other`. If
-// both ends have changed, one is excused when it's harmless alone and the other isn't.
+// If both ends of what's broken have changed, one is excused when it's harmless alone and the other
+// isn't.
+fn shares_blame(is_own_change: Bool, is_own_harmless: Bool, is_other_harmless: Bool) -> Bool {
+  if is_own_change {
+    is_other_harmless or not is_own_harmless
+  } else {
+    is_own_harmless or not is_other_harmless
+  }
+}
+
+// Says whether the change to the service `changed` broke the connection from `own` to `other`.
 fn is_to_blame(
   changed: Str,
   topic: Topic,
@@ -157,11 +166,16 @@ fn is_to_blame(
 
   is_own_harmless = holds(connection, topic, own.slot(), other.booked.slot())
   is_other_harmless = holds(connection, topic, own.booked.slot(), other.slot())
-  if changed == own.booked.id {
-    is_other_harmless or not is_own_harmless
-  } else {
-    is_own_harmless or not is_other_harmless
-  }
+  shares_blame(changed == own.booked.id, is_own_harmless, is_other_harmless)
+}
+
+// Says whether the new times of the service `changed` made `journey` keep the traveler from `own`.
+fn is_to_blame_for_absence(changed: Str, own: Arrangement, journey: Arrangement) -> Bool {
+  if not keeps_from(journey, own) { return false }
+
+  is_own_harmless = not rules_out(times_of(journey).unmoved(), own.booked.kind, times_of(own))
+  is_journey_harmless = not rules_out(times_of(journey), own.booked.kind, times_of(own).unmoved())
+  shares_blame(changed == own.booked.id, is_own_harmless, is_journey_harmless)
 }
 
 // Returns the services that are lost through the standing change to the service at `changed_at`.
@@ -192,18 +206,11 @@ fn losses(current: Holiday, changed_at: Size, topic: Topic) -> List<read Arrange
     is_to_blame(id, topic, dependency, changed, other)
   })
 
-  // A service's new times do no harm while the journey is as booked. So, as with a connection, the
-  // journey is always blamed, and the service is too unless it would have been lost anyway.
-  is_moved_away = topic == :times
-    and arrangements.any(
-      journey => keeps_from(journey, changed)
-        and not rules_out(times_of(journey), changed.booked.kind, Times {
-          booked: changed.booked.period,
-          now: changed.booked.period,
-        })
-    )
+  is_moved_away =
+    topic == :times and arrangements.any(journey => is_to_blame_for_absence(id, changed, journey))
 
-  var has_failed = arrangements.map(each => topic == :times and keeps_from(changed, each))
+  var has_failed =
+    arrangements.map(each => topic == :times and is_to_blame_for_absence(id, each, changed))
   has_failed[changed_at] = is_taken_away or is_disconnected or is_moved_away
   for at in current.dependents[changed_at] {
     invariant if is_taken_away { has_failed[changed_at] }

@@ -122,6 +122,12 @@ test "a transfer or a journey that runs before the traveler has landed is lost" 
   expect travel_cost(late) == 1964.93 and is_free_for_good(late)
 }
 
+test "two journeys that are moved onto each other are both lost" {
+  changes = [moved("flight", "16T08:00", "16T11:00"), moved("home", "16T10:59", "16T14:00")]
+  crossed = statuses(assessed(changes, example_with_flight_home()))
+  expect crossed[0] == :disconnected("home") and crossed[4] == :disconnected("flight")
+}
+
 test "a van that waits for the landing is kept" {
   late = assessed(eight_hours_late() + [moved("van", "12T19:00", "12T20:00")], with_van(example()))
   expect severities(late) == [:minor, :minor, :minor]

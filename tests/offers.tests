@@ -311,9 +311,16 @@ test "an offer that uses up a stay is open, unless the flight home has to leave 
   var dossier = Dossier { ..example_with_flight_home(), changes: [] }
   dossier.booking.services[4].depends_on = depends_on
   dossier.offers = [late_arrival_and(move("home", "16T11:00", "16T14:00"))]
+
+  // The step-free van would run after Maya has left, so it's tried again with none booked.
+  with_van = assess(dossier).offers[0]
+  expect with_van.verdict is :unsuitable and with_van.services[1].status == :disconnected("home")
+
+  _ = dossier.booking.services.remove(1)
+  dossier.offers[0].changes.retain(change => change.service != "transfer")
   appraised = assess(dossier).offers[0]
   expect appraised.verdict == verdict
-  expect appraised.services[2].status is :usable and appraised.services[2].price_reduction == 1150
+  expect appraised.services[1].status is :usable and appraised.services[1].price_reduction == 1150
 }
 
 test "a journey in the middle of a stay can help to use it up, and still be in order" {
