@@ -1,10 +1,11 @@
 // Assesses examples/algarve.json with its dates moved. Dates are in June 2027, and times at +01:00.
 import holiday_altered {
-  Amount, Appraisal, Assessment, Change, Dependency, Dossier, Offer, OfferedChange, Period, Service,
-  Settlement,
+  Amount, Appraisal, Assessment, Change, Dependency, Dossier, Offer, OfferedChange, Outcome, Period,
+  Service, Settlement,
 }
 import ./algarve {
   assessed, example, example_with_flight_home, june, moved, notice, severities, statuses,
+  with_ferry,
 }
 
 fn travel_cost(assessment: Assessment) -> Amount? { assessment.options.travel?.settlement.cost }
@@ -165,4 +166,81 @@ test "it's kept if it just touches the journey, overlapped it as booked, or that
 
   dossier.booking.services[5].period = june("19T13:30", "19T14:30")
   expect statuses(assessed([onto_home], dossier))[5] is :usable
+}
+
+test "a room is lost if the flight lands at check-out, though check-in was before the landing" {
+  var dossier = one_night()
+  dossier.terms.days_to_answer = each(none, 1)
+  changes = [moved("flight", "13T07:00", "13T10:00"), moved("transfer", "13T11:30", "13T12:30")]
+  late = assessed(changes, dossier)
+  expect statuses(late)[2] == :disconnected("flight")
+  expect severities(late) == [:access_lost, :minor]
+  expect late.changes[0].loses == ["transfer", "hotel"]
+  expect travel_cost(late) == 600 and is_free_for_good(late)
+  expect offered(changes, dossier).verdict is :unsuitable
+}
+
+test "it's only reduced if she lands an hour before" {
+  changes = [moved("flight", "13T06:00", "13T09:00"), moved("transfer", "13T10:30", "13T11:30")]
+  late = assessed(changes, one_night())
+  expect severities(late) == [:minor, :minor] and late.services[2].price_reduction == 632.50
+  expect late.options.cancel.settlement.cost == 608.75
+}
+
+test "a room that's moved to after the flight home is lost, and a small delay isn't blamed" {
+  changes = [moved("hotel", "20T14:00", "27T10:00"), moved("home", "19T15:00", "19T18:00")]
+  gone = assessed(changes, example_with_flight_home())
+  expect statuses(gone)[2] == :disconnected("home")
+  expect severities(gone) == [:access_lost, :minor]
+  expect gone.changes[0].loses == ["transfer", "hotel", "boat"]
+  expect travel_cost(gone) == 1000 and is_free_for_good(gone)
+}
+
+test "a room is lost if the flight home leaves before check-in, and was to leave before check-out" {
+  var dossier = example_with_flight_home()
+  dossier.booking.services[4].period = june("20T07:00", "20T10:00")
+  dossier.booking.services.push(Service {
+    id: "inn",
+    kind: :stay,
+    price: 200,
+    places: ["Faro"],
+    period: june("19T20:00", "20T10:00"),
+    needs: dossier.booking.services[1].needs,
+  })
+
+  early = assessed([moved("home", "19T19:00", "19T22:00")], dossier)
+  expect severities(early) == [:access_lost] and early.changes[0].loses == ["inn"]
+  expect travel_cost(early) == 2400 and is_free_for_good(early)
+}
+
+// Returns the hotel's outcome if it has these times, and a ferry is booked at those.
+fn hotel_at(period: Period, ferry: Period) -> Outcome {
+  var dossier = with_ferry(example())
+  dossier.booking.services[4].period = ferry
+  assessed([notice("hotel", :new_times(period))], dossier).services[2]
+}
+
+test "a journey in mid-stay doesn't lose a stay that now ends before it" {
+  hotel = hotel_at(june("12T14:00", "15T10:00"), ferry: june("15T12:00", "15T14:00"))
+  expect hotel.status is :usable and hotel.price_reduction == 673.18
+}
+
+test "a journey is only in mid-stay if it's more than 24 hours from both ends" {
+  (first_night, last_night) = (june("12T14:00", "13T10:00"), june("18T14:00", "19T10:00"))
+  expect hotel_at(first_night, june("13T14:00", "13T16:00")).status == :disconnected("ferry")
+  expect hotel_at(first_night, june("13T14:01", "13T16:00")).status is :usable
+  expect hotel_at(last_night, june("18T08:00", "18T10:00")).status == :disconnected("ferry")
+  expect hotel_at(last_night, june("18T08:00", "18T09:59")).status is :usable
+}
+
+// The hotel's booked middle is midnight on the 16th.
+test "a journey with the same middle as a stay leads from it" {
+  first_night = june("12T14:00", "13T10:00")
+  expect hotel_at(first_night, june("13T00:00", "19T00:00")).status is :usable
+  expect hotel_at(first_night, june("13T00:00", "18T23:59")).status == :disconnected("ferry")
+}
+
+test "a stay isn't lost to a journey that was booked to outlast it, or to start before it" {
+  ferry = each(june("11T01:00", "19T10:00"), june("12T14:00", "21T00:00"))
+  expect hotel_at(june("13T14:00", "18T10:00"), ferry).status is :usable
 }
