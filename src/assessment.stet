@@ -713,3 +713,33 @@ pub proof fn nothing_runs_without_me(dossier: Dossier, at: Size, journey_at: Siz
     if are_apart(booked, booked_journey) and not are_apart(now, journey) { is_lost(assessed, at) }
   }
 }
+
+// The service at `at` is a stay, and the journey at `journey_at` isn't withdrawn.
+pub proof fn no_room_is_out_of_reach(dossier: Dossier, at: Size, journey_at: Size) {
+  spec services = dossier.booking.services
+
+  require at < services.size and services[at].kind is :stay
+  require journey_at < services.size and services[journey_at].kind is :travel
+  require supply_now(services[journey_at], dossier.changes) is not :withdrawn
+
+  spec booked = services[at].period
+  spec now = period_now(services[at], dossier.changes)
+  spec booked_journey = services[journey_at].period
+  spec journey = period_now(services[journey_at], dossier.changes)
+
+  // These are how long after check-in I was to arrive, and how long before check-out I was to
+  // leave.
+  spec arrival = booked_journey.ends.micros() - booked.starts.micros()
+  spec departure = booked.ends.micros() - booked_journey.starts.micros()
+  spec near = min(86_400_000_000, (booked.ends.micros() - booked.starts.micros()) / 2)
+
+  // If I was to arrive by a room's first day and its halfway point, it's lost if I now miss it all.
+  claim if assess(dossier) returns assessed {
+    if arrival <= near and journey.ends >= now.ends { is_lost(assessed, at) }
+  }
+
+  // So is one that I wasn't to leave before its last day and its halfway point.
+  claim if assess(dossier) returns assessed {
+    if departure <= near and journey.starts <= now.starts { is_lost(assessed, at) }
+  }
+}
