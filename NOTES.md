@@ -4,8 +4,8 @@
 None.
 
 ## Rules that must always hold
-1. If I lose an access need that was confirmed in writing, I can cancel without a fee, and I get
-   back all that I've paid. No term of the contract takes that away.
+1. If I lose an access need that was confirmed in writing, I can cancel without a fee, on any day,
+   and I get back all that I've paid. No term of the contract takes that away.
 2. A substitute is never called suitable for me unless it's known to meet each of my needs.
 3. Every price increase counts, however small, and whether it's charged or not. If together they
    pass the contract's share of the price that I first agreed to, I can cancel without a fee, on any

@@ -89,6 +89,11 @@ touching isn't overlapping.
 - An excursion, a transfer or another journey that overlaps a time away.
 - An excursion or a transfer that overlaps the journey itself, and didn't as booked.
 - A stay that lies wholly within a time away.
+- A stay that the journey leads to, if the journey now ends at or after the stay's end. Or one that it
+  leads from, if it now starts at or before the stay's start. Neither counts if it was so as booked.
+
+A journey **leads to** a stay if its booked middle is earlier than the stay's, and otherwise **leads
+from** it. One that's booked inside the stay, more than 24 hours from both ends, does neither.
 
 Any other stay is shortened by every hour that any journey keeps the traveler away, each counted once.
 That alone gives no right to cancel, even if nothing is left.
@@ -198,6 +203,10 @@ it's open, `travel`. In Stet, the assessment's `offer_lowering_fee()` names any 
 - **Time away** takes a late end for an arrival and an early start for a departure, wherever the
   journey goes. A late transfer or a withdrawn flight takes nothing from a stay, and nor does the
   way from the airport.
+- **Which way a journey leads** goes by its times, and not its places. A day trip by `travel` within 24
+  hours of either end of a stay is taken for the way there or back. A real arrival or departure that's
+  more than 24 hours inside the stay, or on the wrong side of its middle, isn't. A stay that's left
+  with a minute is kept, with its needs, and nights after the flight home are still paid for.
 - **Everyone is taken to be on every journey.** If a party flies on two planes, a delay to the one that
   lands first can lose the other. A transfer or an excursion that overlapped a journey as booked may
   overlap it by any amount. One that's moved to before the flight out or after the flight home is
@@ -235,6 +244,8 @@ that a traveler can really use whatever is called usable, or can't use what's ca
 - Whatever was booked for after a journey, other than a stay, is lost if it now starts before the
   journey ends, unless it was brought forward itself. The same goes the other way round, for what was
   booked before a journey and wasn't put back.
+- A stay is lost if a journey that was booked to end by its first 24 hours, and by its middle, now
+  ends at or after its end. The same goes the other way round, for leaving.
 - Nothing else is lost, and the reason that's given for a loss is true. Following the reasons always
   leads to a service that was withdrawn, is unsuitable, missed a connection or was ruled out
   by a journey.

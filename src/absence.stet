@@ -1,9 +1,13 @@
-// The times when a changed journey keeps the traveler away, and what those take from other
-// services.
+// What journeys take from other services: the times when a changed one keeps the traveler away, and
+// the services that no longer fit around one.
 import ./arrangement { Arrangement, cents_worth, is_current, period_now, supply_now }
 import ./booking { Period, Service }
 import ./changes { Change }
 import ./terms { Kind }
+
+// A journey that's booked farther than this inside a stay, at both ends, leads neither to nor from
+// it.
+const mid_stay_margin = 24h
 
 // A service's times as they were booked, and as they're being judged.
 pub data Times { booked: Period, now: Period }
@@ -63,6 +67,23 @@ spec fn clashes(service: Service, journey: Service, changes: [Change]) -> Bool {
     and not share_time(service.period, journey.period)
 }
 
+// The journey leads to the stay and now ends too late for any of it, or leads from it and now
+// starts too soon. That wasn't so as they were booked.
+spec fn bypasses(journey: Service, stay: Service, changes: [Change]) -> Bool {
+  (starts, ends) = (journey.period.starts.micros(), journey.period.ends.micros())
+  (check_in, check_out) = (stay.period.starts.micros(), stay.period.ends.micros())
+  day = 86_400_000_000
+  if not is_running(journey, changes) or (check_in + day < starts and ends + day < check_out) {
+    return false
+  }
+
+  if starts + ends < check_in + check_out {
+    period_now(journey, changes).ends >= period_now(stay, changes).ends and ends < check_out
+  } else {
+    period_now(journey, changes).starts <= period_now(stay, changes).starts and starts > check_in
+  }
+}
+
 // The journey keeps the traveler from all of a stay, or from some of any other service.
 pub spec fn is_kept_from(service: Service, journey: Service, changes: [Change]) -> Bool {
   opaque
@@ -71,7 +92,7 @@ pub spec fn is_kept_from(service: Service, journey: Service, changes: [Change]) 
   left = micros_left_by(journey, service, changes)
   is_cut = left < period.ends.micros() - period.starts.micros()
   match service.kind {
-    :stay => left == 0
+    :stay => left == 0 or bypasses(journey, service, changes)
     :travel => is_cut
     :transfer | :excursion => is_cut or clashes(service, journey, changes)
   }
@@ -211,12 +232,27 @@ fn overlap(period: Period, away: Period?) -> Duration {
   max(min(period.ends, ends) - max(period.starts, starts), 0s)
 }
 
+// Says whether the journey leads to the stay and now ends after it, or leads from it and now starts
+// before it. Which way it leads is settled by how they were booked.
+fn skips(journey: Times, stay: Times) -> Bool {
+  before = journey.booked.starts - stay.booked.starts
+  after = stay.booked.ends - journey.booked.ends
+  if min(before, after) > mid_stay_margin { return false }
+
+  // With less of the stay before the journey than after it, the journey's middle is the earlier.
+  if before < after {
+    after > 0s and journey.now.ends >= stay.now.ends
+  } else {
+    before > 0s and journey.now.starts <= stay.now.starts
+  }
+}
+
 // Says whether a journey at these times would lose a service of this kind at its `own`. A journey
 // never loses itself, since it wasn't booked to end after its own end, or start before its start.
 pub fn rules_out(journey: Times, kind: Kind, own: Times) -> Bool {
   taken = max(overlap(own.now, late_end(journey, own)), overlap(own.now, early_start(journey, own)))
   match kind {
-    :stay => taken == own.now.length()
+    :stay => taken == own.now.length() or skips(journey, own)
     :travel => taken > 0s
     :transfer | :excursion => taken > 0s
       or (overlap(own.now, journey.now) > 0s and overlap(own.booked, journey.booked) == 0s)

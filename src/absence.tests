@@ -62,10 +62,15 @@ test "each hour that either of two late ends takes comes off, and only once" {
 }
 
 test "two late ends can use up a stay, which stays usable with nothing charged" {
-  changes = [moved("flight", 8, 32), moved("ferry", 30, 114), change("hotel", :price_increase(50))]
-  used_up = assessed(changes, ferry: hours(30, 32))
+  changes = [moved("flight", 8, 42), moved("ferry", 40, 114), change("hotel", :price_increase(50))]
+  used_up = assessed(changes, ferry: hours(40, 42))
   expect used_up.services[2].status is :usable and not used_up.options.cancel.is_free
   expect used_up.services[2].price_reduction == 1100 and used_up.services[2].price_increase == 0
+}
+
+test "but it's lost if the second journey leads to it" {
+  changes = [moved("flight", 8, 32), moved("ferry", 30, 114)]
+  expect assessed(changes, ferry: hours(30, 32)).services[2].status == :disconnected("ferry")
 }
 
 test "a late end and an early start can leave nothing of a stay, but no less" {

@@ -26,11 +26,13 @@ type BandDays = Int where 0 <= it <= 5
 type Millimeters = Int where 84 <= it <= 86
 type Towns = u8 where 1 <= it <= 7  // A bit for each of three towns.
 
-// How long a tick is. The longer two meet a wait of 180 minutes exactly, and just pass it.
+// How long a tick is. The middle two meet a wait of 180 minutes exactly, and just pass it. The last
+// meets 24 hours exactly.
 table Pace | minutes: Int {
   minute   | 1
   hour     | 60
   long     | 181
+  half_day | 720
 }
 
 // A door has to be at least 85, a step at most 85, and a hoist provided.
@@ -276,6 +278,21 @@ fn World.ticks_away(self, id: Id, journey: Id, states: [State]) -> (List<Int>, L
   (late, early)
 }
 
+fn World.is_unreached(self, stay: Id, journey: Id, states: [State]) -> Bool {
+  (room, trip) = (@parts[stay].state(), @parts[journey].state())
+  margins = [trip.start - room.start, room.end - trip.end]
+  if margins.all(ticks => ticks * @pace.minutes > 24 * 60) { return false }
+
+  leads_to = trip.start + trip.end < room.start + room.end
+  is_missed = [(room, trip), (states[stay], states[journey])].map(((own, other)) => if leads_to {
+    other.end >= own.end
+  } else {
+    other.start <= own.start
+  })
+
+  is_missed[1] and not is_missed[0]
+}
+
 // One service can miss another that it's tied to, or any journey.
 type Bond = tie(Tie) | journey(from: Id, to: Id)
 
@@ -309,7 +326,7 @@ fn World.is_broken(self, bond: Bond, states: [State]) -> Bool {
   (late, early) = @ticks_away(from, to, states)
   is_new_overlap = own.overlaps(other) and not @parts[from].state().overlaps(@parts[to].state())
   not other.is_dropped and match @parts[from].kind {
-    :stay => max(late.size, early.size) == own.ticks().size
+    :stay => max(late.size, early.size) == own.ticks().size or @is_unreached(from, to, states)
     :travel => late.size > 0 or early.size > 0
     :transfer | :excursion => late.size > 0 or early.size > 0 or is_new_overlap
   }
@@ -577,6 +594,21 @@ test "time away is priced and blamed as in the model" (
   for tried in [world, World { ..world, links: [], notices: world.notices[..4] }] {
     expect_answer(tried)
     expect_verdicts(tried)
+  }
+}
+
+// A stay of four days, which moves, and a journey that's booked at each time near it.
+test "a stay that's never reached is lost and blamed as in the model" (
+  drawn: World,
+  shifts: [(Shift, Shift); 4],
+  extra: Slack,
+) {
+  var world = World { ..drawn, links: [], notices: [], pace: :half_day }.retimed(shifts)
+  world.parts[0] = Part { ..world.parts[0], kind: :stay, start: 4, extra: 7 }
+  for start in 0..=13 {
+    world.parts[1] = Part { ..world.parts[1], kind: :travel, start, extra }
+    expect_answer(world)
+    expect_verdicts(world)
   }
 }
 
