@@ -259,6 +259,19 @@ pub fn rules_out(journey: Times, kind: Kind, own: Times) -> Bool {
   }
 }
 
+fn is_still_before(first: Arrangement, second: Arrangement) -> Bool {
+  first.booked.period.ends <= second.booked.period.starts
+    and first.period.ends <= second.period.starts
+}
+
+// A journey takes nothing from a service that's still wholly on its booked side of it. That's so of
+// most pairs, and is quick to see.
+fn may_affect(journey: Arrangement, own: Arrangement) -> Bool {
+  journey.is_running_journey()
+    and not is_still_before(journey, own)
+    and not is_still_before(own, journey)
+}
+
 // A withdrawn service has no times, so no journey keeps the traveler from it.
 pub fn keeps_from(journey: Arrangement, own: Arrangement) -> Bool {
   claim every changes: List<Change> {
@@ -267,7 +280,7 @@ pub fn keeps_from(journey: Arrangement, own: Arrangement) -> Bool {
     }
   }
 
-  journey.is_running_journey()
+  may_affect(journey, own)
     and own.supply is not :withdrawn
     and rules_out(times_of(journey), own.booked.kind, times_of(own))
 }
@@ -306,7 +319,7 @@ fn times_away(stay: Arrangement, arrangements: [Arrangement]) -> List<Period> {
   claim every changes: List<Change> {
     if is_current(stay, stay.booked, changes)
         and every each in arrangements { is_current(each, each.booked, changes) } {
-      every micro: Int {
+      every micro in stay.period.starts.micros()..stay.period.ends.micros() {
         covers(result, micro)
           == is_away(micro, stay.booked, arrangements.map(each => each.booked), changes)
       }
@@ -315,7 +328,7 @@ fn times_away(stay: Arrangement, arrangements: [Arrangement]) -> List<Period> {
 
   own = times_of(stay)
   journeys =
-    arrangements.filter_map(each => if each.is_running_journey() { times_of(each) } else { none })
+    arrangements.filter_map(each => if may_affect(each, stay) { times_of(each) } else { none })
   late = journeys.filter_map(journey => late_end(journey, own))
   early = journeys.filter_map(journey => early_start(journey, own))
   (late + early).sorted_by(away => away.starts)
