@@ -98,14 +98,16 @@ pub spec fn is_kept_from(service: Service, journey: Service, changes: [Change]) 
   }
 }
 
-// Some journey keeps the traveler from the stay for the microsecond that starts at `micro`.
+// The journey keeps the traveler from the stay for the microsecond that starts at `micro`.
+spec fn keeps_away(micro: Int, stay: Service, journey: Service, changes: [Change]) -> Bool {
+  now = period_now(journey, changes)
+  is_running(journey, changes)
+    and (late_from(stay, journey, changes) <= micro < now.ends.micros()
+      or now.starts.micros() <= micro < early_until(stay, journey, changes))
+}
+
 spec fn is_away(micro: Int, stay: Service, services: [Service], changes: [Change]) -> Bool {
-  any journey in services {
-    now = period_now(journey, changes)
-    is_running(journey, changes)
-      and (late_from(stay, journey, changes) <= micro < now.ends.micros()
-        or now.starts.micros() <= micro < early_until(stay, journey, changes))
-  }
+  any journey in services { keeps_away(micro, stay, journey, changes) }
 }
 
 spec fn micros_present(
@@ -195,6 +197,29 @@ pub proof fn worth_leaves_out_time_away(stay: Service, services: [Service], chan
 
   claim if stay.kind is :stay { pays_for_no_time_away(cents, stay, services, changes) }
   claim pays_for_no_time_away(0, stay, services, changes)
+}
+
+// Both ends of the service are this much later than as booked, or earlier if it's negative.
+pub spec fn is_moved_by(micros: Int, service: Service, changes: [Change]) -> Bool {
+  now = period_now(service, changes)
+  now.starts.micros() == service.period.starts.micros() + micros
+    and now.ends.micros() == service.period.ends.micros() + micros
+}
+
+pub proof fn moving_together_takes_no_time(
+  micros: Int,
+  service: Service,
+  services: [Service],
+  changes: [Change],
+) {
+  require is_moved_by(micros, service, changes)
+  require every journey in services { is_moved_by(micros, journey, changes) }
+
+  claim every journey in services { not is_kept_from(service, journey, changes) }
+  claim micros_left(service, services, changes)
+    == service.period.ends.micros() - service.period.starts.micros()
+
+  prove every micro: Int { not is_away(micro, service, services, changes) }
 }
 
 pub fn times_of(arrangement: Arrangement) -> Times {
@@ -327,11 +352,25 @@ fn times_away(stay: Arrangement, arrangements: [Arrangement]) -> List<Period> {
   }
 
   own = times_of(stay)
-  journeys =
-    arrangements.filter_map(each => if may_affect(each, stay) { times_of(each) } else { none })
-  late = journeys.filter_map(journey => late_end(journey, own))
-  early = journeys.filter_map(journey => early_start(journey, own))
-  (late + early).sorted_by(away => away.starts)
+  var absences = List<Period>()
+  for at, journey in arrangements {
+    invariant every changes: List<Change> {
+      if is_current(stay, stay.booked, changes)
+          and every each in arrangements { is_current(each, each.booked, changes) } {
+        every micro in stay.period.starts.micros()..stay.period.ends.micros() {
+          covers(absences, micro) == any each in arrangements[..at] {
+            keeps_away(micro, stay.booked, each.booked, changes)
+          }
+        }
+      }
+    }
+
+    if not may_affect(journey, stay) { continue }
+    if late_end(times_of(journey), own) is some(away) { absences.push(away) }
+    if early_start(times_of(journey), own) is some(away) { absences.push(away) }
+  }
+
+  absences.sorted_by(away => away.starts)
 }
 
 fn time_outside(period: Period, absences: [Period]) -> Duration {

@@ -1,7 +1,10 @@
 // `assess` takes a dossier, and says what the traveler is owed.
 import json { Json }
 import time
-import ./absence { micros_left, pays_for_no_time_away, times_left, worth_leaves_out_time_away }
+import ./absence {
+  is_moved_by, micros_left, moving_together_takes_no_time, pays_for_no_time_away, times_left,
+  worth_leaves_out_time_away,
+}
 import ./access { Name, Need }
 import ./appraisal {
   Appraisal, appraise_offers, follows_from_services, is_known_to_suit, is_notified, is_ranked,
@@ -12,7 +15,10 @@ import ./booking { Period, Service }
 import ./changes { Change, total_increase }
 import ./deadline { has_last_day, is_last_day, is_too_late, last_day_to_answer }
 import ./dossier { Dossier, has_no_mistake }
-import ./holiday { Holiday, blames_itself, has_true_reason, is_taken_away, is_undisturbed, misses }
+import ./holiday {
+  Holiday, blames_itself, has_true_reason, is_taken_away, is_undisturbed, misses,
+  moving_together_keeps_connections,
+}
 import ./knock_on { relies_on }
 import ./money { Amount }
 import ./offer { Offer }
@@ -662,11 +668,7 @@ pub proof fn moving_everything_does_no_harm(dossier: Dossier, micros: Int) {
   spec services = dossier.booking.services
 
   require dossier.changes.all(change => change.what is :new_times(_))
-  require every service in services {
-    now = period_now(service, dossier.changes)
-    now.starts.micros() == service.period.starts.micros() + micros
-      and now.ends.micros() == service.period.ends.micros() + micros
-  }
+  require every service in services { is_moved_by(micros, service, dossier.changes) }
 
   claim if assess(dossier) returns moved {
     every outcome in moved.services {
@@ -676,6 +678,30 @@ pub proof fn moving_everything_does_no_harm(dossier: Dossier, micros: Int) {
 
   claim if assess(dossier) returns moved {
     moved.options.travel?.settlement.cost == moved.original_price
+  }
+
+  if assess(dossier) returns moved {
+    prove every service in services { supply_now(service, dossier.changes) is :as_booked }
+    prove every service in services { increase_on(service, dossier.changes) == 0 }
+    prove every service in services { not is_taken_away(service, dossier.changes) }
+    prove every service in services {
+      every other in services { not misses(service, other, dossier.changes) }
+    } by {
+      moving_together_keeps_connections(micros, service, services, dossier.changes)
+    }
+
+    prove is_undisturbed(services.map(_ => true), services, dossier.changes)
+    prove every at in 0..services.size { not is_lost(moved, at) }
+    prove every service in services {
+      micros_left(service, services, dossier.changes)
+        == service.period.ends.micros() - service.period.starts.micros()
+    } by {
+      moving_together_takes_no_time(micros, service, services, dossier.changes)
+    }
+
+    prove every at in 0..services.size {
+      moved.services[at].price_reduction == 0 and moved.services[at].price_increase == 0
+    }
   }
 }
 

@@ -1,10 +1,11 @@
 // The whole holiday as it now stands, and which of its services the travelers can still use.
-import ./absence { is_kept_from, keeps_from }
+import ./absence { is_kept_from, is_moved_by, keeps_from, moving_together_takes_no_time }
 import ./access { Name, is_known_to_meet }
 import ./arrangement { Arrangement, is_current, period_now, places_now, supply_now }
 import ./booking { Dependency, Service, has_unique_ids, is_booked, meets_in_place, meets_in_time }
 import ./connection { Connection, shares_too_few, waits_too_long }
 import ./changes { Change, increases_fit, is_last_word }
+import ./dossier { was_connected }
 import ./knock_on { follow, is_out_of_reach, list_dependents, relies_on }
 
 pub type Status =
@@ -55,6 +56,23 @@ pub spec fn misses(service: Service, other: Service, changes: [Change]) -> Bool 
         and meets_in_place(dependency, own_places, other_places)
         and not shares_too_few(dependency, service, other, own_places, other_places))
   }
+}
+
+pub proof fn moving_together_keeps_connections(
+  micros: Int,
+  service: Service,
+  services: [Service],
+  changes: [Change],
+) {
+  require has_unique_ids(services) and was_connected(service, services)
+  require is_moved_by(micros, service, changes) and supply_now(service, changes) is :as_booked
+  require every other in services {
+    is_moved_by(micros, other, changes) and supply_now(other, changes) is :as_booked
+  }
+
+  claim every other in services { not misses(service, other, changes) }
+
+  moving_together_takes_no_time(micros, service, services, changes)
 }
 
 // No member of the group is taken away, misses a connection, or depends on a service outside it.

@@ -171,6 +171,8 @@ fn is_to_blame(
 
 // Says whether the new times of the service `changed` made `journey` keep the traveler from `own`.
 fn is_to_blame_for_absence(changed: Str, own: Arrangement, journey: Arrangement) -> Bool {
+  claim if result { keeps_from(journey, own) }
+
   if not keeps_from(journey, own) { return false }
 
   is_own_harmless = not rules_out(times_of(journey).unmoved(), own.booked.kind, times_of(own))
