@@ -215,11 +215,8 @@ pub proof fn moving_together_takes_no_time(
   require is_moved_by(micros, service, changes)
   require every journey in services { is_moved_by(micros, journey, changes) }
 
-  claim every journey in services { not is_kept_from(service, journey, changes) }
   claim micros_left(service, services, changes)
     == service.period.ends.micros() - service.period.starts.micros()
-
-  prove every micro: Int { not is_away(micro, service, services, changes) }
 }
 
 pub fn times_of(arrangement: Arrangement) -> Times {

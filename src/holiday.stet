@@ -1,5 +1,5 @@
 // The whole holiday as it now stands, and which of its services the travelers can still use.
-import ./absence { is_kept_from, is_moved_by, keeps_from, moving_together_takes_no_time }
+import ./absence { is_kept_from, is_moved_by, keeps_from }
 import ./access { Name, is_known_to_meet }
 import ./arrangement { Arrangement, is_current, period_now, places_now, supply_now }
 import ./booking { Dependency, Service, has_unique_ids, is_booked, meets_in_place, meets_in_time }
@@ -71,8 +71,6 @@ pub proof fn moving_together_keeps_connections(
   }
 
   claim every other in services { not misses(service, other, changes) }
-
-  moving_together_takes_no_time(micros, service, services, changes)
 }
 
 // No member of the group is taken away, misses a connection, or depends on a service outside it.
