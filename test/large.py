@@ -85,7 +85,20 @@ assessment = assess()
 assert assessment["options"]["travel"]["price_reduction"] == 50 * len(stays)
 assert not assessment["options"]["cancel"]["is_free"]
 
-# Those delays now give a right to cancel, whose last day is set by one notice in the middle.
+# If everything moves a week later instead, nothing is taken off. If just the journeys do, every stay
+# is over before they end.
+delays = dossier["changes"]
+for moving, reduction in (services, 0), (journeys, 100 * count):
+    dossier["changes"] = [
+        {"service": service["id"], "notified": "2027-01-01", "what": {"new_times": {
+            end: moment.replace("06-12", "06-19") for end, moment in service["period"].items()
+        }}}
+        for service in moving
+    ]
+    assert sum(each["price_reduction"] for each in assess()["services"]) == reduction
+dossier["changes"] = delays
+
+# The first delays now give a right to cancel, whose last day is set by one notice in the middle.
 dossier["terms"].update(main_services=["travel"], days_to_answer=14)
 for notified, last_day, is_free in ("04-17", "05-01", True), ("04-16", "04-30", False):
     dossier["changes"][len(journeys) // 2]["notified"] = f"2027-{notified}"
