@@ -1,7 +1,10 @@
 # Notes
 
 ## Open questions
-None.
+1. **Should a journey in mid-stay be excused when the stay moves?** If both ends of a stay move a
+   day later, a ferry in the middle of it can be up to a day late, and nothing comes off the stay.
+   That's the ticket's rule for time away, so rule 5 below is read by it. But the traveler may
+   really lose those hours.
 
 ## Rules that must always hold
 1. If I lose an access need that was confirmed in writing, I can cancel without a fee, on any day,
@@ -76,7 +79,8 @@ None.
 - Fractions of a cent are rounded in the traveler's favor.
 - Traveling isn't offered if every service is lost.
 - If both ends of a broken connection have changed, both changes are blamed, unless one is harmless
-  alone and the other isn't. The same goes for a service and a journey that keeps the traveler from it.
+  alone and the other isn't. The same goes for a service and a journey that keeps the traveler from
+  it.
 - Services may depend on each other in a circle.
 - A service that depends on several lost ones is said to be lost along with just one of them.
 - A dossier is refused if it repeats an id, names a service that isn't booked, has a service that
@@ -96,5 +100,5 @@ None.
   need count as two.
 - An offer's `services` are priced without its goodwill. Their `grounds` are those that its changes
   would give as notices, and are no right to cancel now.
-- The report gives an offer's times in UTC. It has "Runs from" for an offer that can't be taken too, and
-  even if the notice only repeats the booked times.
+- The report gives an offer's times in UTC. It has "Runs from" for an offer that can't be taken too,
+  and even if the notice only repeats the booked times.

@@ -55,15 +55,15 @@ have up to two decimal places, and times have an offset from UTC. An unknown fie
 | `offers` | Optional. Each has an `id`, its `changes`, and any `open_until` date and `goodwill` amount. Each change has a `service` and `what`, which is a substitution or new times. |
 
 Enter each journey as `after` the one before it, with a `gap_minutes` of at least 1. Otherwise an
-offer can be `open` though its journey onward leaves just as the one before it arrives, and the
-two use up the stay between them. As with any dependency, losing one journey then loses the later
-ones too. A late journey in the middle of a stay can still help to use it up while they're in order.
+offer can be `open` though its journey onward leaves just as the one before it arrives, and the two
+use up the stay between them. As with any dependency, losing one journey then loses the later ones
+too. A late journey in the middle of a stay can still help to use it up while they're in order.
 
 ## How it decides
 
-A service is **lost** if it's withdrawn, its substitute isn't known to meet each of its needs, it
-no longer connects with a service that it depends on, a journey keeps the traveler from it, or
-it depends on one that's lost.
+A service is **lost** if it's withdrawn, its substitute isn't known to meet each of its needs, it no
+longer connects with a service that it depends on, a journey keeps the traveler from it, or it
+depends on one that's lost.
 
 Two services **no longer connect** if:
 - There's less time to spare than `gap_minutes`.
@@ -75,28 +75,29 @@ Two services **no longer connect** if:
 
 A journey (kind `travel`) that now ends later keeps the traveler **away** from its booked end until
 its new one. One that now starts earlier keeps them away from its new start until its booked one. A
-withdrawn journey does neither, and no dependency has to be entered. Time away is worked out for each
-service, so moving a whole holiday takes nothing from it:
-- A late end counts only against a service that was booked to end after that journey's booked end. If
-  both ends of the service have moved later, the time away begins later by the smaller move.
+withdrawn journey does neither, and no dependency has to be entered. Time away is worked out for
+each service, so moving a whole holiday takes nothing from it:
+- A late end counts only against a service that was booked to end after that journey's booked end.
+  If both ends of the service have moved later, the time away begins later by the smaller move.
 - An early start counts only against a service that was booked to start before that journey's booked
   start. If both ends of the service have moved earlier, the time away stops earlier by the smaller
   move.
 
-A journey that isn't withdrawn **keeps the traveler from** these, whichever of the two has moved. Each
-is `disconnected` from that journey, and is followed and blamed like any missed connection. Just
-touching isn't overlapping.
+A journey that isn't withdrawn **keeps the traveler from** these, whichever of the two has moved.
+Each is `disconnected` from that journey, and is followed and blamed like any missed connection.
+Just touching isn't overlapping.
 - An excursion, a transfer or another journey that overlaps a time away.
 - An excursion or a transfer that overlaps the journey itself, and didn't as booked.
 - A stay that lies wholly within a time away.
-- A stay that the journey leads to, if the journey now ends at or after the stay's end. Or one that it
-  leads from, if it now starts at or before the stay's start. Neither counts if it was so as booked.
+- A stay that the journey leads to, if the journey now ends at or after the stay's end. Or one that
+  it leads from, if it now starts at or before the stay's start. Neither counts if it was so as
+  booked.
 
 A journey **leads to** a stay if its booked middle is earlier than the stay's, and otherwise **leads
 from** it. One that's booked inside the stay, more than 24 hours from both ends, does neither.
 
-Any other stay is shortened by every hour that any journey keeps the traveler away, each counted once.
-That alone gives no right to cancel, even if nothing is left.
+Any other stay is shortened by every hour that any journey keeps the traveler away, each counted
+once. That alone gives no right to cancel, even if nothing is left.
 
 | A change is | If |
 |-|-|
@@ -122,8 +123,8 @@ grounds, the cost of traveling and the offers stay as they are.
 **Three rights never lapse:** those after a confirmed access need is lost, after a main service is
 lost, and after increases that together pass the limit. With any of them, there's no last day.
 
-After a move, a shift or a downgrade alone, the cancellation has the last day as `answer_by`, and the
-report gives it. With 14 days to answer a notice of 10 April, that's this up to 24 April:
+After a move, a shift or a downgrade alone, the cancellation has the last day as `answer_by`, and
+the report gives it. With 14 days to answer a notice of 10 April, that's this up to 24 April:
 
       Cancel without a fee
          Answer by 2027-04-24.
@@ -203,17 +204,19 @@ it's open, `travel`. In Stet, the assessment's `offer_lowering_fee()` names any 
 - **Time away** takes a late end for an arrival and an early start for a departure, wherever the
   journey goes. A late transfer or a withdrawn flight takes nothing from a stay, and nor does the
   way from the airport.
-- **Which way a journey leads** goes by its times, and not its places. A day trip by `travel` within 24
-  hours of either end of a stay is taken for the way there or back. A real arrival or departure that's
-  more than 24 hours inside the stay, or on the wrong side of its middle, isn't. A stay that's left
-  with a minute is kept, with its needs, and nights after the flight home are still paid for.
-- **Everyone is taken to be on every journey.** If a party flies on two planes, a delay to the one that
-  lands first can lose the other. A transfer or an excursion that overlapped a journey as booked may
-  overlap it by any amount. One that's moved to before the flight out or after the flight home is
-  only lost by a dependency or a time away, and so is a journey that's moved onto another.
-- **A service that moves** is taken to move with the journeys around it. If a stay moves a day later,
-  any journey can be up to a day late and take nothing from it, even a ferry in mid-stay that's late
-  for its own reasons. If just one end of the stay moves, no time away is excused.
+- **Which way a journey leads** goes by its times, and not its places. A day trip by `travel` within
+  24 hours of either end of a stay is taken for the way there or back. A real arrival or departure
+  that's more than 24 hours inside the stay, or on the wrong side of its middle, isn't. A stay
+  that's left with a minute is kept, with its needs, and nights after the flight home are still paid
+  for.
+- **Everyone is taken to be on every journey.** If a party flies on two planes, a delay to the one
+  that lands first can lose the other. A transfer or an excursion that overlapped a journey as
+  booked may overlap it by any amount. One that's moved to before the flight out or after the flight
+  home is only lost by a dependency or a time away. A journey that's moved onto an unchanged one is
+  kept, and it's the unchanged one that can be lost.
+- **A service that moves** is taken to move with the journeys around it. If a stay moves a day
+  later, any journey can be up to a day late and take nothing from it, even a ferry in mid-stay
+  that's late for its own reasons. If just one end of the stay moves, no time away is excused.
 - **An increase on a substitute** is taken to be its cost, so it's waived even if it had another
   cause, such as a tax, or the traveler asked for the upgrade.
 - **The departure** may be a day either side of the earliest service's date in UTC, to allow for time
@@ -222,15 +225,14 @@ it's open, `travel`. In Stet, the assessment's `offer_lowering_fee()` names any 
 ## What's proved, and what's tested
 
 These are proved of `assess`, for every dossier, as long as memory and time don't run out. The
-claims are at the top of that function, in [src/assessment.stet](src/assessment.stet), and those about
-particular dossiers, or that compare assessments, are below it.
+claims are at the top of that function, in [src/assessment.stet](src/assessment.stet), and those
+about particular dossiers, or that compare assessments, are below it.
 
 Here, "lost" and "time away" mean just what [How it decides](#how-it-decides) says. It isn't proved
-that a traveler can really use whatever is called usable, or can't use what's called lost:
-- A stay that's moved or cut short keeps its needs, even for nights when the traveler has no room,
-  unless that loses it by those rules. An offer that does this can be `open`.
-
-[REVIEWS.md](REVIEWS.md) has examples.
+that a traveler can really use whatever is called usable, or can't use what's called lost. A stay
+that's moved or cut short keeps its needs, even for nights when the traveler has no room, unless
+that loses it by those rules. An offer that does this can be `open`. The guesses above are limits
+too.
 
 **Refusals**
 - It always ends, without a panic. It refuses a dossier with one of the mistakes that NOTES.md
@@ -242,24 +244,25 @@ that a traveler can really use whatever is called usable, or can't use what's ca
   little time, too long a wait or too few places in common. So is one that a journey keeps the
   traveler from, and everything that depends on a lost service.
 - Whatever was booked for after a journey, other than a stay, is lost if it now starts before the
-  journey ends, unless it was brought forward itself. The same goes the other way round, for what was
-  booked before a journey and wasn't put back.
-- A stay is lost if a journey that was booked to end by its first 24 hours, and by its middle, now
-  ends at or after its end. The same goes the other way round, for leaving.
+  journey ends, unless it was brought forward itself or the journey is withdrawn. The same goes the
+  other way round, for what was booked before a journey and wasn't put back.
+- A stay is lost if the traveler was to arrive no later than 24 hours into it, or than its middle if
+  that's sooner, and that journey now ends at or after the stay's end and isn't withdrawn. The same
+  goes the other way round, for leaving.
 - Nothing else is lost, and the reason that's given for a loss is true. Following the reasons always
-  leads to a service that was withdrawn, is unsuitable, missed a connection or was ruled out
-  by a journey.
+  leads to a service that was withdrawn, is unsuitable, missed a connection or was ruled out by a
+  journey.
 - The needs that are named as lost are those that an unsuitable substitute isn't known to meet, or
   else all of a lost service's needs.
 - If every service moves by the same time, and there's no other notice, nothing is lost or reduced,
   and traveling costs the original price.
 
 **The right to cancel**
-- Losing a service with a confirmed need allows free cancellation, on any day and whatever the terms.
-  So does losing a main service, and so do increases that together pass the contract's share of the
-  original price, charged or not.
-- A main service that's moved, or shifted or downgraded by more than the terms allow, also
-  allows it, but that right can lapse. Nothing else makes canceling free.
+- Losing a service with a confirmed need allows free cancellation, on any day and whatever the
+  terms. So does losing a main service, and so do increases that together pass the contract's share
+  of the original price, charged or not.
+- A main service that's moved, or shifted or downgraded by more than the terms allow, also allows
+  it, but that right can lapse. Nothing else makes canceling free.
 - `answer_by` is given just when the terms have `days_to_answer` and the traveler's only right is one
   that can lapse. It's that many days after the latest notice, and is left out if that's after the
   year 9999. Canceling is free up to and including that day, and not after it.
@@ -304,13 +307,15 @@ that a traveler can really use whatever is called usable, or can't use what's ca
 
 The proofs stop there. These are only tested:
 
-- Which change is blamed for a missed connection or a time away, and that a change's `loses` is
-  complete. So a delay that loses a step-free transfer is proved to allow free cancellation, but
-  it's only tested that the delay is the change that's called `access_lost`.
+- Which change is blamed for a missed connection, or for what a journey keeps the traveler from, and
+  that a change's `loses` is complete. So a delay that loses a step-free transfer is proved to allow
+  free cancellation, but it's only tested that the delay is the change that's called `access_lost`.
 - Whether an offer that doesn't work is `unverified` or `unsuitable`, its `need_checks`, the order of
   its `restores` and `loses`, that offers which tie or can't be taken stay as entered, and which one
   is named for lowering the fee.
 - That `days_to_answer` changes nothing else in an assessment, down to its last field.
+- That `inherited_times`, and so the report, gives the times that an offered substitute is priced
+  by.
 - Which mistake a refusal names, and its words.
 - The command: reading the JSON, the report, the JSON that it prints, and its exit codes.
 

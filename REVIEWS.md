@@ -1,5 +1,9 @@
 # Reviews
 
+Each review describes the program at the commit that it names. The four bugs below have since been
+fixed, and so have the right that lapsed after a withdrawn flight and the extra days that counted as
+time away. The owner has settled the other points as they stand.
+
 ## 9 January 2027, of 95103ce
 
 Two bugs, both in time away. In each, the program keeps to the letter of README.md's rule for it, so
