@@ -97,7 +97,8 @@ A journey **leads to** a stay if its booked middle is earlier than the stay's, a
 from** it. One that's booked inside the stay, more than 24 hours from both ends, does neither.
 
 Any other stay is shortened by every hour that any journey keeps the traveler away, each counted
-once. That alone gives no right to cancel, even if nothing is left.
+once. That alone gives no right to cancel. Even if nothing is left, the stay is `usable`, and an offer
+that uses it up can be `open`, though the stay has a confirmed need.
 
 | A change is | If |
 |-|-|
@@ -110,8 +111,7 @@ The traveler may **travel** without the lost services, which aren't paid for, an
 for any cheaper substitute or shortened stay or excursion. No increase is charged on a service whose
 substitute stands, whichever was notified first, though it counts toward the limit. Or they may
 **cancel**, for free after an `access_lost` or `significant` change unless that right has lapsed,
-and otherwise for the contract's fee. [NOTES.md](NOTES.md) has the finer rules and the open
-questions.
+and otherwise for the contract's fee. [NOTES.md](NOTES.md) has the finer rules.
 
 ## The time to answer
 
