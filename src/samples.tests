@@ -5,6 +5,7 @@ import ./booking { Booking, Dependency, Period, Places, Service, Timing }
 import ./changes { Alteration, Change, Substitute }
 import ./dossier { Dossier }
 import ./money { Amount }
+import ./offer { Offer, OfferedChange }
 import ./terms { LateFee, Minutes, Terms }
 
 pub fn usual_terms() -> Terms {
@@ -92,6 +93,10 @@ pub fn usual_booking() -> Booking {
 
 pub fn change(service: Name, take what: Alteration, notified: Str = "2027-03-01") -> Change {
   Change { service, notified: date(notified), what }
+}
+
+pub fn offer(id: Name, changes: [(Str, Alteration)], goodwill: Amount = 0) -> Offer {
+  Offer { id, changes: changes.map(((service, what)) => OfferedChange { service, what }), goodwill }
 }
 
 pub fn room(door_width: Measure?, worth: Amount = 1100, hotel: Name = "Hotel Mar") -> Alteration {

@@ -1,10 +1,11 @@
 // Assesses examples/algarve.json with other changes. Dates are in June 2027, and times at +01:00.
 import holiday_altered {
-  Alteration, Assessment, Change, Dossier, Period, Places, Service, Severity, Status, Substitute,
-  Survey, Amount, Dependency, assess,
+  Alteration, Amount, Assessment, Change, Dependency, Dossier, Measure, Name, Offer, Period, Places,
+  Service, Severity, Status, Substitute, Survey, assess,
 }
 import json
 import time
+import ../src/samples { date }
 
 const example_bytes: [u8] = embed "../examples/algarve.json"
 
@@ -21,16 +22,34 @@ pub fn june(starts: Str, ends: Str) -> Period {
   Period { starts: moment(starts), ends: moment(ends) }
 }
 
-pub fn notice(service: Str, take what: Alteration) -> Change {
-  Change { service, notified: time.Date.of(2027, 4, 28) else panic("not a date"), what }
+pub fn times(starts: Str, ends: Str) -> Alteration { :new_times(june(starts, ends)) }
+
+pub fn substitute(worth: Amount, take places: Places, survey: Survey = Survey {}) -> Alteration {
+  :substitution(Substitute { worth, places, survey })
 }
 
-pub fn moved(service: Str, starts: Str, ends: Str) -> Change {
-  notice(service, :new_times(june(starts, ends)))
+// A substitute for the hotel, which by default is as good as the one that was booked.
+pub fn room(
+  door: Measure? = 900,
+  worth: Amount = 1150,
+  hotel: Name = "Hotel Mar",
+  step: Measure? = 10,
+) -> Alteration {
+  measurements = Map<Text, Measure?>.of_pairs([("door_width_mm", door), ("shower_step_mm", step)])
+  substitute(worth, [hotel], Survey { measurements })
 }
 
-pub fn assessed(take changes: List<Change>, dossier: Dossier = example()) -> Assessment {
-  assess(Dossier { ..dossier, changes })
+pub fn notice(service: Str, take what: Alteration, notified: Str = "2027-04-28") -> Change {
+  Change { service, notified: date(notified), what }
+}
+
+// Assesses the dossier with these notices and offers in place of its own.
+pub fn assessed(
+  take changes: List<Change>,
+  dossier: Dossier = example(),
+  take offers: List<Offer> = [],
+) -> Assessment {
+  assess(Dossier { ..dossier, changes, offers })
 }
 
 pub fn severities(assessment: Assessment) -> List<Severity> {
@@ -44,7 +63,7 @@ pub fn statuses(assessment: Assessment) -> List<Status> {
 
 test "a transfer that waits over three hours longer than booked is lost" {
   (starts, ends) = each(("25T13:00", "25T14:00"), ("12T16:01", "12T17:01"))
-  late = assessed([moved("transfer", starts, ends)])
+  late = assessed([notice("transfer", times(starts, ends))])
   expect severities(late) == [:access_lost]
   expect statuses(late) == [:usable, :disconnected("flight"), :usable, :usable]
   expect late.options.travel?.settlement.cost == 1900
@@ -52,7 +71,7 @@ test "a transfer that waits over three hours longer than booked is lost" {
 }
 
 test "a transfer that waits just three hours longer still connects" {
-  later = assessed([moved("transfer", "12T16:00", "12T17:00")])
+  later = assessed([notice("transfer", times("12T16:00", "12T17:00"))])
   expect severities(later) == [:minor]
   expect later.options.cancel.settlement.cost == 1000
 }
@@ -64,16 +83,17 @@ fn example_waiting(minutes: Int, field: Str = `"gap_minutes": 90`) -> Dossier {
 }
 
 test "a dependency's own longest wait is allowed, and no more" {
-  exact = assessed([moved("flight", "12T07:30", "12T10:30")], example_waiting(150))
+  exact = assessed([notice("flight", times("12T07:30", "12T10:30"))], example_waiting(150))
   expect severities(exact) == [:minor]
 
-  over = assessed([moved("flight", "12T07:30", "12T10:29")], example_waiting(150))
+  over = assessed([notice("flight", times("12T07:30", "12T10:29"))], example_waiting(150))
   expect severities(over) == [:access_lost] and over.changes[0].loses == ["transfer"]
 }
 
 test "a dependency's own longest wait replaces the three hours, however long it is" {
   patient = example_waiting(each(13 * 24 * 60 + 120, Int.max_value()))
-  expect severities(assessed([moved("transfer", "25T13:00", "25T14:00")], patient)) == [:minor]
+  expect severities(assessed([notice("transfer", times("25T13:00", "25T14:00"))], patient))
+    == [:minor]
 }
 
 test "a longest wait is refused if the booked one is longer, or there's no wait" {
@@ -85,7 +105,7 @@ test "a longest wait is refused if the booked one is longer, or there's no wait"
 }
 
 // Adds a step-free van from the marina, after the boat trip.
-fn example_with_van() -> Dossier {
+fn example_with_marina_van() -> Dossier {
   var dossier = example()
   van = Service {
     id: "van",
@@ -101,13 +121,9 @@ fn example_with_van() -> Dossier {
   dossier
 }
 
-fn swapped(service: Str, worth: Amount, take places: Places, survey: Survey = Survey {}) -> Change {
-  notice(service, :substitution(Substitute { worth, places, survey }))
-}
-
 test "a van that's left at the wrong port is lost, though both still list the hotel" {
   places: Places = each(["Hotel Mar", "Old Port"], ["Hotel Mar", "Old Port", "Hotel Mar"])
-  stranded = assessed([swapped("boat", 150, places)], example_with_van())
+  stranded = assessed([notice("boat", substitute(150, places))], example_with_marina_van())
   expect severities(stranded) == [:access_lost]
   expect statuses(stranded)[4] == :disconnected("boat")
   expect stranded.options.cancel.settlement.refund == 1500
@@ -116,16 +132,19 @@ test "a van that's left at the wrong port is lost, though both still list the ho
 test "a van that moves to the new port too still connects" {
   step_free = Survey { facilities: Map.of_pairs([("step_free", some(true))]) }
   changes: List<Change> = [
-    swapped("boat", 150, ["Hotel Mar", "Old Port"]),
-    swapped("van", 50, ["Old Port", "Hotel Mar"], step_free),
+    notice("boat", substitute(150, ["Hotel Mar", "Old Port"])),
+    notice("van", substitute(50, ["Old Port", "Hotel Mar"], step_free)),
   ]
-  met = assessed(changes, example_with_van())
+  met = assessed(changes, example_with_marina_van())
   expect severities(met) == [:minor, :minor]
   expect met.options.cancel.settlement.cost == 1025
 }
 
 fn three_days_late() -> List<Change> {
-  [moved("flight", "15T08:00", "15T11:00"), moved("transfer", "15T13:00", "15T14:00")]
+  [
+    notice("flight", times("15T08:00", "15T11:00")),
+    notice("transfer", times("15T13:00", "15T14:00")),
+  ]
 }
 
 test "a late arrival reduces the stay, and loses the excursion that it misses" {
@@ -138,12 +157,12 @@ test "a late arrival reduces the stay, and loses the excursion that it misses" {
 }
 
 test "hours that a stay's new times leave out aren't taken off twice" {
-  late = assessed(three_days_late() + [moved("hotel", "15T14:00", "19T10:00")])
+  late = assessed(three_days_late() + [notice("hotel", times("15T14:00", "19T10:00"))])
   expect late.services[2].price_reduction == 504.88
 }
 
 test "a stay that's over before the traveler arrives is lost" {
-  late = assessed([moved("flight", "19T08:00", "19T11:00")])
+  late = assessed([notice("flight", times("19T08:00", "19T11:00"))])
   expect severities(late) == [:access_lost]
   expect late.changes[0].loses == ["transfer", "hotel", "boat"]
   expect statuses(late)[2] == :disconnected("flight")
@@ -163,7 +182,7 @@ pub fn example_with_flight_home() -> Dossier {
 }
 
 test "an early flight home reduces the stay, on top of a late arrival" {
-  sooner = moved("home", "18T14:00", "18T17:00")
+  sooner = notice("home", times("18T14:00", "18T17:00"))
   early = assessed([sooner], example_with_flight_home())
   expect early.services[2].price_reduction == 140.25
   expect early.options.travel?.settlement.cost == 2259.75
@@ -185,36 +204,33 @@ pub fn with_ferry(take dossier: Dossier) -> Dossier {
   dossier
 }
 
-fn late_ferry() -> Change { moved("ferry", "17T04:00", "17T06:00") }
+fn late_ferry() -> Change { notice("ferry", times("17T04:00", "17T06:00")) }
 
 test "two late ends that take different hours from a stay both count" {
-  late_flight = [moved("flight", "12T21:00", "13T00:00"), moved("transfer", "13T02:00", "13T03:00")]
+  late_flight = [
+    notice("flight", times("12T21:00", "13T00:00")),
+    notice("transfer", times("13T02:00", "13T03:00")),
+  ]
   both = assessed([late_ferry()] + late_flight, with_ferry(example()))
   expect both.services[2].price_reduction == 210.37
 }
 
 test "hours that a late end and an early start both take count once" {
-  changes = [late_ferry(), moved("home", "17T00:00", "17T03:00")]
+  changes = [late_ferry(), notice("home", times("17T00:00", "17T03:00"))]
   both = assessed(changes, with_ferry(example_with_flight_home()))
   expect both.services[2].price_reduction == 504.88
 }
 
-fn better_room() -> Change {
-  var survey = Survey {}
-  survey.measurements["door_width_mm"] = some(900)
-  survey.measurements["shower_step_mm"] = some(10)
-  swapped("hotel", 1300, ["Hotel Mar"], survey)
-}
-
 test "an increase on a substitute is counted, but isn't charged" {
-  upgraded = assessed([better_room(), notice("hotel", :price_increase(150))])
+  upgraded = assessed([notice("hotel", room(worth: 1300)), notice("hotel", :price_increase(150))])
   expect upgraded.options.travel?.settlement.cost == 2000
   expect upgraded.increases.total == 150
   expect upgraded.options.cancel.settlement.cost == 1000
 }
 
 test "an increase before a substitute isn't charged either, and can still make canceling free" {
-  upgraded = assessed([notice("hotel", :price_increase(160.01)), better_room()])
+  upgraded =
+    assessed([notice("hotel", :price_increase(160.01)), notice("hotel", room(worth: 1300))])
   expect upgraded.options.travel?.settlement.cost == 2000
   expect severities(upgraded) == [:significant, :minor] and upgraded.options.cancel.is_free
 }

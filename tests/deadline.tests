@@ -1,16 +1,14 @@
 // Assesses examples/algarve.json with a time to answer.
-import holiday_altered {
-  Amount, Assessment, Cancellation, Change, DaysToAnswer, Dossier, Offer, Settlement, assess,
-}
-import ./algarve { example, example_with_flight_home, june }
-import ./offers { date, room }
+import holiday_altered { Amount, Cancellation, Change, DaysToAnswer, Dossier, Settlement, assess }
+import ../src/samples { date, offer }
+import ./algarve { example, example_with_flight_home, notice, room, times }
 
 fn cheaper_room(notified: Str = "2027-04-10") -> Change {
-  Change { service: "hotel", notified: date(notified), what: room(900).what }
+  notice("hotel", room(worth: 900), notified)
 }
 
 fn surcharge(amount: Amount = 45, notified: Str = "2027-04-20") -> Change {
-  Change { service: "flight", notified: date(notified), what: :price_increase(amount) }
+  notice("flight", :price_increase(amount), notified)
 }
 
 fn entered(
@@ -71,25 +69,15 @@ test "a notice brings back a right that had lapsed" {
 }
 
 test "a superseded notice starts the time again too" {
-  withdrawn = Change { service: "boat", notified: date("2027-04-10"), what: :withdrawal }
-  moot = Change {
-    ..withdrawn,
-    notified: date("2027-04-20"),
-    what: :new_times(june("15T10:00", "15T16:00")),
-  }
-
+  withdrawn = notice("boat", :withdrawal, "2027-04-10")
+  moot = notice("boat", times("15T10:00", "15T16:00"), "2027-04-20")
   assessment = assess(entered("2027-05-04", [cheaper_room(), withdrawn, moot]))
   expect assessment.changes.map(ruling => ruling.severity) == [:significant, :minor, :superseded]
   expect assessment.options.cancel == free_until("2027-05-04")
 }
 
 test "a flight that's moved in February can't be canceled for nothing a week later" {
-  moved = Change {
-    service: "home",
-    notified: date("2027-02-25"),
-    what: :new_times(june("20T14:00", "20T17:00")),
-  }
-
+  moved = notice("home", times("20T14:00", "20T17:00"), "2027-02-25")
   base = example_with_flight_home()
   expect assess(entered("2027-03-04", [moved], 7, base)).options.cancel == free_until("2027-03-04")
   expect assess(entered("2027-03-05", [moved], 7, base)).options.cancel == Cancellation {
@@ -102,7 +90,7 @@ test "a flight that's moved in February can't be canceled for nothing a week lat
 
 test "an offer doesn't move the last day, but lowers the fee after it" {
   var dossier = entered("2027-06-01", [cheaper_room()])
-  dossier.offers = [Offer { id: "annex", changes: [room(1000)], goodwill: 150 }]
+  dossier.offers = [offer("annex", [("hotel", room(worth: 1000))], goodwill: 150)]
   assessment = assess(dossier)
   expect assessment.offers[0].verdict is :open
   expect assessment.offers[0].travel?.settlement.cost == 1700
@@ -128,12 +116,12 @@ test "a right lasts for good with no time to answer, and for a year with the lon
 
 test "the right after a lost access need never lapses, even beside one that would" {
   (service, what) = each(
-    ("hotel", room(1150, door: 840).what),
-    ("hotel", room(1150, step: none).what),
+    ("hotel", room(door: 840)),
+    ("hotel", room(step: none)),
     ("transfer", :withdrawal),
-    ("flight", :new_times(june("12T09:00", "12T12:00"))),
+    ("flight", times("12T09:00", "12T12:00")),
   )
-  loss = Change { service, notified: date("2027-04-11"), what }
+  loss = notice(service, what, "2027-04-11")
   changes: List<Change> = each([loss], [cheaper_room(), loss])
   expect cancellation(each("2027-04-11", "2027-06-01", "9999-12-31"), changes) == free_until(none)
 }
@@ -146,7 +134,7 @@ fn example_with_plain_transfer() -> Dossier {
 }
 
 test "nor does the right after a main service is lost, even beside one that would" {
-  withdrawn = Change { service: "flight", notified: date("2027-04-10"), what: :withdrawal }
+  withdrawn = notice("flight", :withdrawal, "2027-04-10")
   changes: List<Change> = each([withdrawn], [withdrawn, cheaper_room()])
   day = each("2027-04-10", "2027-06-01", "9999-12-31")
   assessment = assess(entered(day, changes, base: example_with_plain_transfer()))

@@ -1,10 +1,10 @@
 // Assesses examples/algarve.json with its dates moved. Dates are in June 2027, and times at +01:00.
 import holiday_altered {
-  Amount, Appraisal, Assessment, Change, Dependency, Dossier, Offer, OfferedChange, Outcome, Period,
-  Service, Settlement,
+  Amount, Appraisal, Assessment, Change, Dependency, Dossier, Outcome, Period, Service, Settlement,
 }
+import ../src/samples { offer }
 import ./algarve {
-  assessed, example, example_with_flight_home, june, moved, notice, severities, statuses,
+  assessed, example, example_with_flight_home, june, notice, severities, statuses, times,
   with_ferry,
 }
 
@@ -12,12 +12,8 @@ fn travel_cost(assessment: Assessment) -> Amount? { assessment.options.travel?.s
 
 // Judges the changes as an offer, with no notices.
 fn offered(changes: [Change], dossier: Dossier) -> Appraisal {
-  offer = Offer {
-    id: "move",
-    changes: changes.map(change => OfferedChange { service: change.service, what: change.what }),
-  }
-
-  assessed([], Dossier { ..dossier, offers: [offer] }).offers[0]
+  move = offer("move", changes.map(change => (change.service[..], change.what)))
+  assessed([], dossier, offers: [move]).offers[0]
 }
 
 fn all_moved(days: Int, dossier: Dossier) -> List<Change> {
@@ -55,9 +51,9 @@ test "so does moving one whose check-in is before the landing" {
 
 test "extra days before a later flight home aren't time away" {
   changes = [
-    moved("home", "21T14:00", "21T17:00"),
-    moved("hotel", "12T14:00", "21T10:00"),
-    moved("boat", "20T10:00", "20T16:00"),
+    notice("home", times("21T14:00", "21T17:00")),
+    notice("hotel", times("12T14:00", "21T10:00")),
+    notice("boat", times("20T10:00", "20T16:00")),
   ]
   longer = assessed(changes, example_with_flight_home())
   expect statuses(longer).all(status => status is :usable) and travel_cost(longer) == 2400
@@ -65,10 +61,10 @@ test "extra days before a later flight home aren't time away" {
 
 test "extra days make up for a late arrival, but not for the boat trip that it misses" {
   changes = [
-    moved("flight", "15T08:00", "15T11:00"),
-    moved("transfer", "15T13:00", "15T14:00"),
-    moved("home", "22T14:00", "22T17:00"),
-    moved("hotel", "12T14:00", "22T10:00"),
+    notice("flight", times("15T08:00", "15T11:00")),
+    notice("transfer", times("15T13:00", "15T14:00")),
+    notice("home", times("22T14:00", "22T17:00")),
+    notice("hotel", times("12T14:00", "22T10:00")),
   ]
   later = assessed(changes, example_with_flight_home())
   expect later.options.travel?.without == ["boat"] and later.services[2].price_reduction == 0
@@ -83,7 +79,7 @@ test "a stay that moves later loses just the hours by which the flight moves far
     ("12T17:00", "13T12:00", 230),
     ("12T14:00", "13T12:00", 172.50),
   )
-  changes = [moved("flight", "13T00:00", "13T03:00"), moved("hotel", starts, ends)]
+  changes = [notice("flight", times("13T00:00", "13T03:00")), notice("hotel", times(starts, ends))]
   expect assessed(changes, one_night()).services[2].price_reduction == off
 }
 
@@ -95,7 +91,7 @@ fn is_free_for_good(assessment: Assessment) -> Bool {
 }
 
 // Adds a step-free van from the hotel, on the afternoon that Maya arrives.
-fn with_van(take dossier: Dossier) -> Dossier {
+fn with_hotel_van(take dossier: Dossier) -> Dossier {
   dossier.booking.services.push(Service {
     id: "van",
     kind: :transfer,
@@ -110,11 +106,14 @@ fn with_van(take dossier: Dossier) -> Dossier {
 }
 
 fn eight_hours_late() -> List<Change> {
-  [moved("flight", "12T16:00", "12T19:00"), moved("transfer", "12T21:00", "12T22:00")]
+  [
+    notice("flight", times("12T16:00", "12T19:00")),
+    notice("transfer", times("12T21:00", "12T22:00")),
+  ]
 }
 
 test "a transfer or a journey that runs before the traveler has landed is lost" {
-  var dossier = with_van(example())
+  var dossier = with_hotel_van(example())
   dossier.booking.services[4].kind = each(:transfer, :travel)
   dossier.terms.days_to_answer = each(none, 1)
   late = assessed(eight_hours_late(), dossier)
@@ -124,19 +123,25 @@ test "a transfer or a journey that runs before the traveler has landed is lost" 
 }
 
 test "two journeys that are moved onto each other are both lost" {
-  changes = [moved("flight", "16T08:00", "16T11:00"), moved("home", "16T10:59", "16T14:00")]
+  changes = [
+    notice("flight", times("16T08:00", "16T11:00")),
+    notice("home", times("16T10:59", "16T14:00")),
+  ]
   crossed = statuses(assessed(changes, example_with_flight_home()))
   expect crossed[0] == :disconnected("home") and crossed[4] == :disconnected("flight")
 }
 
 test "a van that waits for the landing is kept" {
-  late = assessed(eight_hours_late() + [moved("van", "12T19:00", "12T20:00")], with_van(example()))
+  late = assessed(
+    eight_hours_late() + [notice("van", times("12T19:00", "12T20:00"))],
+    with_hotel_van(example()),
+  )
   expect severities(late) == [:minor, :minor, :minor]
   expect late.options.cancel.settlement.cost == 1007.46
 }
 
 fn example_with_loose_van() -> Dossier {
-  var dossier = with_van(example_with_flight_home())
+  var dossier = with_hotel_van(example_with_flight_home())
   dossier.booking.services[5].depends_on.clear()
   dossier
 }
@@ -144,21 +149,24 @@ fn example_with_loose_van() -> Dossier {
 test "a transfer or an excursion that's moved onto a journey is lost" {
   var dossier = example_with_loose_van()
   dossier.booking.services[5].kind = each(:transfer, :excursion)
-  clash = assessed([moved("van", "19T14:30", "19T15:30")], dossier)
+  clash = assessed([notice("van", times("19T14:30", "19T15:30"))], dossier)
   expect severities(clash) == [:access_lost] and statuses(clash)[5] == :disconnected("home")
   expect travel_cost(clash) == 2400 and is_free_for_good(clash)
 }
 
 test "a harmless change to that journey isn't blamed" {
-  changes = [moved("van", "19T14:30", "19T15:30"), moved("home", "19T15:00", "19T18:00")]
+  changes = [
+    notice("van", times("19T14:30", "19T15:30")),
+    notice("home", times("19T15:00", "19T18:00")),
+  ]
   expect severities(assessed(changes, example_with_loose_van())) == [:access_lost, :minor]
 }
 
 test "it's kept if it just touches the journey, overlapped it as booked, or that's withdrawn" {
-  onto_home = moved("van", "19T14:30", "19T15:30")
+  onto_home = notice("van", times("19T14:30", "19T15:30"))
   changes: List<Change> = each(
-    [moved("van", "19T13:00", "19T14:00")],
-    [moved("van", "19T17:00", "19T18:00")],
+    [notice("van", times("19T13:00", "19T14:00"))],
+    [notice("van", times("19T17:00", "19T18:00"))],
     [onto_home, notice("home", :withdrawal)],
   )
   var dossier = example_with_loose_van()
@@ -171,7 +179,10 @@ test "it's kept if it just touches the journey, overlapped it as booked, or that
 test "a room is lost if the flight lands at check-out, though check-in was before the landing" {
   var dossier = one_night()
   dossier.terms.days_to_answer = each(none, 1)
-  changes = [moved("flight", "13T07:00", "13T10:00"), moved("transfer", "13T11:30", "13T12:30")]
+  changes = [
+    notice("flight", times("13T07:00", "13T10:00")),
+    notice("transfer", times("13T11:30", "13T12:30")),
+  ]
   late = assessed(changes, dossier)
   expect statuses(late)[2] == :disconnected("flight")
   expect severities(late) == [:access_lost, :minor]
@@ -181,14 +192,20 @@ test "a room is lost if the flight lands at check-out, though check-in was befor
 }
 
 test "it's only reduced if she lands an hour before" {
-  changes = [moved("flight", "13T06:00", "13T09:00"), moved("transfer", "13T10:30", "13T11:30")]
+  changes = [
+    notice("flight", times("13T06:00", "13T09:00")),
+    notice("transfer", times("13T10:30", "13T11:30")),
+  ]
   late = assessed(changes, one_night())
   expect severities(late) == [:minor, :minor] and late.services[2].price_reduction == 632.50
   expect late.options.cancel.settlement.cost == 608.75
 }
 
 test "a room that's moved to after the flight home is lost, and a small delay isn't blamed" {
-  changes = [moved("hotel", "20T14:00", "27T10:00"), moved("home", "19T15:00", "19T18:00")]
+  changes = [
+    notice("hotel", times("20T14:00", "27T10:00")),
+    notice("home", times("19T15:00", "19T18:00")),
+  ]
   gone = assessed(changes, example_with_flight_home())
   expect statuses(gone)[2] == :disconnected("home")
   expect severities(gone) == [:access_lost, :minor]
@@ -208,7 +225,7 @@ test "a room is lost if the flight home leaves before check-in, and was to leave
     needs: dossier.booking.services[1].needs,
   })
 
-  early = assessed([moved("home", "19T19:00", "19T22:00")], dossier)
+  early = assessed([notice("home", times("19T19:00", "19T22:00"))], dossier)
   expect severities(early) == [:access_lost] and early.changes[0].loses == ["inn"]
   expect travel_cost(early) == 2400 and is_free_for_good(early)
 }

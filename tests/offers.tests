@@ -1,50 +1,21 @@
 // Assesses examples/algarve.json with offers. Dates are in June 2027, and times at +01:00.
 import holiday_altered {
-  Amount, Assessment, Cancellation, Change, Dependency, Dossier, Measure, Minutes, Name, Offer,
-  OfferedChange, Service, Settlement, Substitute, Survey, Travel, Verdict, assess,
+  Alteration, Amount, Assessment, Cancellation, Change, Dependency, Dossier, Measure, Minutes, Name,
+  Offer, Service, Settlement, Travel, Verdict, assess,
 }
-import time
-import ./algarve { example, example_with_flight_home, june, notice, with_ferry }
-
-pub fn date(text: Str) -> time.Date { time.Date.read(text) else panic("not a date") }
-
-pub fn room(
-  worth: Amount,
-  hotel: Name = "Hotel Mar",
-  door: Measure? = 900,
-  step: Measure? = 10,
-) -> OfferedChange {
-  measurements = Map<Text, Measure?>.of_pairs([("door_width_mm", door), ("shower_step_mm", step)])
-  substitute = Substitute { worth, places: [hotel], survey: Survey { measurements } }
-  OfferedChange { service: "hotel", what: :substitution(substitute) }
-}
-
-fn van_to_sol(is_step_free: Bool? = true) -> OfferedChange {
-  survey = Survey { facilities: Map.of_pairs([("step_free", is_step_free)]) }
-  substitute = Substitute { worth: 100, places: ["Faro", "Hotel Sol"], survey }
-  OfferedChange { service: "transfer", what: :substitution(substitute) }
-}
-
-fn move(service: Str, starts: Str, ends: Str) -> OfferedChange {
-  OfferedChange { service, what: :new_times(june(starts, ends)) }
-}
-
-fn offer(id: Name, take changes: List<OfferedChange>, goodwill: Amount = 0) -> Offer {
-  Offer { id, changes, goodwill }
-}
+import ../src/samples { date, offer, van }
+import ./algarve { assessed, example, example_with_flight_home, notice, room, times, with_ferry }
 
 fn later_van(open_until: Str = "2027-05-01") -> Offer {
-  moved = offer("later-van", [move("transfer", "12T14:00", "12T15:00")], goodwill: 25)
+  moved = offer("later-van", [("transfer", times("12T14:00", "12T15:00"))], goodwill: 25)
   Offer { ..moved, open_until: date(open_until) }
 }
 
-fn sol_van() -> Offer { offer("sol-van", [room(900, "Hotel Sol"), van_to_sol()]) }
-
-fn assessed(
-  take offers: List<Offer>,
-  take changes: List<Change> = example().changes,
-) -> Assessment {
-  assess(Dossier { ..example(), changes, offers })
+fn sol_van() -> Offer {
+  offer("sol-van", [
+    ("hotel", room(worth: 900, hotel: "Hotel Sol")),
+    ("transfer", van(true, to: "Hotel Sol")),
+  ])
 }
 
 fn verdicts(assessment: Assessment) -> List<(Name, Verdict)> {
@@ -52,30 +23,31 @@ fn verdicts(assessment: Assessment) -> List<(Name, Verdict)> {
 }
 
 test "a later van restores the transfer, up to its last day" {
-  van = assessed([later_van()]).offers[0]
-  expect van.verdict is :open and van.restores == ["transfer"] and van.loses == []
-  expect van.need_checks == [] and van.services.all(each => each.status is :usable)
+  later = assessed(example().changes, offers: [later_van()]).offers[0]
+  expect later.verdict is :open and later.restores == ["transfer"] and later.loses == []
+  expect later.need_checks == [] and later.services.all(each => each.status is :usable)
 
-  expired = assessed([later_van("2027-04-30")]).offers[0]
+  expired = assessed(example().changes, offers: [later_van("2027-04-30")]).offers[0]
   expect expired.verdict is :expired and expired.restores == ["transfer"]
 }
 
 test "a van that's a minute too soon is unsuitable, unless it has expired" {
-  too_soon = offer("later-van", [move("transfer", "12T13:29", "12T15:00")], goodwill: 25)
-  expect assessed([too_soon]).offers[0].verdict is :unsuitable
-  expect assessed([Offer { ..too_soon, open_until: date("2027-04-30") }]).offers[0].verdict
-    is :expired
+  too_soon = offer("later-van", [("transfer", times("12T13:29", "12T15:00"))], goodwill: 25)
+  expect assessed(example().changes, offers: [too_soon]).offers[0].verdict is :unsuitable
+
+  expired = Offer { ..too_soon, open_until: date("2027-04-30") }
+  expect assessed(example().changes, offers: [expired]).offers[0].verdict is :expired
 }
 
 fn seven_offers() -> List<Offer> {
   [
-    offer("narrow", [room(1150, door: 840, step: none)]),
-    offer("unmeasured", [room(1150, step: none)]),
-    offer("sol", [room(900, "Hotel Sol")]),
+    offer("narrow", [("hotel", room(door: 840, step: none))]),
+    offer("unmeasured", [("hotel", room(step: none))]),
+    offer("sol", [("hotel", room(worth: 900, hotel: "Hotel Sol"))]),
     sol_van(),
-    offer("suite", [room(1300)]),
-    offer("twin", [room(1150)]),
-    offer("annex", [room(1000)]),
+    offer("suite", [("hotel", room(worth: 1300))]),
+    offer("twin", [("hotel", room())]),
+    offer("annex", [("hotel", room(worth: 1000))]),
   ]
 }
 
@@ -91,35 +63,35 @@ test "each offer for a withdrawn hotel is judged alone" {
     ("twin", :open, ["transfer", "hotel", "boat"]),
     ("annex", :open, ["transfer", "hotel", "boat"]),
   )
-  assessment = assessed(seven_offers(), hotel_withdrawn())
+  assessment = assessed(hotel_withdrawn(), offers: seven_offers())
   found = assessment.offers.first_where(each => each.id == id) else panic("it's missing")
   expect found.verdict == verdict and found.restores == restores and found.loses == []
   expect assessment.options.cancel.settlement.refund == 1500
 }
 
 test "need checks follow the offer's own order, and are only for its substitutes" {
-  changes: List<OfferedChange> = [
-    room(900, "Hotel Sol", step: none),
-    move("hotel", "12T15:00", "19T10:00"),
-    van_to_sol(),
+  changes: List<(Str, Alteration)> = [
+    ("hotel", room(worth: 900, hotel: "Hotel Sol", step: none)),
+    ("hotel", times("12T15:00", "19T10:00")),
+    ("transfer", van(true, to: "Hotel Sol")),
   ]
-  checks = assessed([offer("sol-van", changes)]).offers[0].need_checks
+  checks = assessed(example().changes, offers: [offer("sol-van", changes)]).offers[0].need_checks
   expect checks.map(each => each.need.feature) == ["door_width_mm", "shower_step_mm", "step_free"]
   expect checks.map(each => each.fit) == [:met, :unknown, :met]
 }
 
 fn offers_for_an_intact_holiday() -> List<Offer> {
-  later_flight = move("flight", "12T09:00", "12T12:00")
+  later_flight = ("flight", times("12T09:00", "12T12:00"))
   [
-    offer("later-both", [later_flight, move("transfer", "12T14:00", "12T15:00")]),
+    offer("later-both", [later_flight, ("transfer", times("12T14:00", "12T15:00"))]),
     sol_van(),
     offer("later-flight", [later_flight]),
-    offer("sol", [room(900, "Hotel Sol", step: none)]),
+    offer("sol", [("hotel", room(worth: 900, hotel: "Hotel Sol", step: none))]),
   ]
 }
 
 test "an offer may lose a service, but not one with a confirmed need" {
-  assessment = assessed(offers_for_an_intact_holiday(), [])
+  assessment = assessed([], offers: offers_for_an_intact_holiday())
   expect verdicts(assessment) == [
     ("later-both", :open),
     ("sol-van", :open),
@@ -131,64 +103,56 @@ test "an offer may lose a service, but not one with a confirmed need" {
   expect assessment.options.cancel.settlement.cost == 1000
 }
 
-fn unmeasured_room_notified() -> List<Change> { [notice("hotel", room(1150, step: none).what)] }
+fn unmeasured_room_notified() -> List<Change> { [notice("hotel", room(step: none))] }
 
 test "new times don't bring back what's withdrawn, or lost with an unknown that isn't the offer's" {
   changes = each([notice("transfer", :withdrawal)], unmeasured_room_notified())
-  expect assessed([later_van()], changes).offers[0].verdict is :unsuitable
+  expect assessed(changes, offers: [later_van()]).offers[0].verdict is :unsuitable
 }
 
 test "an offer's unknown is only supposed to be met for its own substitute" {
-  unknown_van = offer("van", [van_to_sol(is_step_free: none)])
+  unknown_van = offer("van", [("transfer", van(none, to: "Hotel Sol"))])
   (step, verdict): (Measure?, Verdict) = each((10, :unverified), (none, :unsuitable))
-  moved_to_sol: List<Change> = [notice("hotel", room(900, "Hotel Sol", step: step).what)]
-  expect assessed([unknown_van], moved_to_sol).offers[0].verdict == verdict
+  moved_to_sol: List<Change> = [notice("hotel", room(worth: 900, hotel: "Hotel Sol", step: step))]
+  expect assessed(moved_to_sol, offers: [unknown_van]).offers[0].verdict == verdict
 }
 
 test "an offer replaces a notice, even one from the day of the assessment" {
   var changes = unmeasured_room_notified()
   changes[0].notified = date(each("2027-04-28", "2027-05-01"))
-  expect assessed([offer("twin", [room(1150)])], changes).offers[0].verdict is :open
+  expect assessed(changes, offers: [offer("twin", [("hotel", room())])]).offers[0].verdict is :open
 }
 
-fn notified(day: Str, change: OfferedChange) -> Change {
-  Change { service: change.service, notified: date(day), what: change.what }
-}
-
-fn withdrawal(service: Str) -> OfferedChange { OfferedChange { service, what: :withdrawal } }
-
-fn three_nights() -> OfferedChange { move("hotel", "12T14:00", "15T10:00") }
+fn three_nights() -> Alteration { times("12T14:00", "15T10:00") }
 
 fn cut_short_and_withdrawn() -> List<Change> {
-  [notified("2027-04-01", three_nights()), notified("2027-04-20", withdrawal("hotel"))]
+  [notice("hotel", three_nights(), "2027-04-01"), notice("hotel", :withdrawal, "2027-04-20")]
 }
 
 test "a room that's offered after a withdrawal is for the booked week" {
-  expect costs(assessed([offer("twin", [room(1150)])], cut_short_and_withdrawn())) == [2000]
+  expect costs(assessed(cut_short_and_withdrawn(), offers: [offer("twin", [("hotel", room())])]))
+    == [2000]
 }
 
 test "so is one that's notified, and the old times stay superseded" {
-  assessment = assessed([], cut_short_and_withdrawn() + [notified("2027-04-28", room(1150))])
+  assessment = assessed(cut_short_and_withdrawn() + [notice("hotel", room())])
   expect assessment.changes.map(ruling => ruling.severity) == [:superseded, :superseded, :minor]
   expect assessment.options.travel?.settlement.cost == 2000
   expect assessment.options.cancel.settlement.cost == 1000
 }
 
 test "a withdrawn transfer's new times don't rule out an offer of another" {
-  survey = Survey { facilities: Map.of_pairs([("step_free", some(true))]) }
-  substitute = Substitute { worth: 100, places: ["Faro", "Hotel Mar"], survey }
-  van = offer("van", [OfferedChange { service: "transfer", what: :substitution(substitute) }])
   changes: List<Change> = [
-    notified("2027-04-01", move("transfer", "12T18:00", "12T19:00")),
-    notified("2027-04-28", withdrawal("transfer")),
+    notice("transfer", times("12T18:00", "12T19:00"), "2027-04-01"),
+    notice("transfer", :withdrawal),
   ]
-  expect costs(assessed([van], changes)) == [2000]
+  expect costs(assessed(changes, offers: [offer("van", [("transfer", van(true))])])) == [2000]
 }
 
 test "an offered room has any new times that no withdrawal follows" {
-  earlier: List<Change> = each([], [notified("2027-04-01", withdrawal("hotel"))])
-  changes = earlier + [notified(each("2027-04-01", "2027-04-28"), three_nights())]
-  expect costs(assessed([offer("twin", [room(1150)])], changes)) == [1326.82]
+  earlier: List<Change> = each([], [notice("hotel", :withdrawal, "2027-04-01")])
+  changes = earlier + [notice("hotel", three_nights(), each("2027-04-01", "2027-04-28"))]
+  expect costs(assessed(changes, offers: [offer("twin", [("hotel", room())])])) == [1326.82]
 }
 
 fn costs(assessment: Assessment) -> List<Amount?> {
@@ -196,7 +160,7 @@ fn costs(assessment: Assessment) -> List<Amount?> {
 }
 
 test "an open offer is priced with its goodwill, and the other options stay as they are" {
-  assessment = assessed([later_van()])
+  assessment = assessed(example().changes, offers: [later_van()])
   expect assessment.offers[0].travel == Travel {
     without: [],
     price_reduction: 75,
@@ -206,19 +170,22 @@ test "an open offer is priced with its goodwill, and the other options stay as t
 
   expect assessment.options.travel?.settlement.cost == 1895
   expect assessment.options.cancel.settlement.refund == 1500
-  expect costs(assessed([later_van("2027-04-30")])) == [none]
+  expect costs(assessed(example().changes, offers: [later_van("2027-04-30")])) == [none]
 }
 
 test "open offers are ranked by needs, services, cost and entry, and the others follow" {
-  assessment = assessed(seven_offers(), hotel_withdrawn())
+  assessment = assessed(hotel_withdrawn(), offers: seven_offers())
   expect assessment.offers.map(each => each.id)
     == ["annex", "suite", "twin", "sol-van", "sol", "narrow", "unmeasured"]
   expect costs(assessment) == [1850, 2000, 2000, 1600, 1500, none, none]
 }
 
 test "keeping a need comes before keeping more services" {
-  no_van = offer("no-van", [room(900)])
-  no_boat = offer("no-boats", [move("hotel", "12T14:00", "14T09:00")] + later_van().changes)
+  no_van = offer("no-van", [("hotel", room(worth: 900))])
+  no_boat = offer("no-boats", [
+    ("hotel", times("12T14:00", "14T09:00")),
+    ("transfer", times("12T14:00", "12T15:00")),
+  ])
   var dossier = Dossier { ..example(), offers: [no_van, no_boat] }
   dossier.booking.services.push(Service { ..dossier.booking.services[3], id: "second-boat" })
   ranked = assess(dossier).offers
@@ -226,20 +193,22 @@ test "keeping a need comes before keeping more services" {
 }
 
 test "an offer costs what traveling would with its changes" {
-  expect costs(assessed(offers_for_an_intact_holiday(), [])) == [2000, 1600, none, none]
-  expect costs(assessed([offer("twin", [room(1150)])], unmeasured_room_notified())) == [2000]
+  expect costs(assessed([], offers: offers_for_an_intact_holiday())) == [2000, 1600, none, none]
+  expect costs(assessed(unmeasured_room_notified(), offers: [offer("twin", [("hotel", room())])]))
+    == [2000]
 }
 
 test "an offered substitute carries no increase, and the increase still makes canceling free" {
-  assessment =
-    assessed([offer("twin", [room(1150)], goodwill: 20)], [notice("hotel", :price_increase(170))])
+  assessment = assessed([notice("hotel", :price_increase(170))], offers: [
+    offer("twin", [("hotel", room())], goodwill: 20),
+  ])
   expect costs(assessment) == [1980] and assessment.offers[0].travel?.price_increase == 0
   expect assessment.options.travel?.settlement.cost == 2170 and assessment.options.cancel.is_free
 }
 
 test "goodwill also covers increases, and the largest that can be held is no trouble" {
   lavish = Offer { ..later_van(), goodwill: each(1995, 1995.01, 92_233_720_368_547_758.07) }
-  expect assessed([lavish]).offers[0].travel == Travel {
+  expect assessed(example().changes, offers: [lavish]).offers[0].travel == Travel {
     without: [],
     price_reduction: 2045,
     price_increase: 45,
@@ -253,7 +222,7 @@ fn assessed_in_june(take offers: List<Offer>) -> Assessment {
 }
 
 test "a fee is never more than an open offer costs" {
-  assessment = assessed_in_june([offer("annex", [room(1000)], goodwill: 50)])
+  assessment = assessed_in_june([offer("annex", [("hotel", room(worth: 1000))], goodwill: 50)])
   expect costs(assessment) == [1800] and assessment.offer_lowering_fee() == "annex"
   expect assessment.options.cancel == Cancellation {
     is_free: false,
@@ -265,10 +234,13 @@ test "a fee is never more than an open offer costs" {
 test "an offer doesn't lower the fee if it can't be taken, or costs just as much" {
   assessment = assessed_in_june([
     each(
-      Offer { ..offer("annex", [room(1000)], goodwill: 50), open_until: date("2027-05-31") },
-      offer("unmeasured", [room(1000, step: none)]),
-      offer("narrow", [room(1000, door: 840)]),
-      offer("twin", [room(1150)]),
+      Offer {
+        ..offer("annex", [("hotel", room(worth: 1000))], goodwill: 50),
+        open_until: date("2027-05-31"),
+      },
+      offer("unmeasured", [("hotel", room(worth: 1000, step: none))]),
+      offer("narrow", [("hotel", room(door: 840, worth: 1000))]),
+      offer("twin", [("hotel", room())]),
     ),
   ])
   expect assessment.options.cancel.settlement.cost == 2000
@@ -276,7 +248,7 @@ test "an offer doesn't lower the fee if it can't be taken, or costs just as much
 }
 
 test "an offer that costs nothing leaves no fee, but gives no right to cancel" {
-  assessment = assessed_in_june([offer("annex", [room(1000)], goodwill: 5000)])
+  assessment = assessed_in_june([offer("annex", [("hotel", room(worth: 1000))], goodwill: 5000)])
   nothing = Settlement { cost: 0, refund: 1500, still_to_pay: 0 }
   expect assessment.offers[0].travel?.price_reduction == 2000
   expect assessment.offers[0].travel?.settlement == nothing
@@ -286,7 +258,8 @@ test "an offer that costs nothing leaves no fee, but gives no right to cancel" {
 
 test "the cheapest open offer lowers the fee, even if it isn't the best" {
   same_again = Offer { ..sol_van(), id: "same-again" }
-  assessment = assessed_in_june([sol_van(), same_again, offer("annex", [room(1000)])])
+  assessment =
+    assessed_in_june([sol_van(), same_again, offer("annex", [("hotel", room(worth: 1000))])])
   expect costs(assessment) == [1850, 1600, 1600]
   expect assessment.options.cancel.settlement.cost == 1600
   expect assessment.offer_lowering_fee() == "sol-van"
@@ -297,10 +270,10 @@ fn after_flight(gap_minutes: Minutes) -> Dependency {
 }
 
 // The flight out lands on the 16th at 11:00, and the van meets it.
-fn late_arrival_and(onward: OfferedChange) -> Offer {
+fn late_arrival_and(onward: (Str, Alteration)) -> Offer {
   offer("late", [
-    move("flight", "16T08:00", "16T11:00"),
-    move("transfer", "16T13:00", "16T14:00"),
+    ("flight", times("16T08:00", "16T11:00")),
+    ("transfer", times("16T13:00", "16T14:00")),
     onward,
   ])
 }
@@ -310,7 +283,7 @@ test "an offer that uses up a stay is open, unless the flight home has to leave 
     each(([], :open), ([after_flight(0)], :open), ([after_flight(1)], :unsuitable))
   var dossier = Dossier { ..example_with_flight_home(), changes: [] }
   dossier.booking.services[4].depends_on = depends_on
-  dossier.offers = [late_arrival_and(move("home", "16T11:00", "16T14:00"))]
+  dossier.offers = [late_arrival_and(("home", times("16T11:00", "16T14:00")))]
 
   // The step-free van would run after Maya has left, so it's tried again with none booked.
   with_van = assess(dossier).offers[0]
@@ -326,7 +299,7 @@ test "an offer that uses up a stay is open, unless the flight home has to leave 
 test "a journey in the middle of a stay can help to use it up, and still be in order" {
   var dossier = Dossier { ..with_ferry(example()), changes: [] }
   dossier.booking.services[4].depends_on = [after_flight(1)]
-  dossier.offers = [late_arrival_and(move("ferry", "19T08:00", "19T10:00"))]
+  dossier.offers = [late_arrival_and(("ferry", times("19T08:00", "19T10:00")))]
   appraised = assess(dossier).offers[0]
   expect appraised.verdict is :open and appraised.services[2].price_reduction == 1150
 }

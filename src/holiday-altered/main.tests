@@ -130,7 +130,9 @@ fn example_offering(offers: [Text]) -> Text {
   example().replace(`"changes": [`, "\"offers\": [{offers.join(", ")}], \"changes\": [")
 }
 
-fn offer_of(changes: [Str]) -> Text { `{"id": "plan-b", "changes": [` + changes.join(", ") + "]}" }
+fn offer_json(changes: [Str]) -> Text {
+  `{"id": "plan-b", "changes": [` + changes.join(", ") + "]}"
+}
 
 const offered_room =
   `{"service": "hotel", "what": {"substitution": {"worth": 1150, "places": ["Hotel Mar"]}}}`
@@ -139,27 +141,27 @@ const offered_times = `{"service": "hotel", "what": {"new_times": {"starts": "20
 
 test "a mistaken offer is refused by its id" with scenarios {
   (offers, message): (List<Text>, Str) = each(
-    ([offer_of([offered_room]), offer_of([offered_times])], "two offers have the id 'plan-b'"),
-    ([offer_of([])], "offer 'plan-b' has no changes"),
+    ([offer_json([offered_room]), offer_json([offered_times])], "two offers have the id 'plan-b'"),
+    ([offer_json([])], "offer 'plan-b' has no changes"),
     ([`{"id": "plan-b", "open_until": "2027-01-01"}`], "offer 'plan-b' has no changes"),
     (
-      [offer_of([offered_room.replace(`"hotel"`, `"spa"`)])],
+      [offer_json([offered_room.replace(`"hotel"`, `"spa"`)])],
       "offer 'plan-b' changes 'spa', which isn't booked",
     ),
     (
-      [offer_of([`{"service": "boat", "what": "withdrawal"}`])],
+      [offer_json([`{"service": "boat", "what": "withdrawal"}`])],
       "offer 'plan-b' can't withdraw 'boat'",
     ),
     (
-      [offer_of([`{"service": "boat", "what": {"price_increase": 0}}`])],
+      [offer_json([`{"service": "boat", "what": {"price_increase": 0}}`])],
       "offer 'plan-b' can't raise the price of 'boat'",
     ),
     (
-      [offer_of([offered_room, offered_times, offered_room])],
+      [offer_json([offered_room, offered_times, offered_room])],
       "offer 'plan-b' has two substitutions for 'hotel'",
     ),
     (
-      [offer_of([offered_times, offered_room, offered_times])],
+      [offer_json([offered_times, offered_room, offered_times])],
       "offer 'plan-b' gives 'hotel' new times twice",
     ),
   )
@@ -170,7 +172,7 @@ test "a mistaken offer is refused by its id" with scenarios {
 
 test "an offer may give one service both a substitute and new times" with scenarios {
   with_tool(() => {
-    both = example_offering([offer_of([offered_room, offered_times])])
+    both = example_offering([offer_json([offered_room, offered_times])])
     expect run_command("", input: both).exit_code == 0
   })
 }

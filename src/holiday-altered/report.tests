@@ -1,5 +1,5 @@
-import holiday_altered { Alteration, OfferedChange, Percent, Period, Substitute, assess }
-import ../samples { change, date, dossier_with, hours, need, room, van }
+import holiday_altered { Alteration, Percent, Period, Substitute, assess }
+import ../samples { change, date, dossier_with, hours, need, offer, room, van }
 
 fn lines_for(entered: Dossier) -> List<Text> {
   describe(entered, assess(entered)).lines().map(line => Text(line.trim()))
@@ -157,10 +157,6 @@ test "a name can't add a line to the report" {
   expect not lines_for(entered).has("Cancel without a fee")
 }
 
-fn offer_of(id: Str, changes: [(Str, Alteration)]) -> Offer {
-  Offer { id, changes: changes.map(((service, what)) => OfferedChange { service, what }) }
-}
-
 // Returns the report from the line that starts with `first`.
 fn lines_from(first: Str, entered: Dossier) -> List<Text> {
   lines = lines_for(entered)
@@ -169,7 +165,7 @@ fn lines_from(first: Str, entered: Dossier) -> List<Text> {
 
 test "an offer's new times, its last day and the goodwill that's used are shown" {
   var entered = dossier_with([change("flight", :new_times(hours(10, 13)))])
-  later = offer_of("later-van", [("transfer", :new_times(hours(14, 15)))])
+  later = offer("later-van", [("transfer", :new_times(hours(14, 15)))])
   entered.offers = [Offer { ..later, open_until: date("2027-05-01"), goodwill: 5000 }]
   expect lines_from("Take offer", entered) == [
     "Take offer later-van",
@@ -188,7 +184,7 @@ test "an offer's new times, its last day and the goodwill that's used are shown"
 // Returns the line that follows "Replaces", for an offer of another room and these other changes.
 fn line_after_room(changes: [Change], others: [(Str, Alteration)] = []) -> Text {
   var entered = dossier_with(changes)
-  entered.offers = [offer_of("twin", [("hotel", room(each(900, 780)))] + others)]
+  entered.offers = [offer("twin", [("hotel", room(each(900, 780)))] + others)]
   lines_from("Replaces hotel", entered)[1]
 }
 
@@ -231,7 +227,7 @@ test "an offered room is priced for the booked times, or for those that the repo
     dossier_with(notices.map(((day, word)) => change("hotel", word.alteration(), "2027-03-0{day}")))
   var changes: List<(Str, Alteration)> = [("hotel", room(900))]
   if offered_end is some(hour) { changes.push(("hotel", :new_times(hours(14, hour)))) }
-  entered.offers = [offer_of("twin", changes)]
+  entered.offers = [offer("twin", changes)]
 
   priced = hours(14, 114 - assess(entered).offers[0].services[2].price_reduction.units / 1100)
   shown =
@@ -252,7 +248,7 @@ test "an offer is named under the fee only if it lowers it" {
     ),
   )
   var entered = dossier_with([])
-  entered.offers = [Offer { ..offer_of("twin", [("hotel", room(900))]), goodwill }]
+  entered.offers = [offer("twin", [("hotel", room(900))], goodwill)]
   expect lines_from("Cancel", entered) == expected
 }
 
@@ -260,9 +256,7 @@ test "the report says that the time has ended, and then that an offer lowers the
   var entered = dossier_with([change("hotel", room(900, worth: 850), "2027-04-10")])
   entered.assessed_on = date("2027-06-01")
   entered.terms.days_to_answer = 14
-  entered.offers = [
-    Offer { ..offer_of("annex", [("hotel", room(900, worth: 950))]), goodwill: 150 },
-  ]
+  entered.offers = [offer("annex", [("hotel", room(900, worth: 950))], goodwill: 150)]
   expect lines_from("Cancel", entered) == [
     "Cancel for a fee of 1,700.00 (100%)",
     "The time to cancel without a fee ended on 2027-04-24.",
@@ -287,7 +281,7 @@ test "an unverified offer asks once about each feature of each of its own substi
     traveler: "Omar",
   })
 
-  entered.offers = [offer_of("both", [("hotel", room(none)), ("transfer", van(none))])]
+  entered.offers = [offer("both", [("hotel", room(none)), ("transfer", van(none))])]
   expect lines_from("both: unverified", entered).filter(line => line.starts_with("Ask")) == [
     "Ask about step_free for transfer, which is unknown.",
     "Ask about door_width_mm for hotel, which is unknown.",
@@ -296,7 +290,7 @@ test "an unverified offer asks once about each feature of each of its own substi
 
 test "an unsuitable offer is explained by the need that it would lose, and not by other losses" {
   var entered = dossier_with([])
-  entered.offers = [offer_of("sol", [("hotel", room(900, hotel: "Hotel Sol"))])]
+  entered.offers = [offer("sol", [("hotel", room(900, hotel: "Hotel Sol"))])]
   expect not lines_for(entered).has("Take offer sol")
   expect lines_from("Offers that can't be taken", entered)[1..] == [
     "sol: unsuitable",
@@ -309,13 +303,13 @@ test "an unsuitable offer is explained by the need that it would lose, and not b
 
 test "an offer that leaves its own service lost says why, though it has no need" {
   var entered = dossier_with([change("boat", :withdrawal)])
-  entered.offers = [offer_of("supper", [("dinner", :new_times(hours(66, 68)))])]
+  entered.offers = [offer("supper", [("dinner", :new_times(hours(66, 68)))])]
   expect lines_for(entered).last() == "Without dinner: lost along with boat"
 }
 
 test "an offer's id can't add a line to the report" {
   var entered = dossier_with([])
-  entered.offers = [offer_of("x\nTake offer y\n", [("hotel", room(780))])]
+  entered.offers = [offer("x\nTake offer y\n", [("hotel", room(780))])]
   expect not lines_for(entered).has("Take offer y")
 }
 
