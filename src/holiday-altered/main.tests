@@ -71,6 +71,12 @@ test "a departure that's over a day from the first service is refused" with scen
   })
 }
 
+test "a departure that's a day from the first service is accepted" {
+  var entered = Dossier { ..json.decode_strict<Dossier>(example()), changes: [] }
+  entered.booking.departure = time.Date.of(2027, 6, each(11, 13)) else panic("not a day in June")
+  expect assess(entered).options.cancel.settlement.cost == 1000
+}
+
 test "a report says that nothing is deducted, but only after the day of departure" {
   notice = "Assessed after departure: nothing is deducted for services already used."
   (day, expected): (Int, List<Str>) =

@@ -1,86 +1,10 @@
-// Assesses examples/algarve.json with its dates moved. Dates are in June 2027, and times at +01:00.
+// The services that a journey keeps the traveler from, though they needn't depend on it.
 import holiday_altered {
-  Amount, Appraisal, Assessment, Change, Dependency, Dossier, Outcome, Period, Service, Settlement,
+  Assessment, Change, Dependency, Dossier, Outcome, Period, Service, Settlement,
 }
-import ../src/samples { offer }
 import ./algarve {
-  assessed, example, example_with_flight_home, june, notice, severities, statuses, times,
-  with_ferry,
-}
-
-fn travel_cost(assessment: Assessment) -> Amount? { assessment.options.travel?.settlement.cost }
-
-// Judges the changes as an offer, with no notices.
-fn offered(changes: [Change], dossier: Dossier) -> Appraisal {
-  move = offer("move", changes.map(change => (change.service[..], change.what)))
-  assessed([], dossier, offers: [move]).offers[0]
-}
-
-fn all_moved(days: Int, dossier: Dossier) -> List<Change> {
-  dossier.booking.services.map(service => notice(service.id, :new_times(Period {
-    starts: service.period.starts + 24h * days,
-    ends: service.period.ends + 24h * days,
-  })))
-}
-
-// An evening flight that lands after check-in, one night, and no boat trip.
-fn one_night() -> Dossier {
-  var dossier = example()
-  dossier.booking.services.truncate(3)
-  dossier.booking.services[0].period = june("12T19:00", "12T22:00")
-  dossier.booking.services[1].period = june("12T23:30", "13T00:30")
-  dossier.booking.services[2].period = june("12T14:00", "13T10:00")
-  dossier
-}
-
-test "moving a whole holiday loses nothing, and keeps its price" {
-  dossier = example_with_flight_home()
-  changes = all_moved(each(8, 7, 1, -1), dossier)
-  whole = assessed(changes, dossier)
-  expect whole.services.all(each => each.status is :usable and each.price_reduction == 0)
-  expect travel_cost(whole) == 2400
-  expect severities(whole) == [:significant, :minor, :significant, :minor, :significant]
-
-  appraised = offered(changes, dossier)
-  expect appraised.verdict is :open and appraised.travel?.settlement.cost == 2400
-}
-
-test "so does moving one whose check-in is before the landing" {
-  expect travel_cost(assessed(all_moved(1, one_night()), one_night())) == 1850
-}
-
-test "extra days before a later flight home aren't time away" {
-  changes = [
-    notice("home", times("21T14:00", "21T17:00")),
-    notice("hotel", times("12T14:00", "21T10:00")),
-    notice("boat", times("20T10:00", "20T16:00")),
-  ]
-  longer = assessed(changes, example_with_flight_home())
-  expect statuses(longer).all(status => status is :usable) and travel_cost(longer) == 2400
-}
-
-test "extra days make up for a late arrival, but not for the boat trip that it misses" {
-  changes = [
-    notice("flight", times("15T08:00", "15T11:00")),
-    notice("transfer", times("15T13:00", "15T14:00")),
-    notice("home", times("22T14:00", "22T17:00")),
-    notice("hotel", times("12T14:00", "22T10:00")),
-  ]
-  later = assessed(changes, example_with_flight_home())
-  expect later.options.travel?.without == ["boat"] and later.services[2].price_reduction == 0
-  expect travel_cost(later) == 2250
-}
-
-// The hotel was booked for 20 hours, at 57.50 each. The flight lands five hours late.
-test "a stay that moves later loses just the hours by which the flight moves farther" {
-  (starts, ends, off): (Str, Str, Amount) = each(
-    ("12T16:00", "13T12:00", 172.50),
-    ("12T16:00", "13T13:00", 115),
-    ("12T17:00", "13T12:00", 230),
-    ("12T14:00", "13T12:00", 172.50),
-  )
-  changes = [notice("flight", times("13T00:00", "13T03:00")), notice("hotel", times(starts, ends))]
-  expect assessed(changes, one_night()).services[2].price_reduction == off
+  assessed, example, example_with_flight_home, example_with_one_night, june, notice, offered,
+  severities, statuses, times, travel_cost, with_ferry,
 }
 
 fn is_free_for_good(assessment: Assessment) -> Bool {
@@ -176,8 +100,15 @@ test "it's kept if it just touches the journey, overlapped it as booked, or that
   expect statuses(assessed([onto_home], dossier))[5] is :usable
 }
 
+test "a stay that's over before the traveler arrives is lost" {
+  late = assessed([notice("flight", times("19T08:00", "19T11:00"))])
+  expect severities(late) == [:access_lost]
+  expect late.changes[0].loses == ["transfer", "hotel", "boat"]
+  expect statuses(late)[2] == :disconnected("flight")
+}
+
 test "a room is lost if the flight lands at check-out, though check-in was before the landing" {
-  var dossier = one_night()
+  var dossier = example_with_one_night()
   dossier.terms.days_to_answer = each(none, 1)
   changes = [
     notice("flight", times("13T07:00", "13T10:00")),
@@ -196,7 +127,7 @@ test "it's only reduced if she lands an hour before" {
     notice("flight", times("13T06:00", "13T09:00")),
     notice("transfer", times("13T10:30", "13T11:30")),
   ]
-  late = assessed(changes, one_night())
+  late = assessed(changes, example_with_one_night())
   expect severities(late) == [:minor, :minor] and late.services[2].price_reduction == 632.50
   expect late.options.cancel.settlement.cost == 608.75
 }
