@@ -70,7 +70,7 @@ test "two late ends can use up a stay, which stays usable with nothing charged" 
   expect used_up.services[2].price_reduction == 1100 and used_up.services[2].price_increase == 0
 }
 
-test "but it's lost if the second journey leads to it" {
+test "a stay that two late ends use up is lost if the second journey leads to it" {
   changes = [moved("flight", 8, 32), moved("ferry", 30, 114)]
   expect assess_with_ferry(changes, ferry: hours(30, 32)).services[2].status
     == :disconnected("ferry")

@@ -106,3 +106,7 @@ pub fn statuses(assessment: Assessment) -> List<Status> {
 }
 
 pub fn travel_cost(assessment: Assessment) -> Amount? { assessment.options.travel?.settlement.cost }
+
+pub fn offer_costs(assessment: Assessment) -> List<Amount?> {
+  assessment.offers.map(each => each.travel?.settlement.cost)
+}

@@ -1,4 +1,4 @@
-// Assesses examples/algarve.json with a time to answer.
+// The time to answer, and which rights to cancel lapse after it.
 import holiday_altered { Amount, Cancellation, Change, DaysToAnswer, Dossier, Settlement, assess }
 import ../src/samples { date, offer }
 import ./algarve { example, example_with_flight_home, notice, room, times }
@@ -133,7 +133,7 @@ fn example_with_plain_transfer() -> Dossier {
   dossier
 }
 
-test "nor does the right after a main service is lost, even beside one that would" {
+test "the right after a lost main service never lapses, even beside one that would" {
   withdrawn = notice("flight", :withdrawal, "2027-04-10")
   changes: List<Change> = each([withdrawn], [withdrawn, cheaper_room()])
   day = each("2027-04-10", "2027-06-01", "9999-12-31")
@@ -142,13 +142,13 @@ test "nor does the right after a main service is lost, even beside one that woul
   expect assessment.options.cancel == free_until(none)
 }
 
-test "nor does the right after increases that pass the limit" {
+test "the right after increases that pass the limit never lapses" {
   over: List<Change> = [surcharge(80), surcharge(80.01)]
   expect cancellation("2027-06-01", each(over, over + [cheaper_room()])) == free_until(none)
   expect not cancellation("2027-06-01", [surcharge(160), cheaper_room()]).is_free
 }
 
-test "the right after a downgrade alone does lapse" {
+test "the right after a downgrade alone lapses" {
   late = assess(entered("2027-06-01", [cheaper_room()], base: example_with_plain_transfer()))
   expect late.options.cancel.answer_by == date("2027-04-24")
   expect late.options.cancel.settlement.cost == 1750

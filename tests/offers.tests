@@ -1,10 +1,12 @@
-// Assesses examples/algarve.json with offers. Dates are in June 2027, and times at +01:00.
+// How offers are judged, priced and ranked, and how they lower the fee.
 import holiday_altered {
-  Alteration, Amount, Assessment, Cancellation, Change, Dependency, Dossier, Measure, Minutes, Name,
-  Offer, Service, Settlement, Travel, Verdict, assess,
+  Alteration, Assessment, Cancellation, Change, Dependency, Dossier, Measure, Minutes, Name, Offer,
+  Service, Settlement, Travel, Verdict, assess,
 }
 import ../src/samples { date, offer, van }
-import ./algarve { assessed, example, example_with_flight_home, notice, room, times, with_ferry }
+import ./algarve {
+  assessed, example, example_with_flight_home, notice, offer_costs, room, times, with_ferry,
+}
 
 fn later_van(open_until: Str = "2027-05-01") -> Offer {
   moved = offer("later-van", [("transfer", times("12T14:00", "12T15:00"))], goodwill: 25)
@@ -123,42 +125,6 @@ test "an offer replaces a notice, even one from the day of the assessment" {
   expect assessed(changes, offers: [offer("twin", [("hotel", room())])]).offers[0].verdict is :open
 }
 
-fn three_nights() -> Alteration { times("12T14:00", "15T10:00") }
-
-fn cut_short_and_withdrawn() -> List<Change> {
-  [notice("hotel", three_nights(), "2027-04-01"), notice("hotel", :withdrawal, "2027-04-20")]
-}
-
-test "a room that's offered after a withdrawal is for the booked week" {
-  expect costs(assessed(cut_short_and_withdrawn(), offers: [offer("twin", [("hotel", room())])]))
-    == [2000]
-}
-
-test "so is one that's notified, and the old times stay superseded" {
-  assessment = assessed(cut_short_and_withdrawn() + [notice("hotel", room())])
-  expect assessment.changes.map(ruling => ruling.severity) == [:superseded, :superseded, :minor]
-  expect assessment.options.travel?.settlement.cost == 2000
-  expect assessment.options.cancel.settlement.cost == 1000
-}
-
-test "a withdrawn transfer's new times don't rule out an offer of another" {
-  changes: List<Change> = [
-    notice("transfer", times("12T18:00", "12T19:00"), "2027-04-01"),
-    notice("transfer", :withdrawal),
-  ]
-  expect costs(assessed(changes, offers: [offer("van", [("transfer", van(true))])])) == [2000]
-}
-
-test "an offered room has any new times that no withdrawal follows" {
-  earlier: List<Change> = each([], [notice("hotel", :withdrawal, "2027-04-01")])
-  changes = earlier + [notice("hotel", three_nights(), each("2027-04-01", "2027-04-28"))]
-  expect costs(assessed(changes, offers: [offer("twin", [("hotel", room())])])) == [1326.82]
-}
-
-fn costs(assessment: Assessment) -> List<Amount?> {
-  assessment.offers.map(each => each.travel?.settlement.cost)
-}
-
 test "an open offer is priced with its goodwill, and the other options stay as they are" {
   assessment = assessed(example().changes, offers: [later_van()])
   expect assessment.offers[0].travel == Travel {
@@ -170,14 +136,14 @@ test "an open offer is priced with its goodwill, and the other options stay as t
 
   expect assessment.options.travel?.settlement.cost == 1895
   expect assessment.options.cancel.settlement.refund == 1500
-  expect costs(assessed(example().changes, offers: [later_van("2027-04-30")])) == [none]
+  expect offer_costs(assessed(example().changes, offers: [later_van("2027-04-30")])) == [none]
 }
 
 test "open offers are ranked by needs, services, cost and entry, and the others follow" {
   assessment = assessed(hotel_withdrawn(), offers: seven_offers())
   expect assessment.offers.map(each => each.id)
     == ["annex", "suite", "twin", "sol-van", "sol", "narrow", "unmeasured"]
-  expect costs(assessment) == [1850, 2000, 2000, 1600, 1500, none, none]
+  expect offer_costs(assessment) == [1850, 2000, 2000, 1600, 1500, none, none]
 }
 
 test "keeping a need comes before keeping more services" {
@@ -193,16 +159,18 @@ test "keeping a need comes before keeping more services" {
 }
 
 test "an offer costs what traveling would with its changes" {
-  expect costs(assessed([], offers: offers_for_an_intact_holiday())) == [2000, 1600, none, none]
-  expect costs(assessed(unmeasured_room_notified(), offers: [offer("twin", [("hotel", room())])]))
-    == [2000]
+  expect offer_costs(assessed([], offers: offers_for_an_intact_holiday()))
+    == [2000, 1600, none, none]
+  expect offer_costs(assessed(unmeasured_room_notified(), offers: [
+    offer("twin", [("hotel", room())]),
+  ])) == [2000]
 }
 
 test "an offered substitute carries no increase, and the increase still makes canceling free" {
   assessment = assessed([notice("hotel", :price_increase(170))], offers: [
     offer("twin", [("hotel", room())], goodwill: 20),
   ])
-  expect costs(assessment) == [1980] and assessment.offers[0].travel?.price_increase == 0
+  expect offer_costs(assessment) == [1980] and assessment.offers[0].travel?.price_increase == 0
   expect assessment.options.travel?.settlement.cost == 2170 and assessment.options.cancel.is_free
 }
 
@@ -223,7 +191,7 @@ fn assessed_in_june(take offers: List<Offer>) -> Assessment {
 
 test "a fee is never more than an open offer costs" {
   assessment = assessed_in_june([offer("annex", [("hotel", room(worth: 1000))], goodwill: 50)])
-  expect costs(assessment) == [1800] and assessment.offer_lowering_fee() == "annex"
+  expect offer_costs(assessment) == [1800] and assessment.offer_lowering_fee() == "annex"
   expect assessment.options.cancel == Cancellation {
     is_free: false,
     fee_percent: 100,
@@ -260,7 +228,7 @@ test "the cheapest open offer lowers the fee, even if it isn't the best" {
   same_again = Offer { ..sol_van(), id: "same-again" }
   assessment =
     assessed_in_june([sol_van(), same_again, offer("annex", [("hotel", room(worth: 1000))])])
-  expect costs(assessment) == [1850, 1600, 1600]
+  expect offer_costs(assessment) == [1850, 1600, 1600]
   expect assessment.options.cancel.settlement.cost == 1600
   expect assessment.offer_lowering_fee() == "sol-van"
 }

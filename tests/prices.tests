@@ -8,7 +8,7 @@ test "an increase on a substitute is counted, but isn't charged" {
   expect upgraded.options.cancel.settlement.cost == 1000
 }
 
-test "an increase before a substitute isn't charged either, and can still make canceling free" {
+test "an increase before a substitute isn't charged, and can still make canceling free" {
   upgraded =
     assessed([notice("hotel", :price_increase(160.01)), notice("hotel", room(worth: 1300))])
   expect upgraded.options.travel?.settlement.cost == 2000

@@ -78,7 +78,7 @@ test "a transfer or an excursion that's moved onto a journey is lost" {
   expect travel_cost(clash) == 2400 and is_free_for_good(clash)
 }
 
-test "a harmless change to that journey isn't blamed" {
+test "a harmless change to a journey isn't blamed for a van that's moved onto it" {
   changes = [
     notice("van", times("19T14:30", "19T15:30")),
     notice("home", times("19T15:00", "19T18:00")),
@@ -86,7 +86,7 @@ test "a harmless change to that journey isn't blamed" {
   expect severities(assessed(changes, example_with_loose_van())) == [:access_lost, :minor]
 }
 
-test "it's kept if it just touches the journey, overlapped it as booked, or that's withdrawn" {
+test "a van is kept if it just touches a journey, overlapped it as booked, or that's withdrawn" {
   onto_home = notice("van", times("19T14:30", "19T15:30"))
   changes: List<Change> = each(
     [notice("van", times("19T13:00", "19T14:00"))],
@@ -122,7 +122,7 @@ test "a room is lost if the flight lands at check-out, though check-in was befor
   expect offered(changes, dossier).verdict is :unsuitable
 }
 
-test "it's only reduced if she lands an hour before" {
+test "a room is only reduced if the flight lands an hour before check-out" {
   changes = [
     notice("flight", times("13T06:00", "13T09:00")),
     notice("transfer", times("13T10:30", "13T11:30")),

@@ -73,7 +73,7 @@ test "moving a whole holiday loses nothing, and keeps its price" {
   expect appraised.verdict is :open and appraised.travel?.settlement.cost == 2400
 }
 
-test "so does moving one whose check-in is before the landing" {
+test "moving a whole holiday keeps its price, even if check-in is before the landing" {
   expect travel_cost(assessed(all_moved(1, example_with_one_night()), example_with_one_night()))
     == 1850
 }

@@ -30,14 +30,14 @@ test "the example is assessed from a file or from standard input" with scenarios
   })
 }
 
-test "the example's report" with scenarios {
+test "the example's report is that in examples/algarve.txt" with scenarios {
   with_tool(() => {
     expect run_command("trip.json").stdout.bytes == example_report
   })
 }
 
 // Reading the JSON back, as the first test does, wouldn't notice a field or a case being renamed.
-test "the example's JSON" with scenarios {
+test "the example's JSON is that in examples/algarve.assessment.json" with scenarios {
   with_tool(() => {
     expect run_command("--json trip.json").stdout.bytes == example_assessment
   })
@@ -183,7 +183,7 @@ test "an offer may give one service both a substitute and new times" with scenar
   })
 }
 
-test "the report of the example with offers" {
+test "the report of the example with offers is that in examples/offers.txt" {
   expect answer(offers_bytes, as_json: false).bytes == offers_report
 }
 

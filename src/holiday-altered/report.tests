@@ -144,7 +144,7 @@ test "increases that just reach the limit are shown as within it" {
     .has("Price increases total 160.00, within the limit of 160.00.")
 }
 
-test "increases over the limit are given as the reason" {
+test "increases over the limit are given as the reason that canceling is free" {
   lines = lines_for(dossier_with([change("flight", :price_increase(160.01))]))
   expect lines.has("Price increases total 160.01, over the limit of 160.00.")
   expect lines.last_items(3)
@@ -195,7 +195,7 @@ test "an offered substitute that takes its times from a notice shows them" {
   expect line_after_room(changes) == "Runs from 2027-06-12 13:00 UTC, until 2027-06-15 09:00 UTC"
 }
 
-test "one that has the booked times, or the offer's own, doesn't" {
+test "an offered substitute shows no notice's times if it has the booked ones, or the offer's own" {
   changes: List<Change> = each(
     [],
     [three_nights(), change("hotel", :withdrawal)],
