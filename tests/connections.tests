@@ -1,9 +1,9 @@
 // When a service still connects with one that it depends on, in time and in place.
-import holiday_altered { Change, Dependency, Dossier, Places, Service, Survey }
+import holiday_altered { Amount, Change, Dependency, Dossier, Places, Service, Status, Survey }
 import json
-import ../src/samples { van }
 import ./algarve {
-  assessed, example, example_bytes, june, notice, severities, statuses, substitute, times,
+  assessed, example, example_bytes, example_with_flight_home, june, notice, room, severities,
+  statuses, substitute, times, travel_cost,
 }
 
 test "a transfer that waits over three hours longer than booked is lost" {
@@ -83,4 +83,32 @@ test "a van that moves to the new port too still connects" {
   met = assessed(changes, example_with_marina_van())
   expect severities(met) == [:minor, :minor]
   expect met.options.cancel.settlement.cost == 1025
+}
+
+test "a transfer that misses two services names the first, and both changes are blamed" {
+  var dossier = example()
+  named = each("flight", "hotel")
+  if named == "hotel" { dossier.booking.services[1].depends_on.reverse() }
+
+  changes = [
+    notice("flight", times("12T09:00", "12T12:00")),
+    notice("hotel", room(worth: 900, hotel: "Hotel Sol")),
+  ]
+  both = assessed(changes, dossier)
+  expect severities(both) == [:access_lost, :access_lost]
+  expect both.changes.map(ruling => ruling.loses) == [["transfer"], ["transfer", "boat"]]
+  expect statuses(both)[1] == :disconnected(named) and travel_cost(both) == 1500
+}
+
+test "another airport out loses the flight home only if that needs the same place" {
+  (same_place, status, cost): (Bool, Status, Amount) =
+    each((true, :disconnected("flight"), 2000), (false, :usable, 2400))
+  var dossier = example_with_flight_home()
+  dossier.booking.services[4].depends_on = [
+    Dependency { service: "flight", timing: :after, gap_minutes: 1, same_place },
+  ]
+
+  heathrow = assessed([notice("flight", substitute(600, ["Heathrow", "Faro"]))], dossier)
+  expect severities(heathrow) == [:significant] and travel_cost(heathrow) == cost
+  expect statuses(heathrow) == [:usable, :usable, :usable, :usable, status]
 }

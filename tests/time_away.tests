@@ -111,3 +111,13 @@ test "a stay that moves later loses just the hours by which the flight moves far
   changes = [notice("flight", times("13T00:00", "13T03:00")), notice("hotel", times(starts, ends))]
   expect assessed(changes, example_with_one_night()).services[2].price_reduction == off
 }
+
+test "a journey in mid-stay is excused as far as the stay has moved" {
+  a_day_later = notice("hotel", times("13T14:00", "20T10:00"))
+  dossier = with_ferry(example())
+  excused = assessed([a_day_later, notice("ferry", times("17T08:00", "17T10:00"))], dossier)
+  expect excused.options.travel?.price_reduction == 0 and travel_cost(excused) == 2050
+
+  an_hour_more = assessed([a_day_later, notice("ferry", times("17T09:00", "17T11:00"))], dossier)
+  expect an_hour_more.services[2].price_reduction == 7.02
+}

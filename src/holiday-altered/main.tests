@@ -60,6 +60,14 @@ test "a dossier that can't be judged is refused, with the reason" with scenarios
   })
 }
 
+test "one need with both ends of a range is refused" with scenarios {
+  range = example().replace(`{"at_least": 850}`, `{"at_least": 450, "at_most": 550}`)
+  with_tool(() => {
+    printed = run_command("", input: range)
+    expect printed.exit_code == 1 and printed.stdout == "" and printed.stderr.contains("must_be")
+  })
+}
+
 test "a departure that's over a day from the first service is refused" with scenarios {
   departure = each("2027-12-06", "2027-06-10", "2027-06-14")
   mistyped = example().replace(`"departure": "2027-06-12"`, "\"departure\": \"{departure}\"")
