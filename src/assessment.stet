@@ -1,10 +1,6 @@
 // `assess` takes a dossier, and says what the traveler is owed.
 import json { Json }
 import time
-import ./absence {
-  is_moved_by, micros_left, moving_together_takes_no_time, pays_for_no_time_away, times_left,
-  worth_leaves_out_time_away,
-}
 import ./access { Name, Need }
 import ./appraisal {
   Appraisal, appraise_offers, follows_from_services, is_known_to_suit, is_notified, is_ranked,
@@ -29,6 +25,11 @@ import ./outcome {
 }
 import ./ruling { Ruling, class_of, overlooks_nothing, running_total }
 import ./terms { Terms, is_fee_for }
+import ./time_away { is_moved_by }
+import ./time_left {
+  micros_left, moving_together_takes_no_time, pays_for_no_time_away, times_left,
+  worth_leaves_out_time_away,
+}
 
 // Every increase that was notified counts here, even one on a service that was lost since.
 pub data Increases { total: Amount, limit: Amount, is_over_limit: Bool }

@@ -1,5 +1,4 @@
 // The whole holiday as it now stands, and which of its services the travelers can still use.
-import ./absence { is_kept_from, is_moved_by, keeps_from }
 import ./access { Name, is_known_to_meet }
 import ./arrangement { Arrangement, is_current, period_now, places_now, supply_now }
 import ./booking { Dependency, Service, has_unique_ids, is_booked, meets_in_place, meets_in_time }
@@ -7,6 +6,8 @@ import ./connection { Connection, shares_too_few, waits_too_long }
 import ./changes { Change, increases_fit, is_last_word }
 import ./dossier { was_connected }
 import ./knock_on { follow, is_out_of_reach, list_dependents, relies_on }
+import ./ruled_out { is_kept_from, keeps_from }
+import ./time_away { is_moved_by }
 
 pub type Status =
   | usable

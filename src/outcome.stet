@@ -1,5 +1,4 @@
 // What the changes come to for one service: the needs lost, the rights gained and the money.
-import ./absence { times_left }
 import ./access { Name, Need, is_known_to_meet }
 import ./arrangement {
   Arrangement, Supply, cents_worth, increase_on, increases_count_once, supply_now,
@@ -10,6 +9,7 @@ import ./dossier { was_connected }
 import ./holiday { Holiday, Status }
 import ./money { Amount, excess, share }
 import ./terms { Terms }
+import ./time_left { times_left }
 
 // A reason why the traveler may cancel without a fee. All but the first concern main services.
 pub type Ground = access_need_lost | main_service_lost | moved | downgraded | shifted

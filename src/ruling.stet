@@ -1,5 +1,4 @@
 // Classifies each change by all that it leads to, and not only by what it does to its own service.
-import ./absence { keeps_from, rules_out, times_of }
 import ./access { Fit, Measure, Name, Need, Survey, is_known, is_known_to_meet }
 import ./arrangement { Arrangement, is_current, supply_now }
 import ./booking { Dependency, Service, Slot }
@@ -12,7 +11,9 @@ import ./outcome {
   Ground, gives_some_ground, grounds_if_lost, loss_gives, substitute_grounds, supply_gives,
   times_give, timing_grounds,
 }
+import ./ruled_out { keeps_from, rules_out }
 import ./terms { Terms }
+import ./time_away { times_of }
 
 // The last two allow cancellation without a fee, though the time to answer can end the right after
 // a `significant` move, shift or downgrade.
