@@ -6,7 +6,7 @@ import ./connection { Connection, shares_too_few, waits_too_long }
 import ./changes { Change, increases_fit, is_last_word }
 import ./dossier { was_connected }
 import ./knock_on { follow, is_out_of_reach, list_dependents, relies_on }
-import ./ruled_out { is_kept_from, keeps_from }
+import ./ruled_out { is_ruled_out, is_ruled_out_spec }
 import ./time_away { is_moved_by }
 
 pub type Status =
@@ -50,7 +50,7 @@ pub spec fn misses(service: Service, other: Service, changes: [Change]) -> Bool 
   other_period = period_now(other, changes)
   own_places = places_now(service, changes)
   other_places = places_now(other, changes)
-  is_kept_from(service, other, changes) or any dependency in service.depends_on {
+  is_ruled_out_spec(service, other, changes) or any dependency in service.depends_on {
     dependency.service == other.id
       and not (meets_in_time(dependency, own_period, other_period)
         and not waits_too_long(dependency, service, other, own_period, other_period)
@@ -145,7 +145,7 @@ pub fn is_broken(dependency: Dependency, own: Arrangement, other: Arrangement) -
 
 // One of `own`'s connections with `other` is broken, or `other` keeps the traveler from it.
 spec fn has_parted(own: Arrangement, other: Arrangement) -> Bool {
-  keeps_from(other, own) or any dependency in own.booked.depends_on {
+  is_ruled_out(own, other) or any dependency in own.booked.depends_on {
     dependency.service == other.booked.id and is_broken(dependency, own, other)
   }
 }
@@ -204,7 +204,7 @@ fn own_status(own: Arrangement, arrangements: [Arrangement]) -> Status {
     if is_broken(dependency, own, other) { return :disconnected(dependency.service) }
   }
 
-  journey = arrangements.first_where(other => keeps_from(other, own)) else return :usable
+  journey = arrangements.first_where(other => is_ruled_out(own, other)) else return :usable
   :disconnected(journey.booked.id)
 }
 

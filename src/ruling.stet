@@ -11,7 +11,7 @@ import ./outcome {
   Ground, gives_some_ground, grounds_if_lost, loss_gives, substitute_grounds, supply_gives,
   times_give, timing_grounds,
 }
-import ./ruled_out { keeps_from, rules_out }
+import ./ruled_out { is_ruled_out, times_clash }
 import ./terms { Terms }
 import ./time_away { times_of }
 
@@ -172,12 +172,12 @@ fn is_to_blame(
 
 // Says whether the new times of the service `changed` made `journey` keep the traveler from `own`.
 fn is_to_blame_for_absence(changed: Str, own: Arrangement, journey: Arrangement) -> Bool {
-  claim if result { keeps_from(journey, own) }
+  claim if result { is_ruled_out(own, journey) }
 
-  if not keeps_from(journey, own) { return false }
+  if not is_ruled_out(own, journey) { return false }
 
-  is_own_harmless = not rules_out(times_of(journey).unmoved(), own.booked.kind, times_of(own))
-  is_journey_harmless = not rules_out(times_of(journey), own.booked.kind, times_of(own).unmoved())
+  is_own_harmless = not times_clash(own.booked.kind, times_of(own), times_of(journey).unmoved())
+  is_journey_harmless = not times_clash(own.booked.kind, times_of(own).unmoved(), times_of(journey))
   shares_blame(changed == own.booked.id, is_own_harmless, is_journey_harmless)
 }
 

@@ -5,22 +5,24 @@ import ./arrangement { Arrangement, cents_worth, is_current, period_now, supply_
 import ./booking { Period, Service }
 import ./changes { Change }
 import ./time_away {
-  early_start, early_until, is_moved_by, is_running, late_end, late_from, may_affect,
-  micros_left_by, times_of,
+  early_start, early_start_spec, is_moved_by, is_plainly_clear, is_running_journey_spec, late_end,
+  late_end_spec, micros_left_by, times_of,
 }
 
-// The journey keeps the traveler from the stay for the microsecond that starts at `micro`.
-spec fn keeps_away(micro: Int, stay: Service, journey: Service, changes: [Change]) -> Bool {
-  now = period_now(journey, changes)
-  is_running(journey, changes)
-    and (late_from(stay, journey, changes) <= micro < now.ends.micros()
-      or now.starts.micros() <= micro < early_until(stay, journey, changes))
+// This journey keeps the traveler from the stay for the microsecond that starts at `micro`.
+spec fn is_away_on(micro: Int, stay: Service, journey: Service, changes: [Change]) -> Bool {
+  late = late_end_spec(stay, journey, changes)
+  early = early_start_spec(stay, journey, changes)
+  is_running_journey_spec(journey, changes)
+    and (late.from <= micro < late.until or early.from <= micro < early.until)
 }
 
+// Some journey keeps the traveler from the stay for that microsecond.
 spec fn is_away(micro: Int, stay: Service, services: [Service], changes: [Change]) -> Bool {
-  any journey in services { keeps_away(micro, stay, journey, changes) }
+  any journey in services { is_away_on(micro, stay, journey, changes) }
 }
 
+// How many of the microseconds between two times no journey takes from the stay.
 spec fn micros_present(
   from: Int,
   until: Int,
@@ -38,15 +40,15 @@ pub spec fn micros_left(service: Service, services: [Service], changes: [Change]
 
   claim result >= 0
   claim service.kind is not :stay
-    or every journey in services { result <= micros_left_by(journey, service, changes) }
+    or every journey in services { result <= micros_left_by(service, journey, changes) }
 
   period = period_now(service, changes)
   if service.kind is not :stay { return period.ends.micros() - period.starts.micros() }
 
   prove every journey in services {
-    if is_running(journey, changes) {
+    if is_running_journey_spec(journey, changes) {
       micros_present(period.starts.micros(), period.ends.micros(), service, services, changes)
-        <= micros_left_by(journey, service, changes)
+        <= micros_left_by(service, journey, changes)
     }
   } by {
     presence_is_limited(
@@ -73,7 +75,7 @@ pub spec fn pays_for_no_time_away(
 
   booked_length = stay.period.ends.micros() - stay.period.starts.micros()
   every journey in services {
-    cents * booked_length <= stay.price.units * micros_left_by(journey, stay, changes)
+    cents * booked_length <= stay.price.units * micros_left_by(stay, journey, changes)
   }
 }
 
@@ -113,15 +115,15 @@ fn times_away(stay: Arrangement, arrangements: [Arrangement]) -> List<Period> {
           and every each in arrangements { is_current(each, each.booked, changes) } {
         every micro in stay.period.starts.micros()..stay.period.ends.micros() {
           covers(absences, micro) == any each in arrangements[..at] {
-            keeps_away(micro, stay.booked, each.booked, changes)
+            is_away_on(micro, stay.booked, each.booked, changes)
           }
         }
       }
     }
 
-    if not may_affect(journey, stay) { continue }
-    if late_end(times_of(journey), own) is some(away) { absences.push(away) }
-    if early_start(times_of(journey), own) is some(away) { absences.push(away) }
+    if is_plainly_clear(stay, journey) { continue }
+    if late_end(own, times_of(journey)) is some(away) { absences.push(away) }
+    if early_start(own, times_of(journey)) is some(away) { absences.push(away) }
   }
 
   absences.sorted_by(away => away.starts)

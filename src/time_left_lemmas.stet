@@ -11,16 +11,17 @@ proof fn presence_is_limited(
   changes: [Change],
 ) {
   require from <= until and any each in services { identical(each, journey) }
-  require is_running(journey, changes)
+  require is_running_journey_spec(journey, changes)
 
   decreases until - from
 
-  spec now = period_now(journey, changes)
+  spec late = late_end_spec(stay, journey, changes)
+  spec early = early_start_spec(stay, journey, changes)
   claim micros_present(from, until, stay, services, changes)
     <= until
       - from
-      - max(min(until, now.ends.micros()) - max(from, late_from(stay, journey, changes)), 0)
-      - max(min(until, early_until(stay, journey, changes)) - max(from, now.starts.micros()), 0)
+      - max(min(until, late.until) - max(from, late.from), 0)
+      - max(min(until, early.until) - max(from, early.from), 0)
 
   if from < until {
     presence_is_limited(from, until - 1, stay, journey, services, changes)
