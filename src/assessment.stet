@@ -9,7 +9,6 @@ import ./appraisal {
 import ./arrangement { cents_worth, increase_on, period_now, supply_now }
 import ./booking { Period, Service }
 import ./changes { Change, total_increase }
-import ./deadline { has_last_day, is_last_day, is_too_late, last_day_to_answer }
 import ./dossier { Dossier, has_no_mistake }
 import ./holiday {
   Holiday, blames_itself, has_true_reason, is_taken_away, is_undisturbed, misses,
@@ -23,6 +22,7 @@ import ./outcome {
   Ground, Outcome, are_outcomes_of, gives_some_ground, is_lost_with, loss_gives, outcomes_of,
   supply_gives, times_give, totals_are_limited,
 }
+import ./right_to_cancel { RightToCancel, has_last_day, is_last_day, is_too_late }
 import ./ruling { Ruling, class_of, overlooks_nothing, running_total }
 import ./terms { Terms, is_fee_for }
 import ./time_away { is_moved_by }
@@ -525,33 +525,19 @@ pub fn assess(dossier: Dossier) -> Assessment {
   rulings =
     List.filled_by(dossier.changes.size, at => Ruling(dossier.changes, at, current, terms, limit))
 
-  has_right = increases.is_over_limit or outcomes.any(outcome => not outcome.grounds.is_empty())
+  right = RightToCancel(dossier, outcomes, increases.is_over_limit)
   prove every at in 0..services.size {
     if gives_some_ground(current.arrangements[at], current.statuses[at], terms) {
-      outcomes[at].grounds.size > 0 and has_right
+      outcomes[at].grounds.size > 0
     }
   }
 
-  // No term takes away the right that a lost need or main service gives, or increases over the
-  // limit.
-  is_lasting = increases.is_over_limit
-    or outcomes.any(outcome => outcome.grounds.has(:access_need_lost))
-    or outcomes.any(outcome => outcome.grounds.has(:main_service_lost))
-  answer_by = if has_right and not is_lasting {
-    last_day_to_answer(dossier.changes, terms)
-  } else {
-    none
-  }
-
-  has_lapsed = answer_by is some(last_day) and dossier.assessed_on > last_day
-  is_free = has_right and not has_lapsed
-
   days_left = time.days_between(dossier.assessed_on, booking.departure)
-  fee_percent = if is_free { none } else { some(terms.fee_percent(days_left)) }
+  fee_percent = if right.is_free { none } else { some(terms.fee_percent(days_left)) }
 
   offers = appraise_offers(dossier, outcomes)
-  options =
-    Options(outcomes, original_price, booking.paid, fee_percent, lowest_cost(offers), answer_by)
+  cheapest = lowest_cost(offers)
+  options = Options(outcomes, original_price, booking.paid, fee_percent, cheapest, right.answer_by)
   prove if options.travel is some(travel) {
     every at, service in services {
       service.price.units - outcomes[at].price_reduction.units + outcomes[at].price_increase.units
