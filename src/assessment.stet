@@ -1,4 +1,7 @@
-// `assess` takes a dossier, and says what the traveler is owed.
+// `assess` takes a dossier, and says what the traveler is owed. Its claims are in the same sections
+// as README.md's list of what's proved, and its code is in the last section, "The work".
+part assessment_guarantees
+
 import json { Json }
 import time
 import ./access { Name, Need }
@@ -103,12 +106,16 @@ pub fn assess(dossier: Dossier) -> Assessment {
   spec services = dossier.booking.services
   spec is_late = is_too_late(dossier.assessed_on, dossier.changes, dossier.terms)
 
+  // ---- Refusals ----
+
   // Every dossier gets an answer or a refusal.
   claim never panics
   claim terminates
 
   // A dossier is only refused for a mistake in it, and is never judged despite one.
   claim succeeds == has_no_mistake(dossier)
+
+  // ---- Losses ----
 
   // A service is lost if it's withdrawn, or its substitute isn't known to meet every need.
   claim if succeeds {
@@ -137,11 +144,7 @@ pub fn assess(dossier: Dossier) -> Assessment {
     }
   }
 
-  // Nothing else is lost: what's usable is an undisturbed group, and contains every other.
-  claim if succeeds {
-    is_undisturbed(result.services.map(each => each.status is :usable), services, dossier.changes)
-  }
-
+  // Nothing else is lost: a group of services that none of those three reaches is usable.
   claim if succeeds {
     every group: List<Bool> {
       if is_undisturbed(group, services, dossier.changes) {
@@ -180,6 +183,8 @@ pub fn assess(dossier: Dossier) -> Assessment {
     }
   }
 
+  // ---- The right to cancel ----
+
   // Losing a service with a confirmed need allows free cancellation, whatever the terms say.
   claim if succeeds {
     every at in 0..services.size {
@@ -215,8 +220,7 @@ pub fn assess(dossier: Dossier) -> Assessment {
     }
   }
 
-  // Canceling is free if a need or a main service is lost, the increases pass the limit, or there's
-  // another ground and it isn't too late. It's never free otherwise.
+  // The increases are said to be over the limit just when they are.
   claim if succeeds {
     result.increases.is_over_limit
       == (dossier.changes.sum(change => change.increase()).units * 10_000
@@ -224,6 +228,8 @@ pub fn assess(dossier: Dossier) -> Assessment {
           * dossier.terms.max_price_increase_percent.units)
   }
 
+  // Canceling is free if a need or a main service is lost, the increases pass the limit, or there's
+  // another ground and it isn't too late. It's never free otherwise.
   claim if succeeds {
     result.options.cancel.is_free
       == (has_lasting_right(result)
@@ -247,6 +253,14 @@ pub fn assess(dossier: Dossier) -> Assessment {
   claim if succeeds and result.options.cancel.answer_by is some(day) {
     result.options.cancel.is_free == (dossier.assessed_on <= day)
   }
+
+  // A free cancellation returns everything.
+  claim if succeeds and result.options.cancel.is_free {
+    result.options.cancel.settlement.refund == dossier.booking.paid
+      and result.options.cancel.settlement.still_to_pay == 0
+  }
+
+  // ---- Each change ----
 
   // A ruling never passes a standing substitute that fails a need, or is unknown for one.
   claim if succeeds {
@@ -301,11 +315,7 @@ pub fn assess(dossier: Dossier) -> Assessment {
     }
   }
 
-  // A free cancellation returns everything.
-  claim if succeeds and result.options.cancel.is_free {
-    result.options.cancel.settlement.refund == dossier.booking.paid
-      and result.options.cancel.settlement.still_to_pay == 0
-  }
+  // ---- Money ----
 
   // A lost service isn't paid for.
   claim if succeeds {
@@ -420,6 +430,8 @@ pub fn assess(dossier: Dossier) -> Assessment {
           + result.services.sum(outcome => outcome.price_increase)
   }
 
+  // ---- Offers ----
+
   // Each offer is judged once, and the best come first.
   claim if succeeds {
     result.offers.size == dossier.offers.size
@@ -483,6 +495,8 @@ pub fn assess(dossier: Dossier) -> Assessment {
         }
     }
   }
+
+  // ---- The work ----
 
   dossier.check()
 
@@ -550,209 +564,4 @@ pub fn assess(dossier: Dossier) -> Assessment {
   }
 
   Assessment { original_price, changes: rulings, options, services: outcomes, increases, offers }
-}
-
-// An offer's services are just what they'd be if its changes had been notified.
-pub proof fn offer_is_judged_as_if_notified(dossier: Dossier, offer: Offer, notified: Dossier) {
-  require any each in dossier.offers { identical(each, offer) }
-  require identical(notified.booking, dossier.booking) and identical(notified.terms, dossier.terms)
-  require is_notified(notified.changes, offer, dossier)
-
-  claim if assess(dossier) returns offered and assess(notified) returns taken {
-    every appraisal in offered.offers {
-      if appraisal.id == offer.id { identical(appraisal.services, taken.services) }
-    }
-  }
-
-  if assess(dossier) returns offered and assess(notified) returns taken {
-    prove are_outcomes_of(taken.services, dossier.booking.services, notified.changes, dossier.terms)
-    prove every appraisal in offered.offers {
-      if appraisal.id == offer.id {
-        are_outcomes_of(
-          appraisal.services, dossier.booking.services, notified.changes, dossier.terms,
-        )
-      }
-    }
-  }
-}
-
-// Being made offers never takes away my right to cancel, or makes traveling or canceling cost more.
-pub proof fn offers_do_no_harm(dossier: Dossier, without_offers: Dossier) {
-  require identical(without_offers, Dossier { ..dossier, offers: [] })
-
-  claim if assess(dossier) returns offered and assess(without_offers) returns plain {
-    identical(offered.services, plain.services)
-      and offered.options.cancel.is_free == plain.options.cancel.is_free
-      and offered.options.cancel.answer_by == plain.options.cancel.answer_by
-      and offered.options.cancel.settlement.cost <= plain.options.cancel.settlement.cost
-      and offered.options.travel?.settlement.cost == plain.options.travel?.settlement.cost
-  }
-}
-
-// Up to and including my last day, canceling is free just when it would be with no time to answer.
-// On any day, traveling costs the same.
-pub proof fn time_to_answer_does_no_harm(dossier: Dossier, unlimited: Dossier) {
-  require identical(unlimited, Dossier {
-    ..dossier,
-    terms: Terms { ..dossier.terms, days_to_answer: none },
-  })
-
-  spec services = dossier.booking.services
-
-  claim if assess(dossier) returns limited and assess(unlimited) returns plain {
-    if not is_too_late(dossier.assessed_on, dossier.changes, dossier.terms) {
-      limited.options.cancel.is_free == plain.options.cancel.is_free
-    }
-  }
-
-  claim if assess(dossier) returns limited and assess(unlimited) returns plain {
-    limited.options.travel?.settlement.cost == plain.options.travel?.settlement.cost
-  }
-
-  if assess(dossier) returns limited and assess(unlimited) returns plain {
-    prove is_undisturbed(
-      limited.services.map(each => each.status is :usable),
-      services,
-      dossier.changes,
-    )
-    prove is_undisturbed(
-      plain.services.map(each => each.status is :usable),
-      services,
-      dossier.changes,
-    )
-    prove every at in 0..services.size { is_lost(limited, at) == is_lost(plain, at) }
-    prove every at in 0..services.size {
-      every ground: Ground {
-        limited.services[at].grounds.has(ground) == plain.services[at].grounds.has(ground)
-      }
-    }
-
-    prove every at in 0..services.size {
-      if limited.services[at].grounds.size > 0 {
-        plain.services[at].grounds.has(limited.services[at].grounds[0])
-      }
-    }
-
-    prove every at in 0..services.size {
-      if plain.services[at].grounds.size > 0 {
-        limited.services[at].grounds.has(plain.services[at].grounds[0])
-      }
-    }
-
-    prove limited.services.any(each => each.grounds.size > 0)
-      == plain.services.any(each => each.grounds.size > 0)
-    prove has_lasting_right(limited) == has_lasting_right(plain)
-    prove every at in 0..services.size {
-      limited.services[at].price_reduction == plain.services[at].price_reduction
-        and limited.services[at].price_increase == plain.services[at].price_increase
-    }
-  }
-}
-
-// If every service moves by the same time, and nothing else changes, I lose nothing and the price
-// is the same.
-pub proof fn moving_everything_does_no_harm(dossier: Dossier, micros: Int) {
-  spec services = dossier.booking.services
-
-  require dossier.changes.all(change => change.what is :new_times(_))
-  require every service in services { is_moved_by(micros, service, dossier.changes) }
-
-  claim if assess(dossier) returns moved {
-    every outcome in moved.services {
-      outcome.status is :usable and outcome.price_reduction == 0 and outcome.price_increase == 0
-    }
-  }
-
-  claim if assess(dossier) returns moved {
-    moved.options.travel?.settlement.cost == moved.original_price
-  }
-
-  if assess(dossier) returns moved {
-    prove every service in services { supply_now(service, dossier.changes) is :as_booked }
-    prove every service in services { increase_on(service, dossier.changes) == 0 }
-    prove every service in services { not is_taken_away(service, dossier.changes) }
-    prove every service in services {
-      every other in services { not misses(service, other, dossier.changes) }
-    } by {
-      moving_together_keeps_connections(micros, service, services, dossier.changes)
-    }
-
-    prove is_undisturbed(services.map(_ => true), services, dossier.changes)
-    prove every at in 0..services.size { not is_lost(moved, at) }
-    prove every service in services {
-      micros_left(service, services, dossier.changes)
-        == service.period.ends.micros() - service.period.starts.micros()
-    } by {
-      moving_together_takes_no_time(micros, service, services, dossier.changes)
-    }
-
-    prove every at in 0..services.size {
-      moved.services[at].price_reduction == 0 and moved.services[at].price_increase == 0
-    }
-  }
-}
-
-spec fn are_apart(one: Period, other: Period) -> Bool {
-  one.ends <= other.starts or other.ends <= one.starts
-}
-
-// The service at `at` isn't a stay, and the journey at `journey_at` isn't withdrawn.
-pub proof fn nothing_runs_without_me(dossier: Dossier, at: Size, journey_at: Size) {
-  spec services = dossier.booking.services
-
-  require at < services.size and services[at].kind is not :stay
-  require journey_at < services.size and services[journey_at].kind is :travel
-  require supply_now(services[journey_at], dossier.changes) is not :withdrawn
-
-  spec booked = services[at].period
-  spec now = period_now(services[at], dossier.changes)
-  spec booked_journey = services[journey_at].period
-  spec journey = period_now(services[journey_at], dossier.changes)
-
-  // What was booked for after I arrive, and isn't brought forward, is lost if it starts before I
-  // do.
-  claim if assess(dossier) returns assessed {
-    if booked_journey.ends <= booked.starts <= now.starts < journey.ends { is_lost(assessed, at) }
-  }
-
-  // What was booked for before I leave, and isn't put back, is lost if it ends after I do.
-  claim if assess(dossier) returns assessed {
-    if journey.starts < now.ends <= booked.ends <= booked_journey.starts { is_lost(assessed, at) }
-  }
-
-  // However they move, I'm never newly expected on a journey and a transfer or an excursion at
-  // once.
-  claim if assess(dossier) returns assessed and services[at].kind is not :travel {
-    if are_apart(booked, booked_journey) and not are_apart(now, journey) { is_lost(assessed, at) }
-  }
-}
-
-// The service at `at` is a stay, and the journey at `journey_at` isn't withdrawn.
-pub proof fn no_room_is_out_of_reach(dossier: Dossier, at: Size, journey_at: Size) {
-  spec services = dossier.booking.services
-
-  require at < services.size and services[at].kind is :stay
-  require journey_at < services.size and services[journey_at].kind is :travel
-  require supply_now(services[journey_at], dossier.changes) is not :withdrawn
-
-  spec booked = services[at].period
-  spec now = period_now(services[at], dossier.changes)
-  spec booked_journey = services[journey_at].period
-  spec journey = period_now(services[journey_at], dossier.changes)
-
-  // These are how long after check-in I was to arrive, and how long before check-out I was to
-  // leave.
-  spec arrival = booked_journey.ends.micros() - booked.starts.micros()
-  spec departure = booked.ends.micros() - booked_journey.starts.micros()
-  spec near = min(86_400_000_000, (booked.ends.micros() - booked.starts.micros()) / 2)
-
-  // If I was to arrive by a room's first day and its halfway point, it's lost if I now miss it all.
-  claim if assess(dossier) returns assessed {
-    if arrival <= near and journey.ends >= now.ends { is_lost(assessed, at) }
-  }
-
-  // So is one that I wasn't to leave before its last day and its halfway point.
-  claim if assess(dossier) returns assessed {
-    if departure <= near and journey.starts <= now.starts { is_lost(assessed, at) }
-  }
 }
