@@ -6,7 +6,7 @@ import ./arrangement { supply_now }
 import ./booking { Service, has_unique_ids }
 import ./changes { Change, increases_fit, is_last_word }
 import ./dossier { Dossier, has_no_mistake, is_well_formed, was_connected }
-import ./holiday { Holiday, Status, is_taken_away, position_of, takes_away }
+import ./holiday { Holiday, Status, is_taken_away, position_of }
 import ./offer { Offer }
 import ./money { Amount }
 import ./options { Travel, adds_up, is_price_of }

@@ -91,7 +91,9 @@ pub spec fn is_booked(id: Str, services: [Service]) -> Bool {
   any service in services { service.id == id }
 }
 
-internal fn Dependency.is_on_time(self, own: Period, other: Period) -> Bool {
+// This and `has_meeting_place` ask only what the dependency itself says. A `Connection` also
+// compares the wait and the places with the booked ones.
+internal fn Dependency.has_time_to_spare(self, own: Period, other: Period) -> Bool {
   claim result == meets_in_time(self, own, other)
 
   gap = 1m * @gap_minutes
@@ -103,7 +105,7 @@ internal fn Dependency.is_on_time(self, own: Period, other: Period) -> Bool {
   }
 }
 
-internal fn Dependency.is_in_place(self, own: [Name], other: [Name]) -> Bool {
+internal fn Dependency.has_meeting_place(self, own: [Name], other: [Name]) -> Bool {
   claim result == meets_in_place(self, own, other)
 
   not @same_place or own.any(place => other.has(place))
@@ -119,7 +121,7 @@ internal fn Dependency.wait(self, own: Period, other: Period) -> Duration? {
 
 // `own` is the slot of the service that has this dependency.
 internal fn Dependency.connects(self, own: Slot, other: Slot) -> Bool {
-  @is_on_time(own.period, other.period) and @is_in_place(own.places, other.places)
+  @has_time_to_spare(own.period, other.period) and @has_meeting_place(own.places, other.places)
 }
 
 internal fn Booking.service(self, id: Str) -> read Service? {

@@ -59,7 +59,7 @@ pub fn Connection.is_on_time(self, own: Period, other: Period) -> Bool {
 
   is_too_long =
     @dependency.wait(own, other) is some(wait) and @longest_wait() is some(limit) and wait > limit
-  @dependency.is_on_time(own, other) and not is_too_long
+  @dependency.has_time_to_spare(own, other) and not is_too_long
 }
 
 fn count_in_common(own: [Name], other: [Name]) -> Int {
@@ -82,7 +82,7 @@ pub fn Connection.is_in_place(self, own: Places, other: Places) -> Bool {
   has_fewer = @dependency.same_place
     and (own != @own.places or other != @other.places)
     and count_in_common(own, other) < count_in_common(@own.places, @other.places)
-  @dependency.is_in_place(own, other) and not has_fewer
+  @dependency.has_meeting_place(own, other) and not has_fewer
 }
 
 pub fn Connection.holds(self, own: Slot, other: Slot) -> Bool {

@@ -5,7 +5,7 @@ import ./booking { Dependency, Service, has_unique_ids, is_booked, meets_in_plac
 import ./connection { Connection, shares_too_few, waits_too_long }
 import ./changes { Change, increases_fit, is_last_word }
 import ./dossier { was_connected }
-import ./knock_on { follow, is_out_of_reach, list_dependents, relies_on }
+import ./knock_on { follow, list_dependents, relies_on }
 import ./ruled_out { is_ruled_out, is_ruled_out_spec }
 import ./time_away { is_moved_by }
 

@@ -1,7 +1,7 @@
 // Values that the tests of several modules start from.
 import time
 import ./access { Name, Need, Requirement, Measure, Survey }
-import ./booking { Booking, Dependency, Period, Places, Service, Timing }
+import ./booking { Booking, Dependency, Period, Service, Timing }
 import ./changes { Alteration, Change, Substitute }
 import ./dossier { Dossier }
 import ./money { Amount }
