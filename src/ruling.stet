@@ -1,19 +1,16 @@
 // Classifies each change by all that it leads to, and not only by what it does to its own service.
 import ./access { Fit, Measure, Name, Need, Survey, is_known, is_known_to_meet }
 import ./arrangement { Arrangement, is_current, supply_now }
-import ./booking { Dependency, Service, Slot }
-import ./changes { Change, Topic, find_last_word, increases_fit, is_last_word }
-import ./connection { Connection }
-import ./holiday { Holiday, is_broken, position_of, takes_away }
-import ./knock_on { follow, is_out_of_reach }
+import ./blame { losses }
+import ./booking { Service }
+import ./changes { Change, find_last_word, increases_fit, is_last_word }
+import ./holiday { Holiday, position_of, takes_away }
 import ./money { Amount }
 import ./outcome {
   Ground, gives_some_ground, grounds_if_lost, loss_gives, substitute_grounds, supply_gives,
   times_give, timing_grounds,
 }
-import ./ruled_out { is_ruled_out, times_clash }
 import ./terms { Terms }
-import ./time_away { times_of }
 
 // The last two allow cancellation without a fee, though the time to answer can end the right after
 // a `significant` move, shift or downgrade.
@@ -131,113 +128,6 @@ pub fn check_needs(changed: Arrangement) -> List<NeedCheck> {
       substitute.survey.measurement(need.feature)
     },
   })
-}
-
-// New times can only break a connection's timing, and a substitute only its place.
-fn holds(connection: Connection, topic: Topic, own: Slot, other: Slot) -> Bool {
-  match topic {
-    :times => connection.is_on_time(own.period, other.period)
-    :supply => connection.is_in_place(own.places, other.places)
-    :price => true
-  }
-}
-
-// If both ends of what's broken have changed, one is excused when it's harmless alone and the other
-// isn't.
-fn shares_blame(is_own_change: Bool, is_own_harmless: Bool, is_other_harmless: Bool) -> Bool {
-  if is_own_change {
-    is_other_harmless or not is_own_harmless
-  } else {
-    is_own_harmless or not is_other_harmless
-  }
-}
-
-// Says whether the change to the service `changed` broke the connection from `own` to `other`.
-fn is_to_blame(
-  changed: Str,
-  topic: Topic,
-  dependency: Dependency,
-  own: Arrangement,
-  other: Arrangement,
-) -> Bool {
-  connection = Connection { dependency, own: own.booked, other: other.booked }
-  if not is_broken(dependency, own, other) or holds(connection, topic, own.slot(), other.slot()) {
-    return false
-  }
-
-  is_own_harmless = holds(connection, topic, own.slot(), other.booked.slot())
-  is_other_harmless = holds(connection, topic, own.booked.slot(), other.slot())
-  shares_blame(changed == own.booked.id, is_own_harmless, is_other_harmless)
-}
-
-// Says whether the new times of the service `changed` made `journey` keep the traveler from `own`.
-fn is_to_blame_for_absence(changed: Str, own: Arrangement, journey: Arrangement) -> Bool {
-  claim if result { is_ruled_out(own, journey) }
-
-  if not is_ruled_out(own, journey) { return false }
-
-  is_own_harmless = not times_clash(own.booked.kind, times_of(own), times_of(journey).unmoved())
-  is_journey_harmless = not times_clash(own.booked.kind, times_of(own).unmoved(), times_of(journey))
-  shares_blame(changed == own.booked.id, is_own_harmless, is_journey_harmless)
-}
-
-// Returns the services that are lost through the standing change to the service at `changed_at`.
-fn losses(current: Holiday, changed_at: Size, topic: Topic) -> List<read Arrangement> {
-  spec own = current.arrangements[changed_at]
-
-  proved require current.is_settled()
-  proved require changed_at < current.arrangements.size
-
-  claim never panics
-  claim if topic == :supply and (own.supply is :withdrawn or own.is_unsuitable()) {
-    any each in result { identical(each, own) }
-  }
-
-  claim every each in result {
-    any at in 0..current.arrangements.size {
-      identical(each, current.arrangements[at]) and current.statuses[at] is not :usable
-    }
-  }
-
-  arrangements = current.arrangements
-  changed = arrangements[changed_at]
-  id = changed.booked.id
-
-  is_taken_away = topic == :supply and (changed.supply is :withdrawn or changed.is_unsuitable())
-  is_disconnected = changed.booked.depends_on.any(dependency => {
-    other = arrangements[position_of(dependency.service, arrangements)]
-    is_to_blame(id, topic, dependency, changed, other)
-  })
-
-  is_moved_away =
-    topic == :times and arrangements.any(journey => is_to_blame_for_absence(id, changed, journey))
-
-  var has_failed =
-    arrangements.map(each => topic == :times and is_to_blame_for_absence(id, each, changed))
-  has_failed[changed_at] = is_taken_away or is_disconnected or is_moved_away
-  for at in current.dependents[changed_at] {
-    invariant if is_taken_away { has_failed[changed_at] }
-
-    has_failed[at] = has_failed[at]
-      or arrangements[at].booked.depends_on.any(
-        dependency => dependency.service == id
-          and is_to_blame(id, topic, dependency, arrangements[at], changed)
-      )
-  }
-
-  // Nothing that's usable has failed, so the loss can't reach any of it.
-  spec usable = current.statuses.map(status => status is :usable)
-  prove is_out_of_reach(usable, current.dependents, has_failed)
-  var lost = List<read Arrangement>()
-  for at, fate in follow(current.dependents, has_failed) {
-    invariant if changed_at < at and is_taken_away {
-      any each in lost { identical(each, own) }
-    }
-
-    if fate is not :kept { lost.push(arrangements[at]) }
-  }
-
-  lost
 }
 
 fn severity_of(grounds: [Ground]) -> Severity {
