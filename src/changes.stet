@@ -32,10 +32,11 @@ internal fn Change.topic(self) -> Topic {
   }
 }
 
-// A withdrawal ends a service's times along with its supply.
-internal fn Change.is_about(self, service: Str, topic: Topic) -> Bool {
-  @service == service and (@topic() == topic or (topic == :times and @what is :withdrawal))
+fn Change.is_about(self, service: Str, topic: Topic) -> Bool {
+  @service == service and @topic() == topic
 }
+
+fn Change.withdraws(self, service: Str) -> Bool { @service == service and @what is :withdrawal }
 
 internal fn Change.increase(self) -> Amount {
   claim @what == :price_increase(result) or (result == 0 and @what is not :price_increase(_))
@@ -67,10 +68,27 @@ pub spec fn last_word(changes: [Change], service: Str, topic: Topic) -> Alterati
   changes[at].what
 }
 
+// The notice at `at` has a later date than the one at `other`, or the same date and a later place
+// in the list.
+fn comes_after(changes: [Change], at: Size, other: Size) -> Bool {
+  require at < changes.size and other < changes.size
+
+  (changes[at].notified.day_number(), at) > (changes[other].notified.day_number(), other)
+}
+
+fn later_of(changes: [Change], at: Size, other: Size?) -> Size {
+  if other is some(rival) and comes_after(changes, rival, at) { rival } else { at }
+}
+
 // Returns the position of the notice that stands about a service's supply or its times.
 pub fn find_last_word(changes: [Change], service: Str, topic: Topic) -> Size? {
-  claim if topic != :times {
-    (result is none) == not changes.any(change => change.is_about(service, topic))
+  // None stands only if there are none, or they're new times that a withdrawal has ended.
+  claim (result is none) == every at in 0..changes.size {
+    if changes[at].is_about(service, topic) {
+      topic == :times and any other in 0..changes.size {
+        changes[other].withdraws(service) and comes_after(changes, other, at)
+      }
+    }
   }
 
   claim if result is some(at) { at < changes.size }
@@ -84,27 +102,34 @@ pub fn find_last_word(changes: [Change], service: Str, topic: Topic) -> Size? {
     none => last_word(changes, service, topic) is none
   }
 
-  var latest: Size? = none
+  // The latest notice on the topic and the latest withdrawal are found in one pass, for speed.
+  var latest: Size? = none, withdrawal: Size? = none
   for at, change in changes {
     invariant if latest is some(best) { best < at and changes[best].is_about(service, topic) }
+    invariant if withdrawal is some(best) { best < at and changes[best].withdraws(service) }
     invariant every other in 0..at {
       if changes[other].is_about(service, topic) {
-        latest is some(best)
-          and (changes[other].notified.day_number(), other)
-            <= (changes[best].notified.day_number(), best)
+        latest is some(best) and not comes_after(changes, other, best)
       }
     }
 
-    if not change.is_about(service, topic) { continue }
-    if latest is some(best) and changes[best].notified.day_number() > change.notified.day_number() {
-      continue
+    invariant every other in 0..at {
+      if changes[other].withdraws(service) {
+        withdrawal is some(best) and not comes_after(changes, other, best)
+      }
     }
 
-    latest = at
+    if change.service != service { continue }
+    if change.topic() == topic { latest = later_of(changes, at, latest) }
+    if change.what is :withdrawal { withdrawal = later_of(changes, at, withdrawal) }
   }
 
-  prove if latest is some(at) { range_list(0, changes.size)[at] == at }
-  if changes[try latest].topic() == topic { latest } else { none }
+  at = try latest
+  prove range_list(0, changes.size)[at] == at
+
+  // A withdrawal ends the service's earlier times for good, so a later substitute doesn't get them.
+  is_ended = topic == :times and withdrawal is some(ended_at) and comes_after(changes, ended_at, at)
+  if is_ended { none } else { at }
 }
 
 // Returns the times that a notice gives the service, unless it has none or was withdrawn since.
