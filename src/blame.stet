@@ -6,7 +6,7 @@ import ./connection { Connection }
 import ./holiday { Holiday, is_broken }
 import ./knock_on { follow, is_out_of_reach }
 import ./ruled_out { is_ruled_out, times_clash }
-import ./time_away { times_of }
+import ./time_away { is_plainly_clear, times_of }
 
 // A service misses another if their connection is broken, or the other is a journey that rules it
 // out.
@@ -78,10 +78,12 @@ fn suspects(current: Holiday, changed_at: Size, topic: Topic) -> List<Size> {
 
   changed = current.arrangements[changed_at]
   var found = [changed_at] + current.dependents[changed_at]
-  if topic != :times { return found }
+  if topic != :times or not changed.is_running_journey() { return found }
 
   for at, each in current.arrangements {
-    if is_ruled_out(each, changed) { found.push(at) }
+    if current.statuses[at] is not :usable and not is_plainly_clear(each, changed) {
+      found.push(at)
+    }
   }
 
   found
@@ -122,6 +124,8 @@ pub fn losses(current: Holiday, changed_at: Size, topic: Topic) -> List<read Arr
         misses_one_of(arrangements[at], arrangements[changed_at..=changed_at], :other, topic)
       }
   }
+
+  if not has_failed.has(true) { return [] }
 
   // Nothing that's usable has failed, so the loss can't reach any of it.
   spec usable = current.statuses.map(status => status is :usable)
