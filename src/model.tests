@@ -3,7 +3,7 @@
 // are often met exactly.
 import time
 import ./access { Figure, Fit, Name, Need, Survey }
-import ./appraisal
+import ./appraisal { Verdict }
 import ./assessment { Assessment, assess }
 import ./booking { Booking, Dependency, Period, Places, Service, Timing }
 import ./changes { Alteration, Change, Substitute }
@@ -381,9 +381,15 @@ fn World.is_over_limit(self, rises: Int) -> Bool {
   10_000 * rises > @contract.increase * @parts.sum(part => part.cents)
 }
 
-data Answer { lost: List<Bool>, is_free: Bool, days_to_spare: Int?, travel_cost: Int?, fee: Int }
+data ModelAnswer {
+  lost: List<Bool>,
+  is_free: Bool,
+  days_to_spare: Int?,
+  travel_cost: Int?,
+  fee: Int,
+}
 
-fn World.answer(self) -> Answer {
+fn World.answer(self) -> ModelAnswer {
   lost = @lost()
   var is_free_for_good = @is_over_limit(@notices.sum(notice => notice.rise()))
   var is_free_for_now = false, kept = 0, charged = 0
@@ -416,7 +422,7 @@ fn World.answer(self) -> Answer {
 
   is_free = is_free_for_good or (is_free_for_now and (days_to_spare else 0) >= 0)
   rate = @contract.bands.sorted().first_where(band => @days_left <= band.0)?.1 else @contract.fee
-  Answer {
+  ModelAnswer {
     lost,
     is_free,
     days_to_spare,
@@ -428,7 +434,7 @@ fn World.answer(self) -> Answer {
 fn expect_answer(world: World) {
   dossier = world.dossier()
   assessment = assess(dossier)
-  expect world.answer() == Answer {
+  expect world.answer() == ModelAnswer {
     lost: assessment.services.map(outcome => outcome.status is not :usable),
     is_free: assessment.options.cancel.is_free,
     days_to_spare: assessment.options.cancel.answer_by.map(
@@ -488,20 +494,20 @@ fn World.is_blamed(self, notice: Notice, bond: Bond) -> Bool {
   @breaks(bond, [notice, @notices[at]]) and not is_excused
 }
 
-data Verdict { severity: Severity, loses: List<Name> = [], fits: List<Fit> = [] }
+data ModelRuling { severity: Severity, loses: List<Name> = [], fits: List<Fit> = [] }
 
-fn World.verdict(self, at: Int) -> Verdict {
+fn World.ruling(self, at: Int) -> ModelRuling {
   notice = @notices[at]
   if notice.says is :rise(_) {
     earlier = @notices.filter(each => each.day < notice.day)
       + @notices[..at + 1].filter(each => each.day == notice.day)
     is_over = @is_over_limit(earlier.sum(each => each.rise()))
-    return Verdict { severity: if is_over { :significant } else { :minor } }
+    return ModelRuling { severity: if is_over { :significant } else { :minor } }
   }
 
   is_moot = notice.is_retiming() and @states()[notice.to].is_dropped
   if is_moot or @standing(notice.to, notice.is_retiming()) != at {
-    return Verdict { severity: :superseded }
+    return ModelRuling { severity: :superseded }
   }
 
   part = @parts[notice.to]
@@ -516,7 +522,7 @@ fn World.verdict(self, at: Int) -> Verdict {
   ids = List.filled_by(4, id => id).filter(id => lost[id])
   is_significant =
     @contract.is_breached(part, alone) or ids.any(id => @contract.main.has(@parts[id].kind))
-  Verdict {
+  ModelRuling {
     severity: if ids.any(id => not @parts[id].needs.is_empty()) {
       :access_lost
     } else if is_significant {
@@ -529,9 +535,9 @@ fn World.verdict(self, at: Int) -> Verdict {
   }
 }
 
-fn expect_verdicts(world: World) {
+fn expect_rulings(world: World) {
   for at, ruling in assess(world.dossier()).changes {
-    expect world.verdict(at) == Verdict {
+    expect world.ruling(at) == ModelRuling {
       severity: ruling.severity,
       loses: ruling.loses,
       fits: ruling.need_checks.map(checked => checked.fit),
@@ -540,7 +546,7 @@ fn expect_verdicts(world: World) {
 }
 
 test "each change is classed, and blamed for losses, as in the model" (world: World) {
-  expect_verdicts(world)
+  expect_rulings(world)
 }
 
 // Few worlds have new times at both ends of a connection, so this gives them to every service.
@@ -563,7 +569,7 @@ test "a wait is judged and blamed as in the model" (
   for kind in Kind.all {
     world.parts[0].kind = kind
     expect_answer(world)
-    expect_verdicts(world)
+    expect_rulings(world)
   }
 }
 
@@ -576,7 +582,7 @@ test "a meeting place is judged and blamed as in the model" (drawn: World, towns
   }
 
   expect_answer(world)
-  expect_verdicts(world)
+  expect_rulings(world)
 }
 
 // The services are drawn close together, so that both journeys often reach the same one.
@@ -593,7 +599,7 @@ test "time away is priced and blamed as in the model" (
   // It's tried again with nothing else that could lose the stay, and so hide its price.
   for tried in [world, World { ..world, links: [], notices: world.notices[..4] }] {
     expect_answer(tried)
-    expect_verdicts(tried)
+    expect_rulings(tried)
   }
 }
 
@@ -608,7 +614,7 @@ test "a stay that's never reached is lost and blamed as in the model" (
   for start in 0..=13 {
     world.parts[1] = Part { ..world.parts[1], kind: :travel, start, extra }
     expect_answer(world)
-    expect_verdicts(world)
+    expect_rulings(world)
   }
 }
 
@@ -703,19 +709,19 @@ fn World.lost_need_count(self) -> Int {
   count
 }
 
-data Review {
+data ModelAppraisal {
   id: Name,
-  verdict: appraisal.Verdict,
+  verdict: Verdict,
   restores: List<Name>,
   loses: List<Name>,
   fits: List<Fit>,
   cost: Int?,
 }
 
-fn World.review(self, at: Int, pitch: Pitch) -> Review {
+fn World.appraisal(self, at: Int, pitch: Pitch) -> ModelAppraisal {
   notices = pitch.notices()
   (before, after) = (@lost(), @notified(notices).answer())
-  verdict: appraisal.Verdict = if (pitch.days_open else 0) < 0 {
+  verdict: Verdict = if (pitch.days_open else 0) < 0 {
     :expired
   } else if @works(notices) {
     :open
@@ -732,7 +738,7 @@ fn World.review(self, at: Int, pitch: Pitch) -> Review {
     }
   }
 
-  Review {
+  ModelAppraisal {
     id: "{at}",
     verdict,
     restores: [0, 1, 2, 3].filter(id => before[id] and not after.lost[id]).map(id => Name("{id}")),
@@ -746,24 +752,24 @@ fn World.review(self, at: Int, pitch: Pitch) -> Review {
   }
 }
 
-fn World.reviews(self, pitches: [Pitch]) -> List<Review> {
-  var open = List<(Int, Int, Int, Int)>(), others = List<Review>()
+fn World.appraisals(self, pitches: [Pitch]) -> List<ModelAppraisal> {
+  var open = List<(Int, Int, Int, Int)>(), others = List<ModelAppraisal>()
   for at, pitch in pitches {
-    (review, taken) = (@review(at, pitch), @notified(pitch.notices()))
-    if review.cost is some(cost) {
+    (appraisal, taken) = (@appraisal(at, pitch), @notified(pitch.notices()))
+    if appraisal.cost is some(cost) {
       open.push((taken.lost_need_count(), taken.lost().count(is_lost => is_lost), cost, at))
     } else {
-      others.push(review)
+      others.push(appraisal)
     }
   }
 
-  open.sorted().map(key => @review(key.3, pitches[key.3])) + others
+  open.sorted().map(key => @appraisal(key.3, pitches[key.3])) + others
 }
 
-fn expect_reviews(world: World, pitches: [Pitch]) {
+fn expect_appraisals(world: World, pitches: [Pitch]) {
   assessment = assess(world.offering(pitches))
-  reviews = world.reviews(pitches)
-  expect reviews == assessment.offers.map(each => Review {
+  appraisals = world.appraisals(pitches)
+  expect appraisals == assessment.offers.map(each => ModelAppraisal {
     id: each.id,
     verdict: each.verdict,
     restores: each.restores,
@@ -778,8 +784,9 @@ fn expect_reviews(world: World, pitches: [Pitch]) {
   }
 
   fee = world.answer().fee
-  lowering =
-    reviews.filter(review => (review.cost else fee) < fee).min_by(review => review.cost else fee)
+  lowering = appraisals
+    .filter(appraisal => (appraisal.cost else fee) < fee)
+    .min_by(appraisal => appraisal.cost else fee)
   expect assessment.options.cancel.settlement.cost.units == (lowering?.cost else fee)
   expect assessment.offer_lowering_fee() == lowering?.id
 
@@ -791,13 +798,13 @@ fn expect_reviews(world: World, pitches: [Pitch]) {
 }
 
 test "offers are judged, priced and ranked as in the model" (world: World, pitches: [Pitch; 4]) {
-  expect_reviews(world, pitches)
+  expect_appraisals(world, pitches)
 
   // After most notices canceling is free, so it's tried again with none, and the highest fee.
   var intact = World { ..world, notices: [] }
   intact.contract.bands.clear()
   intact.contract.fee = 10_000
-  expect_reviews(intact, pitches)
+  expect_appraisals(intact, pitches)
 }
 
 // Every service is retimed on day 1, and one is withdrawn at the end of that day. It may then be
@@ -845,7 +852,7 @@ test "a right lapses as in the model, and nothing else changes" (
     limited.contract.days_to_spare = days_to_spare
     unlimited.contract.days_to_spare = none
     expect_answer(limited)
-    expect_reviews(limited, pitches)
+    expect_appraisals(limited, pitches)
 
     before = assess(unlimited.offering(pitches))
     var rest = assess(limited.offering(pitches))
