@@ -2,8 +2,8 @@
 
 ## Rules that must always hold
 1. If I lose an access need that was confirmed in writing, or lose a main service in any way, I can
-   cancel without a fee, on any day, and I get back all that I've paid. No term of the contract takes
-   that away.
+   cancel without a fee, on any day, and I get back all that I've paid. No term of the contract
+   takes that away.
 2. Every price increase counts, however small, and whether it's charged or not. If together they
    pass the contract's share of the price that I first agreed to, I can cancel without a fee, on any
    day.
@@ -28,7 +28,8 @@ These are the rules that neither SPEC.md nor README.md gives.
 ### Notices
 - Of a service's substitutions and withdrawals, the one with the latest date stands, and so do its
   latest new times. On one date, the one that's listed later stands.
-- A substitute inherits no measurements. Enter a room that has itself been altered as a substitution.
+- A substitute inherits no measurements. Enter a room that has itself been altered as a
+  substitution.
 - Ids, places and features are compared exactly as they're spelled. A misspelling in a substitute
   reads as another place, or an unknown measurement.
 - A shift is the larger move of the start or the end from the booked times, earlier or later.
@@ -44,8 +45,8 @@ These are the rules that neither SPEC.md nor README.md gives.
   dependencies that it misses, or else the first such journey in the booking. If it depends on
   several lost ones, it's one of those.
 - If one service misses another and both have changed, both changes are blamed, unless one is
-  harmless alone and the other isn't. Each is compared with the booking. So if a transfer is moved to
-  meet a late flight and then moved back, that last notice is `minor`, and the flight's is
+  harmless alone and the other isn't. Each is compared with the booking. So if a transfer is moved
+  to meet a late flight and then moved back, that last notice is `minor`, and the flight's is
   `access_lost`.
 
 ### The right to cancel
@@ -66,8 +67,8 @@ These are the rules that neither SPEC.md nor README.md gives.
 
 ### Offers
 - Even if an offer lowers the fee to nothing, canceling isn't called free, and `fee_percent` is the
-  contract's. The report names the offer only if it lowers the fee, and of several that are as cheap,
-  the one that it lists first.
+  contract's. The report names the offer only if it lowers the fee, and of several that are as
+  cheap, the one that it lists first.
 - An offer can be `unverified` even if no one measurement could meet all of its unknown needs.
 - Offers are ranked by the needs that their `services` name as lost. Two travelers with the same
   need count as two.
